@@ -1,0 +1,15 @@
+# Notes
+## Open questions about the spec
+- **What may the claimed name do?** The spec only says that it can't make a blocked type acceptable. Here it can make a decision stricter, and never more lenient. A picture named `cat.bat` gets the rule for programs, since the computer would run it as one.
+- **What do weights decide, if the strictest rule always applies?** Here they only choose which type the explanation names. They never outvote a rule.
+- **How much may be held back?** A file's own offset can point gigabytes ahead, so the manager sets how far the gate looks. A type that can't be ruled out by then counts against the file, so padding can't turn a refusal into a question. It never counts in the file's favor.
+- **Can the parent overrule a refusal?** Here they can't. They answer only for a paused download, and change the rules for anything else.
+
+## Rules that must always hold
+1. No byte is released before the decision, and none of a refused file ever is.
+2. An allowed file comes out unchanged.
+3. Renaming a file never makes a blocked type acceptable.
+4. If several types match, the strictest rule applies.
+5. An unknown type waits for approval.
+6. How the network splits a file never changes the decision.
+7. No file or name can crash the download manager, or make the gate hold more than it was told to, plus one chunk.
