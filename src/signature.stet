@@ -1,5 +1,7 @@
 // Tests a signature against the part of a file that has arrived.
 
+must not panic
+
 // How a file stores an offset.
 pub table Format | width: Size {
   byte           | 1
@@ -30,7 +32,50 @@ pub type Answer = yes | no | needs(Int)
 
 type Position = at(Size) | cut_off(Int)
 
+// Whether a sample could have been taken from this file.
+pub spec fn Sample.is_of(self, file: [u8]) -> Bool {
+  @bytes.size <= file.size
+    and file[..@bytes.size] == @bytes
+    and if @is_whole { @bytes.size == file.size }
+}
+
+// What it means for a whole file to match, with no thought for how it arrives.
+pub spec fn Signature.matches(self, file: [u8]) -> Bool {
+  every check in @checks { check.is_met_by(file) }
+}
+
+spec fn Check.is_met_by(self, file: [u8]) -> Bool {
+  is_found = target(@offset.start, @offset.hops, file) is some(start)
+    and 0 <= start <= file.size
+    and file[start..min(start + @slack + @pattern.size, file.size)].contains(@pattern)
+
+  is_found != @is_negated
+}
+
+spec fn target(start: Int, hops: [Hop], file: [u8]) -> Int? {
+  hop = hops.first() else return start
+  if start < 0 or start + hop.format.width > file.size { return none }
+  target(stored_at(hop.format, file, start) + hop.add, hops[1..], file)
+}
+
+spec fn stored_at(format: Format, file: [u8], at: Int) -> Int {
+  (a, b, c, d) =
+    (byte_at(file, at), byte_at(file, at + 1), byte_at(file, at + 2), byte_at(file, at + 3))
+  match format {
+    :byte => a
+    :le16 => a + 0x100 * b
+    :be16 => b + 0x100 * a
+    :le32 => a + 0x100 * b + 0x1_0000 * c + 0x100_0000 * d
+    :be32 => d + 0x100 * c + 0x1_0000 * b + 0x100_0000 * a
+  }
+}
+
+spec fn byte_at(file: [u8], at: Int) -> Int { file.get(at) else 0 }
+
 fn Format.read(self, bytes: [u8], at: Size) -> u32? {
+  claim (result is not none) == (at + @width <= bytes.size)
+  claim if result is some(number) { number == stored_at(self, bytes, at) }
+
   match self {
     :byte => u32(try bytes.get(at))
     :le16 => u32(try bytes.le16(at))
@@ -42,8 +87,21 @@ fn Format.read(self, bytes: [u8], at: Size) -> u32? {
 
 // Follows the hops. If a stored number is cut off, the result says where that number ends.
 fn Offset.locate(self, bytes: [u8]) -> Position {
+  claim if result is :cut_off(end) { end > bytes.size and target(@start, @hops, bytes) is none }
+  claim if result is :at(at) {
+    every file: [u8] {
+      if Sample { bytes, is_whole: false }.is_of(file) { target(@start, @hops, file) == some(at) }
+    }
+  }
+
   var at: Size = @start
-  for hop in @hops {
+  for index, hop in @hops {
+    invariant every file: [u8] {
+      if Sample { bytes, is_whole: false }.is_of(file) {
+        target(@start, @hops, file) == target(at, @hops[index..], file)
+      }
+    }
+
     stored = hop.format.read(bytes, at) else return :cut_off(at + hop.format.width)
     at = Int(stored) + hop.add
   }
@@ -56,6 +114,11 @@ fn Check.answer(self, is_found: Bool) -> Answer {
 }
 
 fn Check.test(self, sample: Sample) -> Answer {
+  claim if result is :needs(size) { not sample.is_whole and size > sample.bytes.size }
+  claim every file: [u8] {
+    if sample.is_of(file) and result is :yes | :no { (result is :yes) == @is_met_by(file) }
+  }
+
   bytes = sample.bytes
   match @offset.locate(bytes) {
     :cut_off(end) => if sample.is_whole { @answer(false) } else { :needs(end) }
@@ -71,6 +134,11 @@ fn Check.test(self, sample: Sample) -> Answer {
 
 // One failed check is enough for a `no`, even if the others can't be answered yet.
 pub fn Signature.test(self, sample: Sample) -> Answer {
+  claim if result is :needs(size) { not sample.is_whole and size > sample.bytes.size }
+  claim every file: [u8] {
+    if sample.is_of(file) and result is :yes | :no { (result is :yes) == @matches(file) }
+  }
+
   var answer = Answer.yes
   for check in @checks {
     match check.test(sample) {
