@@ -150,3 +150,18 @@ pub fn Signature.test(self, sample: Sample) -> Answer {
 
   answer
 }
+
+// Returns how much of a file the signature may read at offsets that don't come from the file.
+pub fn Signature.fixed_reach(self) -> Int {
+  var reach = 0
+  for check in @checks {
+    size: Int = match check.offset.hops.first() {
+      some(hop) => hop.format.width
+      none => check.pattern.size + check.slack
+    }
+
+    reach = max(reach, size + check.offset.start)
+  }
+
+  reach
+}
