@@ -1,0 +1,21 @@
+fn extension_of(claimed: [u8]) -> Text {
+  file_type = FileType { category: "a", description: "b", extensions: ["exe", "tar.gz"] }
+  Name.new(claimed).extension_for(file_type) else "none"
+}
+
+test extension_of {
+  "setup.exe"        => "exe"
+  "SETUP.Exe"        => "exe"
+  ".exe"             => "exe"
+  "cat.jpg.exe"      => "exe"
+  "setup.exe . ."    => "exe"
+  "setup.exe::$DATA" => "exe"
+  "setup.exe\0.jpg"  => "exe"
+  "game.tar.gz"      => "tar.gz"
+  "setup.exe.jpg"    => "none"
+  "annexe"           => "none"
+  "exe"              => "none"
+  ""                 => "none"
+}
+
+test "a name needn't be UTF-8" { expect extension_of(concat([[255], ".exe"])) == "exe" }
