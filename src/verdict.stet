@@ -17,9 +17,52 @@ pub data Finding { file_type: read FileType, action: Action, evidence: Evidence 
 // cause if the parent is asked only because nothing matched.
 pub data Verdict { action: Action, likeliest: Finding?, cause: Finding? }
 
+// What the parent's rules say about a whole file. These know nothing of samples or weights.
+pub spec fn has_type(file: [u8], file_type: FileType) -> Bool {
+  any signature in file_type.signatures { signature.matches(file) }
+}
+
+pub spec fn is_blocked(policy: Policy, name: Name, file: [u8]) -> Bool {
+  any file_type in policy.types {
+    (has_type(file, file_type) or name.suggests(file_type))
+      and policy.action_for(file_type) is :block
+  }
+}
+
+pub spec fn is_allowed(policy: Policy, name: Name, file: [u8]) -> Bool {
+  any file_type in policy.types { has_type(file, file_type) } and every file_type in policy.types {
+    if has_type(file, file_type) or name.suggests(file_type) {
+      policy.action_for(file_type) is :allow
+    }
+  }
+}
+
+// The action is never more lenient than the rules are for this file.
+pub spec fn is_safe(action: Action, policy: Policy, name: Name, file: [u8]) -> Bool {
+  (if is_blocked(policy, name, file) { action is :block })
+    and (if action is :allow { is_allowed(policy, name, file) })
+}
+
+// The action is never stricter than the rules are for this file.
+pub spec fn is_fair(action: Action, policy: Policy, name: Name, file: [u8]) -> Bool {
+  (if action is :block { is_blocked(policy, name, file) })
+    and (if is_allowed(policy, name, file) { action is :allow })
+}
+
+pub spec fn is_settled(policy: Policy, sample: Sample) -> Bool {
+  every file_type in policy.types { is_answered(file_type, sample) }
+}
+
+spec fn is_answered(file_type: FileType, sample: Sample) -> Bool {
+  every signature in file_type.signatures { signature.test(sample) is not :needs(_) }
+}
+
 // Returns how long the sample has to be before any open signature can be answered, or none if they
 // all have been.
 pub fn size_needed(policy: Policy, sample: Sample) -> Int? {
+  claim (result is none) == is_settled(policy, sample)
+  claim if result is some(size) { not sample.is_whole and size > sample.bytes.size }
+
   var needed: Int? = none
   for file_type in policy.types {
     for signature in file_type.signatures {
@@ -32,8 +75,33 @@ pub fn size_needed(policy: Policy, sample: Sample) -> Int? {
 
 // Applies the strictest rule of all the types that the file has, may have or is named as.
 pub fn judge(policy: Policy, name: Name, sample: Sample) -> Verdict {
+  claim every file: [u8] {
+    if sample.is_of(file) { is_safe(result.action, policy, name, file) }
+  }
+
+  claim every file: [u8] {
+    if sample.is_of(file) and is_settled(policy, sample) {
+      is_fair(result.action, policy, name, file)
+    }
+  }
+
   var likeliest: Finding? = none, strictest: Finding? = none
-  for file_type in policy.types {
+  for index, file_type in policy.types {
+    invariant if likeliest is not none { strictest is not none }
+    invariant every file: [u8] {
+      if sample.is_of(file) and likeliest is not none {
+        any seen in policy.types { has_type(file, seen) }
+      }
+    }
+
+    invariant every file: [u8] {
+      every seen in policy.types[..index] {
+        if sample.is_of(file) and (has_type(file, seen) or name.suggests(seen)) {
+          strictest is some(cause) and policy.action_for(seen).strictness <= cause.action.strictness
+        }
+      }
+    }
+
     evidence = evidence_for(file_type, name, sample) else continue
     finding = Finding { file_type, action: policy.action_for(file_type), evidence }
     if evidence is :matched(_) and finding.is_likelier_than(likeliest) { likeliest = finding }
@@ -48,8 +116,22 @@ pub fn judge(policy: Policy, name: Name, sample: Sample) -> Verdict {
   Verdict { action: :ask, likeliest: none, cause: none }
 }
 
+spec fn describes(evidence: Evidence?, file_type: FileType, name: Name, file: [u8]) -> Bool {
+  match evidence {
+    some(:matched(_)) => has_type(file, file_type)
+    some(:possible) => true
+    some(:named) => not has_type(file, file_type) and name.suggests(file_type)
+    none => not has_type(file, file_type) and not name.suggests(file_type)
+  }
+}
+
 // Returns the strongest evidence that the file has this type.
 fn evidence_for(file_type: FileType, name: Name, sample: Sample) -> Evidence? {
+  claim if result is some(:possible) { not is_answered(file_type, sample) }
+  claim every file: [u8] {
+    if sample.is_of(file) { describes(result, file_type, name, file) }
+  }
+
   var strongest: Evidence? = if name.suggests(file_type) { :named } else { none }
   for signature in file_type.signatures {
     evidence: Evidence = match signature.test(sample) {
