@@ -1,0 +1,46 @@
+import ./helpers { small_policy }
+import ./signature { Sample }
+import ./verdict { judge }
+
+fn words_for(claimed: Str, bytes: [u8], is_whole: Bool = true) -> Text {
+  (policy, name) = (small_policy(), Name.new(claimed))
+  explain(judge(policy, name, Sample { bytes, is_whole }), policy, name)
+}
+
+test "an explanation gives the type and its rule" {
+  expect words_for("a.pic", "P") == "This file looks like a picture. The rules allow pictures."
+  expect words_for("a", "$") == "This file looks like a script. Approval is needed for scripts."
+  expect words_for("a.run", "M.\u{3}X")
+    == "This file looks like a program. The rules block programs."
+  expect words_for("a", "?")
+    == "This file's type wasn't recognized. Approval is needed for unknown types."
+}
+
+test "the heavier of two equally strict matches is the one that's named" {
+  expect words_for("a", "PS") == "This file looks like a picture. The rules allow pictures."
+  expect words_for("a", "PSong") == "This file looks like a song. The rules allow music."
+}
+
+test "a stricter type is named after the likeliest one" {
+  picture = "This file looks like a picture."
+  expect words_for("a.pic", "P$")
+    == "{picture} It also looks like a script. Approval is needed for scripts."
+  expect words_for("a.pic", "PM~.....", is_whole: false)
+    == "{picture} It may be a program, but the part that would tell is too far in to check."
+      + " The rules block programs."
+  expect words_for("a.RUN", "P")
+    == "{picture} Its name ends in .run, so the computer may open it as a program."
+      + " The rules block programs."
+}
+
+test "a misleading name is pointed out" {
+  disguise = "Its name ends in .pic, as if it were a picture."
+  expect words_for("a.pic", "$")
+    == "This file looks like a script. {disguise} Approval is needed for scripts."
+  expect words_for("a.pic", "?")
+    == "This file's type wasn't recognized. {disguise} Approval is needed for unknown types."
+}
+
+test "none of a name's own words get into the explanation" (stem: Text) {
+  expect words_for("{stem.replace("\0", "")}.pic", "$") == words_for("a.pic", "$")
+}
