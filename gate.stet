@@ -7,7 +7,7 @@ import ./src/explanation { explain }
 import ./src/name { Name }
 import ./src/policy { Policy }
 import ./src/signature { Sample }
-import ./src/verdict { judge, size_needed }
+import ./src/verdict { has_type, is_allowed, is_blocked, is_settled, judge, size_needed }
 
 // A download is `checking` until it's decided. It's then `passing` or `refused` for good, or
 // `paused` until the parent answers.
@@ -27,11 +27,61 @@ pub type Download {
   needed: Int = 0,
   has_ended: Bool = false,
   reason: Text = "",
+  // Every byte that was taken, every byte that was returned, and whether the parent has answered.
+  pushed: ProofOnly<List<u8>> = proof_only([]),
+  released: ProofOnly<List<u8>> = proof_only([]),
+  is_answered: ProofOnly<Bool> = proof_only(false),
+}
+  // **Nothing early.** No byte is released unless the download is passing.
+  claim if @state is not :passing { @released.is_empty() }
+  // **Unchanged.** A passing download has released exactly what was pushed.
+  claim if @state is :passing { @released == @pushed }
+  claim @held == if @state is :checking | :paused { @pushed } else { [] }
+  claim if @state is :checking | :paused { not @is_answered }
+  claim @needed <= Int(@policy.look_limit) + 1
+  // **The rules.** The decision is right, however the file goes on.
+  claim every file: [u8] {
+    if is_start_of(@pushed, @has_ended, file) { obeys(@state, @is_answered, @policy, @name, file) }
+  }
+  claim every method {
+    identical(@policy, old @policy) and identical(@name, old @name)
+  }
+  claim every method {
+    if old @state is :passing | :refused { @state == old @state }
+  }
+  claim every pub method except [approve, deny] { @is_answered == old @is_answered }
+
+spec fn is_start_of(pushed: [u8], has_ended: Bool, file: [u8]) -> Bool {
+  pushed.size <= file.size
+    and file[..pushed.size] == pushed
+    and if has_ended { pushed.size == file.size }
+}
+
+spec fn obeys(state: Status, is_answered: Bool, policy: Policy, name: Name, file: [u8]) -> Bool {
+  match state {
+    :checking => true
+    :passing =>
+      not is_blocked(policy, name, file) and (is_answered or is_allowed(policy, name, file))
+    :paused => not is_blocked(policy, name, file)
+      and not (can_tell(policy, file) and is_allowed(policy, name, file))
+    :refused => if can_tell(policy, file) {
+      not is_allowed(policy, name, file) and (is_answered or is_blocked(policy, name, file))
+    }
+  }
+}
+
+// Whether every signature can be answered within the look limit.
+spec fn can_tell(policy: Policy, file: [u8]) -> Bool {
+  file.size <= policy.look_limit
+    or is_settled(policy, Sample { bytes: file[..policy.look_limit], is_whole: false })
 }
 
 // Starts a download, with the name that the file would be saved under. It keeps its own copy of the
 // policy, so it can outlive that, and be used on another thread.
 export fn Download.new(policy: Policy, claimed_name: [u8]) -> Download {
+  claim result.state is :checking and result.pushed.is_empty() and not result.has_ended
+  claim identical(result.policy, policy) and identical(result.name, Name.new(claimed_name))
+
   Download { policy, name: Name.new(claimed_name) }
 }
 
@@ -44,12 +94,28 @@ export fn Download.explanation(self) -> Str { @reason }
 // Takes the file's next bytes, and returns those that may be written now. A paused download takes
 // none, so keep the chunk, and push it again once the parent has approved.
 export fn Download.push(edit self, chunk: [u8]) -> List<u8> fails Rejection {
+  claim fails == old (@has_ended or @state is :paused | :refused)
+  claim if fails { identical(self, old self) }
+  claim if succeeds {
+    @pushed == old @pushed + chunk and @released == old @released + result
+  }
+
+  claim @has_ended == old @has_ended
+
+  // **Bounded.** It's decided by the chunk that takes it past the limit.
+  claim if succeeds and @state is :checking { @held.size <= @policy.look_limit }
+
   if @has_ended { fail :has_ended }
   match @state {
     :paused => fail :is_paused
     :refused => fail :is_refused
-    :passing => copy chunk
+    :passing => {
+      @pushed = proof_only(@pushed + chunk)
+      @released = proof_only(@released + chunk)
+      copy chunk
+    }
     :checking => {
+      @pushed = proof_only(@pushed + chunk)
       @held.extend(chunk)
       if @held.size >= @needed { @examine() } else { [] }
     }
@@ -59,6 +125,14 @@ export fn Download.push(edit self, chunk: [u8]) -> List<u8> fails Rejection {
 // Says that the whole file has been pushed, and returns the bytes that may be written now. A short
 // file may only be decided here. If the transfer broke off, just drop the download.
 export fn Download.finish(edit self) -> List<u8> fails Rejection {
+  claim fails == old @has_ended
+  claim if fails { identical(self, old self) }
+  claim if succeeds {
+    @state is not :checking and @released == old @released + result
+  }
+
+  claim @pushed == old @pushed
+
   if @has_ended { fail :has_ended }
   @has_ended = true
   if @state is :checking { @examine() } else { [] }
@@ -66,18 +140,38 @@ export fn Download.finish(edit self) -> List<u8> fails Rejection {
 
 // Lets a paused download go on, and returns the bytes that were held.
 export fn Download.approve(edit self) -> List<u8> fails Rejection {
+  claim fails == (old @state is not :paused)
+  claim if fails { identical(self, old self) }
+  claim if succeeds { @state is :passing and @released == old @released + result }
+  claim @pushed == old @pushed and @has_ended == old @has_ended
+
   if @state is not :paused { fail :is_not_paused }
-  @enter(:passing)
+  @is_answered = proof_only(true)
+  @state = :passing
+  @released = proof_only(@held)
+  replace(edit @held, [])
 }
 
 // Refuses a paused download, and discards the bytes that were held.
 export fn Download.deny(edit self) fails Rejection {
+  claim fails == (old @state is not :paused)
+  claim if fails { identical(self, old self) } else { @state is :refused }
+  claim @pushed == old @pushed and @has_ended == old @has_ended
+
   if @state is not :paused { fail :is_not_paused }
-  _ = @enter(:refused)
+  @is_answered = proof_only(true)
+  @state = :refused
+  @held = []
 }
 
 // Decides, if enough has arrived, and returns what that releases.
 fn Download.examine(edit self) -> List<u8> {
+  proved require @state is :checking
+
+  claim @pushed == old @pushed and @has_ended == old @has_ended and not @is_answered
+  claim @released == result
+  claim if @state is :checking { not @has_ended and @held.size <= @policy.look_limit }
+
   // Bytes past the limit are ignored even if they're here, or the size of a chunk could change the
   // decision.
   limit = Int(@policy.look_limit)
@@ -89,19 +183,45 @@ fn Download.examine(edit self) -> List<u8> {
   }
 
   verdict = judge(@policy, @name, sample)
-  action = verdict.action
   @reason = explain(verdict, @policy, @name)
-  @enter(match action {
-    :allow => :passing
-    :ask => :paused
-    :block => :refused
-  })
+  match verdict.action {
+    :allow => {
+      @state = :passing
+      @released = proof_only(@held)
+      return replace(edit @held, [])
+    }
+    :ask => @state = :paused
+    :block => {
+      @state = :refused
+      @held = []
+    }
+  }
+
+  []
 }
 
-// Moves to a decided state, and returns what that releases.
-fn Download.enter(edit self, state: Status) -> List<u8> {
-  @state = state
-  if state is :paused { return [] }
-  held = replace(edit @held, [])
-  if state is :passing { held } else { [] }
+// The harms that a parent fears, stated without the name, the weights, the limit or the strictest
+// rule. The file is any that begins with what has been pushed.
+pub proof fn nothing_unwanted_gets_out(download: Download, file: [u8]) {
+  require is_start_of(download.pushed, download.has_ended, file)
+
+  spec types = download.policy.types
+
+  // No byte of a blocked type ever gets out, nor of one that needs approval until it's given.
+  claim every file_type in types {
+    every rule in download.policy.rules {
+      if has_type(file, file_type) and rule.category == file_type.category.bytes {
+        match rule.action {
+          :block => download.released.is_empty()
+          :ask => download.released.is_empty() or download.is_answered
+          :allow => true
+        }
+      }
+    }
+  }
+
+  // A file of no known type only gets out through the parent.
+  claim download.released.is_empty()
+    or download.is_answered
+    or any file_type in types { has_type(file, file_type) }
 }
