@@ -5,7 +5,7 @@ pub fn rule(category: Str, action: Action) -> Rule {
 }
 
 // A table whose signatures are easy to write by hand, and to combine in one file.
-const small_table = """
+pub const small_table = """
   type pictures "a picture" .pic
     signature 50 at 0 "P"
   type music "a song" .song

@@ -1,0 +1,122 @@
+// Compares the gate with a plain model of the small table, which sees each file all at once.
+
+import ../gate { Download, Status }
+import ../src/helpers { rule, small_policy, small_table }
+import ../src/policy { Action, Policy }
+
+// Files are made of the bytes that the table looks for, and of offsets on both sides of the limit.
+table Piece | bytes: Str {
+  picture   | "P"
+  song      | "S"
+  script    | "$"
+  stub      | "M"
+  header    | "X"
+  headers   | "XXXXXXX"
+  filler    | "......."
+  near      | "\u{4}"
+  last      | "\u{f}"
+  too_far   | "\u{10}"
+}
+
+type Named = pic | song | script | run | other
+type ChunkSize = Int where 0 <= it <= 20
+data Rules { pictures: Action, music: Action, scripts: Action, programs: Action }
+
+const limit = 16
+
+fn expected_status(rules: Rules, named: Named, file: [u8]) -> Status {
+  var actions = List<Action>()
+  seen = file.first_items(limit)
+  if seen.get(0) == some('P') { actions.push(rules.pictures) }
+  if seen.get(1) == some('S') { actions.push(rules.music) }
+  if seen.first_items(4).has('$') { actions.push(rules.scripts) }
+
+  var may_be_program = false
+  if seen.first_items(2).has('M') and seen.get(2) is some(offset) {
+    if seen.get(offset) == some('X') { actions.push(rules.programs) }
+    may_be_program = offset >= limit and file.size > limit
+  }
+
+  if actions.is_empty() { actions.push(:ask) }
+  if may_be_program { actions.push(rules.programs) }
+  match named {
+    :pic => actions.push(rules.pictures)
+    :song => actions.push(rules.music)
+    :script => actions.push(rules.scripts)
+    :run => actions.push(rules.programs)
+    :other => {}
+  }
+
+  if actions.has(:block) { :refused } else if actions.has(:ask) { :paused } else { :passing }
+}
+
+fn start(rules: Rules, named: Named) -> Download {
+  listed = [
+    rule("pictures", rules.pictures),
+    rule("music", rules.music),
+    rule("scripts", rules.scripts),
+    rule("programs", rules.programs),
+  ]
+
+  Download.new(Policy.new(small_table, listed, limit), "file.{named.name}")
+}
+
+// Pushes a file in chunks of these sizes and then the rest, and approves if that's asked for.
+fn expect_agreement(rules: Rules, named: Named, file: [u8], sizes: [ChunkSize]) {
+  fresh = start(rules, named)
+  var download = copy fresh, written = List<u8>(), at = 0
+  for size in sizes.map(size => Int(size)) + [file.size] {
+    if download.status() is :paused | :refused { break }
+    chunk = file[at..].first_items(size)
+    at += chunk.size
+    written.append(download.push(chunk))
+
+    // It's as far along, and says the same, as if everything so far had come in one chunk.
+    var at_once = copy fresh
+    expect at_once.push(file[..at]) == written
+    expect at_once.status() == download.status()
+    expect at_once.explanation() == download.explanation()
+  }
+
+  if download.status() is :checking { written.append(download.finish()) }
+  expect download.status() == expected_status(rules, named, file)
+  if download.status() is not :passing { expect written.is_empty() }
+  if download.status() is :paused {
+    written.append(download.approve())
+    if at < file.size { written.append(download.push(file[at..])) }
+  }
+
+  if download.status() is :passing { expect written == file }
+}
+
+test "the gate agrees with the model" (
+  rules: Rules,
+  named: Named,
+  pieces: List<Piece>,
+  sizes: List<ChunkSize>,
+) {
+  expect_agreement(rules, named, pieces.map(piece => piece.bytes).join(""), sizes)
+}
+
+test "every short start agrees with the model, at each length around the limit" {
+  set_time_limit(120s)
+  rules = Rules { pictures: :allow, music: :allow, scripts: :ask, programs: :block }
+  start = each("P", "M", "$", ".") + each("S", "M", ".") + each("\u{4}", "\u{f}", "\u{10}", "X")
+  file = start.pad_end(each(3, 4, 5, 15, 16, 17, 18), each('X', '.'))
+  expect_agreement(rules, :other, file, List.filled(each(0, 18), 1))
+}
+
+test "downloads that take turns don't affect each other" {
+  policy = small_policy()
+  files = ["P.........", "M.\u{7}....X..", "$........."]
+  var downloads = files.map(_ => Download.new(policy, "a")), written = files.map(_ => List<u8>())
+  for at in 0..10 {
+    for index, file in files {
+      if downloads[index].status() is :paused | :refused { continue }
+      written[index].append(downloads[index].push(file[at..at + 1]))
+    }
+  }
+
+  expect downloads.map(download => download.status()) == [:passing, :refused, :paused]
+  expect written[0] == files[0] and written[1].is_empty() and written[2].is_empty()
+}
