@@ -1,0 +1,111 @@
+"""Runs the built caller on files that other programs wrote. FETCH is the caller's path."""
+import filecmp
+import gzip
+import io
+import os
+import pathlib
+import subprocess
+import tarfile
+import tempfile
+import unittest
+import wave
+import zipfile
+
+FETCH = os.environ["FETCH"]
+FAMILY = ["pictures=allow", "music=allow", "documents=allow", "programs=ask"]
+STRICT = FAMILY + ["programs=block"]
+PROGRAM = pathlib.Path(FETCH).read_bytes()
+NOISE = bytes(range(256)) * 1000
+
+
+def zip_of(*names):
+    file = io.BytesIO()
+    with zipfile.ZipFile(file, "w") as archive:
+        for name in names:
+            archive.writestr(name, NOISE[:5000])
+        archive.writestr("padding", NOISE)
+    return file.getvalue()
+
+
+def tar_of(name):
+    file = io.BytesIO()
+    with tarfile.open(fileobj=file, mode="w") as archive:
+        archive.addfile(tarfile.TarInfo(name))
+    return file.getvalue()
+
+
+def recording():
+    file = io.BytesIO()
+    with wave.open(file, "wb") as sound:
+        sound.setparams((1, 2, 8000, 0, "NONE", ""))
+        sound.writeframes(NOISE)
+    return file.getvalue()
+
+
+class Fetch(unittest.TestCase):
+    def setUp(self):
+        folder = tempfile.TemporaryDirectory()
+        self.addCleanup(folder.cleanup)
+        self.folder = pathlib.Path(folder.name)
+        self.source = self.folder / "source"
+
+    def run_fetch(self, name, rules, answer="", table="signatures.txt"):
+        command = [FETCH, table, self.source, self.folder / name, *rules]
+        return subprocess.run(command, input=answer, capture_output=True, text=True, timeout=60)
+
+    def expect(self, contents, name, rules, answer, is_saved, words):
+        self.source.write_bytes(contents)
+        run = self.run_fetch(name, rules, answer)
+        self.assertEqual((run.returncode, run.stderr), (0 if is_saved else 1, ""))
+        self.assertIn(words, run.stdout)
+        saved = self.folder / name
+        self.assertEqual(saved.read_bytes() if saved.exists() else None, contents if is_saved else None)
+
+    def test_allowed_files_come_out_unchanged(self):
+        self.expect(recording(), "a.wav", FAMILY, "", True, "a WAV recording. The rules allow music.\nSaved.")
+        self.expect(zip_of("word/document.xml"), "a.docx", FAMILY, "", True, "a Word document.")
+
+    def test_the_parent_decides_about_a_program(self):
+        question = "Approval is needed for programs.\nAllow it? [y/N]\n"
+        self.expect(PROGRAM, "approved", FAMILY, "y\n", True, question + "Saved.")
+        self.expect(PROGRAM, "denied", FAMILY, "n\n", False, question + "Not saved.")
+        self.expect(PROGRAM, "unanswered", FAMILY, "", False, question + "Not saved.")
+
+    def test_no_name_gets_a_blocked_program_through(self):
+        for name in ["cat.jpg", "song.mp3", "essay.docx", "plain", os.fsdecode(b"\xff.png")]:
+            for contents in [PROGRAM, zip_of("META-INF/MANIFEST.MF", "word/document.xml")]:
+                self.expect(contents, name, STRICT, "y\n", False, "The rules block programs.\nNot saved.")
+
+    def test_a_file_of_two_types_gets_the_stricter_rule(self):
+        self.expect(tar_of("GIF89a"), "a.gif", FAMILY, "", False, "It also looks like a tar archive.")
+
+    def test_a_category_with_no_rule_waits(self):
+        self.expect(gzip.compress(NOISE), "a.gz", FAMILY, "", False, "Approval is needed for archives.")
+
+    def test_an_unknown_or_empty_file_waits(self):
+        self.expect(NOISE, "noise.jpg", FAMILY, "", False, "Approval is needed for unknown types.")
+        self.expect(b"", "empty", FAMILY, "y\n", True, "Approval is needed for unknown types.")
+
+    def test_a_large_file_streams_through(self):
+        with self.source.open("wb") as file:
+            file.write(recording())
+            file.truncate(256 << 20)
+        self.assertEqual(self.run_fetch("long.wav", FAMILY).returncode, 0)
+        self.assertTrue(filecmp.cmp(self.source, self.folder / "long.wav", shallow=False))
+
+    def test_an_existing_file_is_left_alone(self):
+        self.source.write_bytes(recording())
+        (self.folder / "a.wav").write_text("mine")
+        self.assertEqual(self.run_fetch("a.wav", FAMILY).returncode, 2)
+        self.assertEqual((self.folder / "a.wav").read_text(), "mine")
+
+    def test_a_bad_rule_or_table_is_reported(self):
+        run = self.run_fetch("a", ["program=block"])
+        self.assertEqual((run.returncode, run.stderr), (2, "rule 1 names a category that isn't in the table\n"))
+        self.source.write_text("nonsense")
+        run = self.run_fetch("a", [], table=self.source)
+        self.assertEqual((run.returncode, run.stderr), (2, "line 1 of the table: expected `type`\n"))
+
+
+if __name__ == "__main__":
+    unittest.main()
