@@ -10,3 +10,6 @@ compile() {
 
 compile fetch
 FETCH=dist/fetch python3 -B hosts/c/fetch_test.py
+
+compile api_test
+timeout 120 dist/api_test
