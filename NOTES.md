@@ -13,3 +13,12 @@
 5. An unknown type waits for approval.
 6. How the network splits a file never changes the decision.
 7. No file or name can crash the download manager, or make the gate hold more than it was told to, plus one chunk.
+
+## Other rules
+- A category with no rule waits for approval. If it has several rules, the strictest applies.
+- A policy is refused if a rule names a category that isn't in the table, or if the look limit is too small for the table's fixed offsets.
+- Plain text and empty files have no signature, so they wait as unknown types.
+- A decision waits until every signature is answered, the file ends or the look limit is passed. With signatures.txt that's about 32 KiB, or 64 KiB for a ZIP file.
+- A name is read without regard to ASCII case, up to any zero byte, and without the trailing dots, spaces or `::$DATA` that Windows drops. An extension that isn't in the table has no effect, and one that several types list brings in all of their rules.
+- An explanation never quotes the name, apart from an extension that's in the table. It stays the same after the parent answers.
+- In signatures.txt, old Office files (.doc, .xls) count as programs, since their start is the same as a Windows installer's.
