@@ -1,22 +1,36 @@
 // Tries the table that comes with the library on the starts of common files.
 
-import codec
 import ../gate { Download }
 import ../src/helpers { rule }
 import ../src/policy { Policy }
+import ../src/signature { Sample }
+import ./known_types { at, file_of, hex, known_types, zip_with }
 
 const table_text: [u8] = embed "../signatures.txt"
+const categories = ["pictures", "music", "documents", "archives", "programs"]
 
-// Returns the explanation under the rules of the family in SPEC.md.
-fn words_for(name: Str, file: [u8]) -> Text {
+// The rules of the family in SPEC.md.
+fn family() -> Policy {
   rules = ["pictures", "music", "documents"].map(category => rule(category, :allow))
-  var download = Download.new(Policy.new(table_text, rules, 1 << 20), name)
-  _ = download.push(file)
-  _ = download.finish()
-  download.explanation()
+  Policy.new(table_text, rules, 1 << 20)
 }
 
-fn hex(digits: Str) -> List<u8> { codec.from_hex(digits) else panic("the test has bad hex") }
+// Blocks one category, and allows all the others.
+fn blocking(blocked: Str) -> Policy {
+  rules =
+    categories.map(category => rule(category, if category == blocked { :block } else { :allow }))
+  Policy.new(table_text, rules, 1 << 20)
+}
+
+fn download_of(policy: Policy, name: Str, file: [u8]) -> Download {
+  var download = Download.new(policy, name)
+  _ = download.push(file)
+  _ = download.finish()
+  download
+}
+
+fn words_for(name: Str, file: [u8]) -> Text { copy download_of(family(), name, file).explanation() }
+
 fn zeros(count: Size) -> List<u8> { List.filled(count, u8(0)) }
 
 fn zip_of(names: [Str]) -> List<u8> {
@@ -68,4 +82,114 @@ test "a disc image can't hide behind a picture's header" {
 
 test "a batch file can't either" {
   expect words_for("cat.bat", "GIF89a\r\nformat c:").ends_with("Approval is needed for programs.")
+}
+
+test "the table has the known types, with their categories and extensions" {
+  expect family().types.map(listed => (listed.category, listed.description, listed.extensions))
+    == known_types().map(known => (known.category, known.description, known.extensions))
+}
+
+test "each signature has a sample that no other signature of its type matches" {
+  known = known_types()
+  for index, file_type in family().types {
+    answers = known[index].samples.map(marks => {
+      file = file_of(marks)
+      file_type.signatures.map(signature => signature.test(Sample { bytes: file, is_whole: true }))
+    })
+
+    for position in 0..file_type.signatures.size {
+      expect answers.any(row => row[position] is :yes and row.count(answer => answer is :yes) == 1)
+    }
+  }
+}
+
+test "each sample is recognized, and gets its category's rule" {
+  policy = family()
+  for known in known_types() {
+    is_allowed = known.category is "pictures" | "music" | "documents"
+    outcome = if is_allowed { "The rules allow" } else { "Approval is needed for" }
+    for marks in known.samples {
+      download = download_of(policy, "a", file_of(marks))
+      expect download.explanation()
+        == "This file looks like {known.description}. {outcome} {known.category}."
+      expect download.status() == if is_allowed { :passing } else { :paused }
+    }
+  }
+}
+
+test "a sample isn't recognized once any of its bytes is changed" {
+  policy = family()
+  for known in known_types() {
+    for marks in known.samples {
+      for mark in marks {
+        for offset in mark.offset..mark.offset + mark.bytes.size {
+          var file = file_of(marks)
+          file[offset] ^= 0x80
+          expect not download_of(policy, "a", file).explanation().contains(known.description)
+        }
+      }
+    }
+  }
+}
+
+test "a blocked category's samples are refused, whatever they're called" {
+  category = categories[each(0..categories.size)]
+  policy = blocking(category)
+  for known in known_types().filter(known => known.category == category) {
+    for marks in known.samples {
+      for name in ["a", "a.jpg", "a.mp3", "a.pdf", "a.zip", "a.exe"] {
+        expect download_of(policy, name, file_of(marks)).status() == :refused
+      }
+    }
+  }
+}
+
+test "each extension brings in its own category's rule, and no other" {
+  category = categories[each(0..categories.size)]
+  policy = blocking(category)
+  harmless = if category == "pictures" { "%PDF-" } else { "GIF89a" }
+  for known in known_types() {
+    for extension in known.extensions {
+      expect download_of(policy, "a.{extension}", harmless).status()
+        == if known.category == category { :refused } else { :passing }
+    }
+  }
+}
+
+test "a ZIP file's entry is found anywhere in its first 64 KiB of names and data" {
+  (entry, description, category) = each(
+    ("word/document.xml", "a Word document", "documents"),
+    ("xl/workbook.xml", "an Excel workbook", "documents"),
+    ("ppt/presentation.xml", "a PowerPoint presentation", "documents"),
+    ("META-INF/MANIFEST.MF", "a Java program", "programs"),
+    ("AndroidManifest.xml", "an Android app", "programs"),
+    ("vbaProject.bin", "an Office file with macros", "programs"),
+  )
+
+  outcome = if category == "documents" { "The rules allow" } else { "Approval is needed for" }
+  expect words_for("a", file_of(zip_with(entry, 30 + 65536)))
+    == "This file looks like {description}. {outcome} {category}."
+  expect waits_as(file_of(zip_with(entry, each(29, 31 + 65536))), "a ZIP archive", "archives")
+}
+
+test "a ZIP file that's a byte away from being a document is an archive" {
+  for known in known_types().filter(known => known.category == "documents") {
+    for file in known.samples.map(file_of).filter(file => file.starts_with("PK")) {
+      expect waits_as(file[..file.size - 1], "a ZIP archive", "archives")
+    }
+  }
+}
+
+test "a signed Android app isn't taken for a Java program" {
+  file = zip_of(["META-INF/MANIFEST.MF", "AndroidManifest.xml"])
+  expect waits_as(file, "an Android app", "programs")
+}
+
+test "a decision waits for about 32 KiB, or 64 KiB of a ZIP file" {
+  (start, needed) = each(("GIF89a", 32_774), ("PK\u{3}\u{4}", 65_586))
+  var download = Download.new(family(), "a")
+  _ = download.push(file_of([at(0, start), at(needed - 1, "")]))
+  expect download.status() == :checking
+  _ = download.push(".")
+  expect download.status() != :checking
 }
