@@ -81,7 +81,11 @@ type programs "a Linux package" .deb .rpm
 type programs "a Mac program or installer" .dmg .pkg
   signature 70 at 0 cffaedfe
   signature 70 at 0 "xar!"
-  signature 50 at 0 cafebabe and at 4 000000
+  # This counts the processors that it's built for. A Java class has its version there, 45 or more.
+  signature 50 at 0 cafebabe 00000001
+  signature 50 at 0 cafebabe 00000002
+  signature 50 at 0 cafebabe 00000003
+  signature 50 at 0 cafebabe 00000004
 type programs "a Java program" .jar .class
   signature 60 at 0 "PK" 0304 and at 30 within 65536 "META-INF/MANIFEST.MF"
   signature 40 at 0 cafebabe

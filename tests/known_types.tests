@@ -98,7 +98,8 @@ fn archives() -> List<KnownType> {
 fn programs() -> List<KnownType> {
   windows: List<Mark> = [at(0, "MZ"), at(0x3c, hex("08010000")), at(0x108, "PE\0\0")]
   package = starts([text("!<arch>\ndebian-binary"), hex("edabeedb")])
-  mac = starts([hex("cffaedfe"), text("xar!"), hex("cafebabe000000")])
+  universal = [1, 2, 3, 4].map(processors => hex("cafebabe0000000{processors}"))
+  mac = starts([hex("cffaedfe"), text("xar!")] + universal)
   java = [zip_with("META-INF/MANIFEST.MF")] + starts([hex("cafebabe")])
   installer = starts([hex("d0cf11e0a1b11ae1")])
   [

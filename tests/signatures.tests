@@ -180,6 +180,11 @@ test "a ZIP file that's a byte away from being a document is an archive" {
   }
 }
 
+test "a Java class isn't taken for a Mac program, though they begin alike" {
+  expect waits_as(hex("cafebabe00000041001d0a00"), "a Java program", "programs")
+  expect waits_as(hex("cafebabe0000000201000007"), "a Mac program or installer", "programs")
+}
+
 test "a signed Android app isn't taken for a Java program" {
   file = zip_of(["META-INF/MANIFEST.MF", "AndroidManifest.xml"])
   expect waits_as(file, "an Android app", "programs")
