@@ -80,9 +80,10 @@ spec fn can_tell(policy: Policy, file: [u8]) -> Bool {
 // policy, so it can outlive that, and be used on another thread.
 export fn Download.new(policy: Policy, claimed_name: [u8]) -> Download {
   claim result.state is :checking and result.pushed.is_empty() and not result.has_ended
-  claim identical(result.policy, policy) and identical(result.name, Name.new(claimed_name))
+  claim identical(result.policy, policy)
+    and identical(result.name, Name.new(claimed_name, policy.types))
 
-  Download { policy, name: Name.new(claimed_name) }
+  Download { policy, name: Name.new(claimed_name, policy.types) }
 }
 
 export fn Download.status(self) -> Status { @state }

@@ -3,7 +3,8 @@ import ./signature { Sample }
 import ./verdict { judge }
 
 fn words_for(claimed: Str, bytes: [u8], is_whole: Bool = true) -> Text {
-  (policy, name) = (small_policy(), Name.new(claimed))
+  policy = small_policy()
+  name = Name.new(claimed, policy.types)
   explain(judge(policy, name, Sample { bytes, is_whole }), policy, name)
 }
 

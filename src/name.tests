@@ -1,6 +1,6 @@
 fn extension_of(claimed: [u8]) -> Text {
   file_type = FileType { category: "a", description: "b", extensions: ["exe", "tar.gz"] }
-  Name.new(claimed).extension_for(file_type) else "none"
+  Name.new(claimed, [file_type]).extension_for(file_type) else "none"
 }
 
 test extension_of {
@@ -19,3 +19,9 @@ test extension_of {
 }
 
 test "a name needn't be UTF-8" { expect extension_of(concat([[255], ".exe"])) == "exe" }
+
+test "only the end of a long name is kept, and padding can't push its extension out" {
+  file_type = FileType { category: "a", description: "b", extensions: ["exe"] }
+  claimed = "a".repeat(1000) + ".EXE" + each("", ". ".repeat(1000), " ".repeat(1000) + "::$DATA.")
+  expect Name.new(claimed, [file_type]).ending == ".exe"
+}

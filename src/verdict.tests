@@ -1,7 +1,8 @@
 import ./helpers { small_policy }
 
 fn action_on(name: Str, bytes: [u8], is_whole: Bool = true) -> Action {
-  judge(small_policy(), Name.new(name), Sample { bytes, is_whole }).action
+  policy = small_policy()
+  judge(policy, Name.new(name, policy.types), Sample { bytes, is_whole }).action
 }
 
 test "a type's rule applies whatever the file is called" {
@@ -35,7 +36,7 @@ test "a type that can't be ruled out counts against a file, and never for it" {
 test "the likeliest type is the one with the heaviest matching signature" {
   policy = small_policy()
   (file, expected) = each(("PS", "a picture"), ("PSong", "a song"), ("PM\u{3}X", "a picture"))
-  verdict = judge(policy, Name.new("a"), Sample { bytes: file, is_whole: true })
+  verdict = judge(policy, Name.new("a", policy.types), Sample { bytes: file, is_whole: true })
   expect verdict.likeliest is some(finding) and finding.file_type.description == expected
 }
 

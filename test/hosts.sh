@@ -13,3 +13,6 @@ FETCH=dist/fetch python3 -B hosts/c/fetch_test.py
 
 compile api_test
 timeout 120 dist/api_test
+
+compile memory_test
+timeout 120 dist/memory_test

@@ -1,0 +1,90 @@
+// Measures the memory that a download takes, by giving the library an allocator that counts it.
+#include "gate.h"
+
+#include <assert.h>
+#include <stdio.h>
+#include <stdlib.h>
+#include <string.h>
+
+// SMALL is room for a copy of the table, the end of the name and an explanation.
+enum { LIMIT = 1 << 20, CHUNK = 1 << 16, SMALL = 2048 };
+
+static const char table[] =
+    "type pictures \"a picture\" .gif\n"
+    "  signature 70 at 0 \"GIF\"\n"
+    "type programs \"a program\" .exe\n"
+    "  signature 90 at 0 \"GIFMZ\" and at le32(5) \"PE\"\n";
+
+typedef union { size_t size; max_align_t aligned; } Header;
+
+static size_t in_use, peak;
+
+static void *resize(void *block, size_t size) {
+  Header *header = block ? (Header *)block - 1 : NULL;
+  if (header) in_use -= header->size;
+  header = realloc(header, sizeof *header + size);
+  assert(header);
+  header->size = size;
+  in_use += size;
+  if (in_use > peak) peak = in_use;
+  return header + 1;
+}
+
+static void *allocate(size_t size) { return resize(NULL, size); }
+static void *allocate_zeros(size_t size) { return memset(allocate(size), 0, size); }
+
+static void release(void *block) {
+  Header *header = (Header *)block - 1;
+  in_use -= header->size;
+  free(header);
+}
+
+static gate_Bytes text(const char *s) { return (gate_Bytes){(const uint8_t *)s, strlen(s)}; }
+
+// Pushes up to 16 MiB that begin with `start`, and returns the most memory that this took at once.
+static size_t measure(const gate_Policy *policy, const char *name, const char *start, gate_Status expected) {
+  static uint8_t chunk[CHUNK];
+  size_t before = peak = in_use;
+  gate_Download download;
+  gate_Download_new(policy, text(name), &download);
+
+  memcpy(chunk, start, strlen(start));
+  for (int i = 0; i < 256; i++) {
+    gate_U8ListOrRejection released = gate_Download_push(&download, (gate_Bytes){chunk, CHUNK});
+    if (released.kind == gate_U8ListOrRejection_ok) gate_drop_U8List(&released.ok);
+    memset(chunk, 0, CHUNK);
+  }
+
+  assert(gate_Download_status(&download) == expected);
+  assert(expected == gate_Status_paused || in_use - before <= SMALL);
+  gate_drop_Download(&download);
+  assert(in_use == before);
+  return peak - before;
+}
+
+int main(void) {
+  static const gate_Allocator counting = {allocate, allocate_zeros, resize, release};
+  gate_use_allocator(&counting);
+
+  const gate_Rule rules[] = {
+      {.category = {(uint8_t *)"pictures", 8, 0}, .action = gate_Action_allow},
+      {.category = {(uint8_t *)"programs", 8, 0}, .action = gate_Action_block},
+  };
+  gate_PolicyOrBadPolicy made = gate_Policy_new(text(table), (gate_RuleSlice){rules, 2}, LIMIT);
+  assert(made.kind == gate_PolicyOrBadPolicy_ok && in_use > 0);
+
+  assert(measure(&made.ok, "a", "GIF89a", gate_Status_passing) <= CHUNK + SMALL);
+  assert(measure(&made.ok, "a", "unknown", gate_Status_paused) <= CHUNK + SMALL);
+
+  // The list that holds a file's start may have as much room again, since it grows by doubling.
+  assert(measure(&made.ok, "a", "GIFMZ\xff\xff\xff\xff", gate_Status_refused) <= 2 * (LIMIT + CHUNK) + SMALL);
+
+  static char long_name[16 << 20];
+  memset(long_name, 'a', sizeof long_name);
+  strcpy(long_name + sizeof long_name - sizeof ".exe", ".exe");
+  assert(measure(&made.ok, long_name, "GIF89a", gate_Status_refused) <= CHUNK + SMALL);
+
+  gate_drop_Policy(&made.ok);
+  assert(in_use == 0);
+  puts("The memory tests passed.");
+}
