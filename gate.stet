@@ -4,7 +4,7 @@
 must not panic
 
 import ./src/explanation { explain }
-import ./src/name { Name }
+import ./src/name { Name, is_named_as }
 import ./src/policy { Policy }
 import ./src/signature { Sample }
 import ./src/verdict { has_type, is_allowed, is_blocked, is_settled, judge, size_needed }
@@ -27,7 +27,9 @@ pub type Download {
   needed: Int = 0,
   has_ended: Bool = false,
   reason: Text = "",
-  // Every byte that was taken, every byte that was returned, and whether the parent has answered.
+  // The name as it was given, every byte that was taken, every byte that was returned, and whether
+  // the parent has answered.
+  claimed_name: ProofOnly<List<u8>>,
   pushed: ProofOnly<List<u8>> = proof_only([]),
   released: ProofOnly<List<u8>> = proof_only([]),
   is_answered: ProofOnly<Bool> = proof_only(false),
@@ -39,12 +41,18 @@ pub type Download {
   claim @held == if @state is :checking | :paused { @pushed } else { [] }
   claim if @state is :checking | :paused { not @is_answered }
   claim @needed <= Int(@policy.look_limit) + 1
+  // **The name.** It suggests just the types whose extension it would be saved with.
+  claim every file_type in @policy.types {
+    @name.suggests(file_type) == is_named_as(@claimed_name, file_type)
+  }
   // **The rules.** The decision is right, however the file goes on.
   claim every file: [u8] {
     if is_start_of(@pushed, @has_ended, file) { obeys(@state, @is_answered, @policy, @name, file) }
   }
   claim every method {
-    identical(@policy, old @policy) and identical(@name, old @name)
+    identical(@policy, old @policy)
+      and identical(@name, old @name)
+      and @claimed_name == old @claimed_name
   }
   claim every method {
     if old @state is :passing | :refused { @state == old @state }
@@ -80,10 +88,10 @@ spec fn can_tell(policy: Policy, file: [u8]) -> Bool {
 // policy, so it can outlive that, and be used on another thread.
 export fn Download.new(policy: Policy, claimed_name: [u8]) -> Download {
   claim result.state is :checking and result.pushed.is_empty() and not result.has_ended
-  claim identical(result.policy, policy)
-    and identical(result.name, Name.new(claimed_name, policy.types))
+  claim identical(result.policy, policy) and result.claimed_name == claimed_name
 
-  Download { policy, name: Name.new(claimed_name, policy.types) }
+  name = Name.new(claimed_name, policy.types)
+  Download { policy, name, claimed_name: proof_only(claimed_name) }
 }
 
 export fn Download.status(self) -> Status { @state }
@@ -201,17 +209,19 @@ fn Download.examine(edit self) -> List<u8> {
   []
 }
 
-// The harms that a parent fears, stated without the name, the weights, the limit or the strictest
-// rule. The file is any that begins with what has been pushed.
+// The harms that a parent fears, stated without the weights, the limit or the strictest rule. The
+// file is any that begins with what has been pushed.
 pub proof fn nothing_unwanted_gets_out(download: Download, file: [u8]) {
   require is_start_of(download.pushed, download.has_ended, file)
 
   spec types = download.policy.types
 
-  // No byte of a blocked type ever gets out, nor of one that needs approval until it's given.
+  // No byte of a blocked type ever gets out, nor of one that needs approval until it's given. That
+  // goes for a type that the file has, and for one that the computer would open it as.
   claim every file_type in types {
     every rule in download.policy.rules {
-      if has_type(file, file_type) and rule.category == file_type.category.bytes {
+      if (has_type(file, file_type) or is_named_as(download.claimed_name, file_type))
+          and rule.category == file_type.category.bytes {
         match rule.action {
           :block => download.released.is_empty()
           :ask => download.released.is_empty() or download.is_answered

@@ -25,3 +25,19 @@ test "only the end of a long name is kept, and padding can't push its extension 
   claimed = "a".repeat(1000) + ".EXE" + each("", ". ".repeat(1000), " ".repeat(1000) + "::$DATA.")
   expect Name.new(claimed, [file_type]).ending == ".exe"
 }
+
+type Padding = dot | space
+
+fn padded(text: Str, padding: [Padding]) -> Text {
+  text + padding.map(piece => if piece is :dot { "." } else { " " }).join("")
+}
+
+test "no stem, case or dropped ending hides an extension" (
+  stem: List<u8>,
+  before: List<Padding>,
+  after: List<Padding>,
+  hidden: List<u8>,
+) {
+  ending = padded(padded(each(".exe", ".eXE"), before) + each("", "::$DATA", "::$data"), after)
+  expect extension_of(concat([stem.filter(byte => byte != 0), ending, [0], hidden])) == "exe"
+}
