@@ -52,6 +52,21 @@ spec fn Check.is_met_by(self, file: [u8]) -> Bool {
   is_found != @is_negated
 }
 
+// A signature is open until the file has ended, or the sample has all that its checks look at, or
+// all that one failing check does.
+pub spec fn Signature.is_open(self, sample: Sample) -> Bool {
+  not sample.is_whole
+    and any check in @checks { not check.is_within(sample.bytes) }
+    and every check in @checks {
+      if check.is_within(sample.bytes) { check.is_met_by(sample.bytes) }
+    }
+}
+
+spec fn Check.is_within(self, bytes: [u8]) -> Bool {
+  target(@offset.start, @offset.hops, bytes) is some(start)
+    and start + @slack + @pattern.size <= bytes.size
+}
+
 spec fn target(start: Int, hops: [Hop], file: [u8]) -> Int? {
   hop = hops.first() else return start
   if start < 0 or start + hop.format.width > file.size { return none }
@@ -114,6 +129,7 @@ fn Check.answer(self, is_found: Bool) -> Answer {
 }
 
 fn Check.test(self, sample: Sample) -> Answer {
+  claim (result is :needs(_)) == not (sample.is_whole or @is_within(sample.bytes))
   claim if result is :needs(size) { not sample.is_whole and size > sample.bytes.size }
   claim every file: [u8] {
     if sample.is_of(file) and result is :yes | :no { (result is :yes) == @is_met_by(file) }
@@ -134,6 +150,7 @@ fn Check.test(self, sample: Sample) -> Answer {
 
 // One failed check is enough for a `no`, even if the others can't be answered yet.
 pub fn Signature.test(self, sample: Sample) -> Answer {
+  claim (result is :needs(_)) == @is_open(sample)
   claim if result is :needs(size) { not sample.is_whole and size > sample.bytes.size }
   claim every file: [u8] {
     if sample.is_of(file) and result is :yes | :no { (result is :yes) == @matches(file) }

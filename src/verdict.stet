@@ -54,7 +54,7 @@ pub spec fn is_settled(policy: Policy, sample: Sample) -> Bool {
 }
 
 spec fn is_answered(file_type: FileType, sample: Sample) -> Bool {
-  every signature in file_type.signatures { signature.test(sample) is not :needs(_) }
+  every signature in file_type.signatures { not signature.is_open(sample) }
 }
 
 // Returns how long the sample has to be before any open signature can be answered, or none if they
