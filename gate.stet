@@ -5,9 +5,11 @@ must not panic
 
 import ./src/explanation { explain }
 import ./src/name { Name, is_named_as }
-import ./src/policy { Policy }
+import ./src/policy { Action, Policy }
 import ./src/signature { Sample }
-import ./src/verdict { has_type, is_allowed, is_blocked, is_settled, judge, size_needed }
+import ./src/verdict {
+  has_type, is_allowed, is_blocked, is_settled, judge, ruling, ruling_is_final, size_needed,
+}
 
 // A download is `checking` until it's decided. It's then `passing` or `refused` for good, or
 // `paused` until the parent answers.
@@ -49,6 +51,13 @@ pub type Download {
   claim every file: [u8] {
     if is_start_of(@pushed, @has_ended, file) { obeys(@state, @is_answered, @policy, @name, file) }
   }
+  // **However it's split.** The decision depends on the file, and not on the chunks that it came
+  // in.
+  claim every file: [u8] {
+    if is_start_of(@pushed, @has_ended, file) and @state is not :checking {
+      decision(@state, @is_answered) == ruling(@policy, @name, visible_part(@policy, file))
+    }
+  }
   claim every method {
     identical(@policy, old @policy)
       and identical(@name, old @name)
@@ -82,6 +91,16 @@ spec fn obeys(state: Status, is_answered: Bool, policy: Policy, name: Name, file
 spec fn can_tell(policy: Policy, file: [u8]) -> Bool {
   file.size <= policy.look_limit
     or is_settled(policy, Sample { bytes: file[..policy.look_limit], is_whole: false })
+}
+
+// What the gate decided, before any answer from the parent.
+spec fn decision(state: Status, is_answered: Bool) -> Action {
+  if is_answered or state is :paused { :ask } else if state is :passing { :allow } else { :block }
+}
+
+spec fn visible_part(policy: Policy, file: [u8]) -> Sample {
+  if file.size <= policy.look_limit { return Sample { bytes: file, is_whole: true } }
+  Sample { bytes: file[..policy.look_limit], is_whole: false }
 }
 
 // Starts a download, with the name that the file would be saved under. It keeps its own copy of the
@@ -192,6 +211,16 @@ fn Download.examine(edit self) -> List<u8> {
   }
 
   verdict = judge(@policy, @name, sample)
+  prove every file: [u8] {
+    if is_start_of(@pushed, @has_ended, file) {
+      verdict.action == ruling(@policy, @name, visible_part(@policy, file))
+    }
+  } by {
+    if @held.size <= limit {
+      ruling_is_final(@policy, @name, sample, visible_part(@policy, file))
+    }
+  }
+
   @reason = explain(verdict, @policy, @name)
   match verdict.action {
     :allow => {
@@ -235,4 +264,15 @@ pub proof fn nothing_unwanted_gets_out(download: Download, file: [u8]) {
   claim download.released.is_empty()
     or download.is_answered
     or any file_type in types { has_type(file, file_type) }
+}
+
+// Two downloads of one file get the same decision, whatever chunks each was pushed in, and however
+// much of the file each had when it was decided.
+pub proof fn splitting_changes_nothing(a: Download, b: Download, file: [u8]) {
+  require identical(a.policy, b.policy), a.claimed_name == b.claimed_name
+  require is_start_of(a.pushed, a.has_ended, file), is_start_of(b.pushed, b.has_ended, file)
+  require a.state is not :checking, b.state is not :checking
+
+  claim a.is_answered or b.is_answered or a.state == b.state
+  claim (a.is_answered or a.state is :paused) == (b.is_answered or b.state is :paused)
 }

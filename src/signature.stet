@@ -168,6 +168,30 @@ pub fn Signature.test(self, sample: Sample) -> Answer {
   answer
 }
 
+// What a sample has settled stays settled, and the same, in any longer sample of the file.
+pub proof fn stays_settled(signature: Signature, sample: Sample, longer: Sample) {
+  require sample.is_of(longer.bytes), if sample.is_whole { longer.is_whole }
+  require not signature.is_open(sample)
+
+  claim not signature.is_open(longer)
+  claim signature.matches(longer.bytes) == signature.matches(sample.bytes)
+
+  prove every check in signature.checks {
+    if check.is_within(sample.bytes) {
+      check.is_within(longer.bytes)
+        and check.is_met_by(longer.bytes) == check.is_met_by(sample.bytes)
+    }
+  } by {
+    same_target(check.offset.start, check.offset.hops, sample.bytes, longer.bytes)
+  }
+}
+
+proof fn same_target(start: Int, hops: [Hop], bytes: [u8], longer: [u8]) {
+  require bytes.is_prefix_of(longer)
+
+  claim if target(start, hops, bytes) is some(at) { target(start, hops, longer) == some(at) }
+}
+
 // Returns how much of a file the signature may read at offsets that don't come from the file.
 pub fn Signature.fixed_reach(self) -> Int {
   var reach = 0

@@ -5,7 +5,7 @@ must not panic
 import ./catalog { FileType }
 import ./name { Name }
 import ./policy { Action, Policy }
-import ./signature { Sample }
+import ./signature { Sample, stays_settled }
 
 // Why a type's rule applies to a file. A type is `possible` if one of its signatures needs more of
 // the file than the sample has.
@@ -49,6 +49,33 @@ pub spec fn is_fair(action: Action, policy: Policy, name: Name, file: [u8]) -> B
     and (if is_allowed(policy, name, file) { action is :allow })
 }
 
+// What the rules say about a sample, even one that leaves some signatures open. An open signature
+// counts against the file, and never for it.
+pub spec fn ruling(policy: Policy, name: Name, sample: Sample) -> Action {
+  if any file_type in policy.types {
+    may_have(file_type, name, sample) and policy.action_for(file_type) is :block
+  } {
+    return :block
+  }
+
+  is_known = any file_type in policy.types { surely_has(file_type, sample) }
+  is_harmless = every file_type in policy.types {
+    if may_have(file_type, name, sample) { policy.action_for(file_type) is :allow }
+  }
+
+  if is_known and is_harmless { :allow } else { :ask }
+}
+
+spec fn surely_has(file_type: FileType, sample: Sample) -> Bool {
+  any signature in file_type.signatures {
+    not signature.is_open(sample) and signature.matches(sample.bytes)
+  }
+}
+
+spec fn may_have(file_type: FileType, name: Name, sample: Sample) -> Bool {
+  surely_has(file_type, sample) or not is_answered(file_type, sample) or name.suggests(file_type)
+}
+
 pub spec fn is_settled(policy: Policy, sample: Sample) -> Bool {
   every file_type in policy.types { is_answered(file_type, sample) }
 }
@@ -75,6 +102,7 @@ pub fn size_needed(policy: Policy, sample: Sample) -> Int? {
 
 // Applies the strictest rule of all the types that the file has, may have or is named as.
 pub fn judge(policy: Policy, name: Name, sample: Sample) -> Verdict {
+  claim result.action == ruling(policy, name, sample)
   claim every file: [u8] {
     if sample.is_of(file) { is_safe(result.action, policy, name, file) }
   }
@@ -88,6 +116,20 @@ pub fn judge(policy: Policy, name: Name, sample: Sample) -> Verdict {
   var likeliest: Finding? = none, strictest: Finding? = none
   for index, file_type in policy.types {
     invariant if likeliest is not none { strictest is not none }
+    invariant (likeliest is not none)
+      == any seen in policy.types[..index] { surely_has(seen, sample) }
+    invariant every seen in policy.types[..index] {
+      if may_have(seen, name, sample) {
+        strictest is some(cause) and policy.action_for(seen).strictness <= cause.action.strictness
+      }
+    }
+
+    invariant if strictest is some(cause) {
+      any seen in policy.types {
+        may_have(seen, name, sample) and policy.action_for(seen) == cause.action
+      }
+    }
+
     invariant every file: [u8] {
       if sample.is_of(file) and likeliest is not none {
         any seen in policy.types { has_type(file, seen) }
@@ -116,6 +158,26 @@ pub fn judge(policy: Policy, name: Name, sample: Sample) -> Verdict {
   Verdict { action: :ask, likeliest: none, cause: none }
 }
 
+// Once every signature is answered, more of the file can't change the ruling.
+pub proof fn ruling_is_final(policy: Policy, name: Name, sample: Sample, longer: Sample) {
+  require sample.is_of(longer.bytes), if sample.is_whole { longer.is_whole }
+  require is_settled(policy, sample)
+
+  claim is_settled(policy, longer) and ruling(policy, name, longer) == ruling(policy, name, sample)
+
+  prove every file_type in policy.types {
+    is_answered(file_type, longer)
+      and surely_has(file_type, longer) == surely_has(file_type, sample)
+  } by {
+    prove every signature in file_type.signatures {
+      not signature.is_open(longer)
+        and signature.matches(longer.bytes) == signature.matches(sample.bytes)
+    } by {
+      stays_settled(signature, sample, longer)
+    }
+  }
+}
+
 spec fn describes(evidence: Evidence?, file_type: FileType, name: Name, file: [u8]) -> Bool {
   match evidence {
     some(:matched(_)) => has_type(file, file_type)
@@ -127,6 +189,8 @@ spec fn describes(evidence: Evidence?, file_type: FileType, name: Name, file: [u
 
 // Returns the strongest evidence that the file has this type.
 fn evidence_for(file_type: FileType, name: Name, sample: Sample) -> Evidence? {
+  claim (result is not none) == may_have(file_type, name, sample)
+  claim (result is some(:matched(_))) == surely_has(file_type, sample)
   claim if result is some(:possible) { not is_answered(file_type, sample) }
   claim every file: [u8] {
     if sample.is_of(file) { describes(result, file_type, name, file) }
