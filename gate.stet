@@ -43,6 +43,11 @@ pub type Download {
   claim @held == if @state is :checking | :paused { @pushed } else { [] }
   claim if @state is :checking | :paused { not @is_answered }
   claim @needed <= Int(@policy.look_limit) + 1
+  claim every longer: [u8] {
+    if @state is :checking and is_start_of(@pushed, false, longer) and longer.size < @needed {
+      not is_enough(@policy, longer)
+    }
+  }
   // **The name.** It suggests just the types whose extension it would be saved with.
   claim every file_type in @policy.types {
     @name.suggests(file_type) == is_named_as(@claimed_name, file_type)
@@ -93,6 +98,11 @@ spec fn can_tell(policy: Policy, file: [u8]) -> Bool {
     or is_settled(policy, Sample { bytes: file[..policy.look_limit], is_whole: false })
 }
 
+// Whether this start of a file calls for a decision, even if more is to come.
+spec fn is_enough(policy: Policy, start: [u8]) -> Bool {
+  start.size > policy.look_limit or is_settled(policy, Sample { bytes: start, is_whole: false })
+}
+
 // What the gate decided, before any answer from the parent.
 spec fn decision(state: Status, is_answered: Bool) -> Action {
   if is_answered or state is :paused { :ask } else if state is :passing { :allow } else { :block }
@@ -132,6 +142,11 @@ export fn Download.push(edit self, chunk: [u8]) -> List<u8> fails Rejection {
 
   // **Bounded.** It's decided by the chunk that takes it past the limit.
   claim if succeeds and @state is :checking { @held.size <= @policy.look_limit }
+
+  // **Prompt.** It's decided as soon as every signature is answered, or the limit is passed.
+  claim if succeeds and old @state is :checking {
+    (@state is :checking) == not is_enough(@policy, @pushed)
+  }
 
   if @has_ended { fail :has_ended }
   match @state {
@@ -199,6 +214,7 @@ fn Download.examine(edit self) -> List<u8> {
   claim @pushed == old @pushed and @has_ended == old @has_ended and not @is_answered
   claim @released == result
   claim if @state is :checking { not @has_ended and @held.size <= @policy.look_limit }
+  claim (@state is :checking) == not (@has_ended or is_enough(@policy, @pushed))
 
   // Bytes past the limit are ignored even if they're here, or the size of a chunk could change the
   // decision.

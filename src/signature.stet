@@ -103,6 +103,14 @@ fn Format.read(self, bytes: [u8], at: Size) -> u32? {
 // Follows the hops. If a stored number is cut off, the result says where that number ends.
 fn Offset.locate(self, bytes: [u8]) -> Position {
   claim if result is :cut_off(end) { end > bytes.size and target(@start, @hops, bytes) is none }
+  claim if result is :cut_off(end) {
+    every file: [u8] {
+      if Sample { bytes, is_whole: false }.is_of(file) and file.size < end {
+        target(@start, @hops, file) is none
+      }
+    }
+  }
+
   claim if result is :at(at) {
     every file: [u8] {
       if Sample { bytes, is_whole: false }.is_of(file) { target(@start, @hops, file) == some(at) }
@@ -130,6 +138,12 @@ fn Check.answer(self, is_found: Bool) -> Answer {
 
 fn Check.test(self, sample: Sample) -> Answer {
   claim (result is :needs(_)) == not (sample.is_whole or @is_within(sample.bytes))
+  claim every longer: [u8] {
+    if sample.is_of(longer) and result is :needs(size) and longer.size < size {
+      not @is_within(longer)
+    }
+  }
+
   claim if result is :needs(size) { not sample.is_whole and size > sample.bytes.size }
   claim every file: [u8] {
     if sample.is_of(file) and result is :yes | :no { (result is :yes) == @is_met_by(file) }
@@ -151,13 +165,33 @@ fn Check.test(self, sample: Sample) -> Answer {
 // One failed check is enough for a `no`, even if the others can't be answered yet.
 pub fn Signature.test(self, sample: Sample) -> Answer {
   claim (result is :needs(_)) == @is_open(sample)
+  claim every longer: [u8] {
+    if sample.is_of(longer) and result is :needs(size) and longer.size < size {
+      @is_open(Sample { bytes: longer, is_whole: false })
+    }
+  }
+
   claim if result is :needs(size) { not sample.is_whole and size > sample.bytes.size }
   claim every file: [u8] {
     if sample.is_of(file) and result is :yes | :no { (result is :yes) == @matches(file) }
   }
 
   var answer = Answer.yes
-  for check in @checks {
+  for index, check in @checks {
+    invariant every longer: [u8] {
+      every seen in @checks[..index] {
+        if sample.is_of(longer) and not (answer is :needs(size) and longer.size >= size) {
+          seen.is_met_by(longer) or not seen.is_within(longer)
+        }
+      }
+    }
+
+    invariant every longer: [u8] {
+      if sample.is_of(longer) and answer is :needs(size) and longer.size < size {
+        any seen in @checks { not seen.is_within(longer) }
+      }
+    }
+
     match check.test(sample) {
       :yes => {}
       :no => return :no

@@ -89,6 +89,11 @@ spec fn is_answered(file_type: FileType, sample: Sample) -> Bool {
 pub fn size_needed(policy: Policy, sample: Sample) -> Int? {
   claim (result is none) == is_settled(policy, sample)
   claim if result is some(size) { not sample.is_whole and size > sample.bytes.size }
+  claim every longer: [u8] {
+    if sample.is_of(longer) and result is some(size) and longer.size < size {
+      not is_settled(policy, Sample { bytes: longer, is_whole: false })
+    }
+  }
 
   var needed: Int? = none
   for file_type in policy.types {
