@@ -55,5 +55,7 @@ For any table once it's been read, any rules, any name, and any way of splitting
 - A download that's still checking holds no more than the look limit, and a paused one takes nothing more.
 - No call panics. The process can still be ended by a lack of memory, or by C breaking the header's rules, as with an action that isn't one of the three.
 
+out/gate.h lists the claims too, and calls three that begin with `every method` or `every pub method` "not proved". Stet says that of any such claim, since a function in gate.stet that isn't a method could go around it. These three are proved for `push`, `finish`, `approve` and `deny`, which are the only calls that change a download. That a refusal is final also follows from those calls' own claims, which the header lists as proved. A header from `stet build`, which runs no proofs, calls every claim "not proved".
+
 ## What's only tested
 Reading the table's text, finding a name's extension, the choice of the likeliest type, the explanations, signatures.txt and the C caller are only tested. So is the rule that chunk sizes change neither the explanation, nor the decision about a file that can't be settled within the look limit. The tests compare the gate with a plain model on generated files, and test/hosts.sh runs it from C, on several threads and on files that other programs wrote.

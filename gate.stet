@@ -63,14 +63,18 @@ pub type Download {
       decision(@state, @is_answered) == ruling(@policy, @name, visible_part(@policy, file))
     }
   }
+  // Proved for each call, though the header lists any `every method` claim as not proved. README.md
+  // says why.
   claim every method {
     identical(@policy, old @policy)
       and identical(@name, old @name)
       and @claimed_name == old @claimed_name
   }
+  // **Final.** Proved for each call. See also the claims on `push`, `finish`, `approve` and `deny`.
   claim every method {
     if old @state is :passing | :refused { @state == old @state }
   }
+  // Proved for each call. Only `approve` and `deny` count as the parent's answer.
   claim every pub method except [approve, deny] { @is_answered == old @is_answered }
 
 spec fn is_start_of(pushed: [u8], has_ended: Bool, file: [u8]) -> Bool {
@@ -123,7 +127,11 @@ export fn Download.new(policy: Policy, claimed_name: [u8]) -> Download {
   Download { policy, name, claimed_name: proof_only(claimed_name) }
 }
 
-export fn Download.status(self) -> Status { @state }
+export fn Download.status(self) -> Status {
+  claim result == @state
+
+  @state
+}
 
 // Says what the file is and which rule applies, in words for the parent. It's empty while the
 // download is `checking`.
@@ -139,6 +147,9 @@ export fn Download.push(edit self, chunk: [u8]) -> List<u8> fails Rejection {
   }
 
   claim @has_ended == old @has_ended
+
+  // **Final.** More bytes never change a decision.
+  claim if old @state is not :checking { @state == old @state }
 
   // **Bounded.** It's decided by the chunk that takes it past the limit.
   claim if succeeds and @state is :checking { @held.size <= @policy.look_limit }
@@ -174,7 +185,10 @@ export fn Download.finish(edit self) -> List<u8> fails Rejection {
     @state is not :checking and @released == old @released + result
   }
 
-  claim @pushed == old @pushed
+  claim @pushed == old @pushed and @has_ended
+
+  // **Final.** The end of the file never changes a decision, or answers for the parent.
+  claim if old @state is not :checking { @state == old @state }
 
   if @has_ended { fail :has_ended }
   @has_ended = true
