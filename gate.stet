@@ -42,6 +42,8 @@ pub type Download {
   claim if @state is :passing { @released == @pushed }
   claim @held == if @state is :checking | :paused { @pushed } else { [] }
   claim if @state is :checking | :paused { not @is_answered }
+  // **Bounded.** The chunk that takes it past the limit also decides it.
+  claim if @state is :checking { @held.size <= @policy.look_limit }
   claim @needed <= Int(@policy.look_limit) + 1
   claim every longer: [u8] {
     if @state is :checking and is_start_of(@pushed, false, longer) and longer.size < @needed {
@@ -151,8 +153,8 @@ export fn Download.push(edit self, chunk: [u8]) -> List<u8> fails Rejection {
   // **Final.** More bytes never change a decision.
   claim if old @state is not :checking { @state == old @state }
 
-  // **Bounded.** It's decided by the chunk that takes it past the limit.
-  claim if succeeds and @state is :checking { @held.size <= @policy.look_limit }
+  // **Bounded.** It never holds more than the limit, plus one chunk.
+  claim if succeeds { @held.size <= @policy.look_limit + chunk.size }
 
   // **Prompt.** It's decided as soon as every signature is answered, or the limit is passed.
   claim if succeeds and old @state is :checking {
@@ -168,11 +170,7 @@ export fn Download.push(edit self, chunk: [u8]) -> List<u8> fails Rejection {
       @released = proof_only(@released + chunk)
       copy chunk
     }
-    :checking => {
-      @pushed = proof_only(@pushed + chunk)
-      @held.extend(chunk)
-      if @held.size >= @needed { @examine() } else { [] }
-    }
+    :checking => @examine(chunk)
   }
 }
 
@@ -192,7 +190,7 @@ export fn Download.finish(edit self) -> List<u8> fails Rejection {
 
   if @has_ended { fail :has_ended }
   @has_ended = true
-  if @state is :checking { @examine() } else { [] }
+  if @state is :checking { @examine([]) } else { [] }
 }
 
 // Lets a paused download go on, and returns the bytes that were held.
@@ -221,14 +219,17 @@ export fn Download.deny(edit self) fails Rejection {
   @held = []
 }
 
-// Decides, if enough has arrived, and returns what that releases.
-fn Download.examine(edit self) -> List<u8> {
+// Holds a chunk, decides if enough has arrived, and returns what that releases.
+fn Download.examine(edit self, chunk: [u8]) -> List<u8> {
   proved require @state is :checking
 
-  claim @pushed == old @pushed and @has_ended == old @has_ended and not @is_answered
+  claim @pushed == old @pushed + chunk and @has_ended == old @has_ended and not @is_answered
   claim @released == result
-  claim if @state is :checking { not @has_ended and @held.size <= @policy.look_limit }
   claim (@state is :checking) == not (@has_ended or is_enough(@policy, @pushed))
+
+  @pushed = proof_only(@pushed + chunk)
+  @held.extend(chunk)
+  if @held.size < @needed and not @has_ended { return [] }
 
   // Bytes past the limit are ignored even if they're here, or the size of a chunk could change the
   // decision.
