@@ -50,6 +50,8 @@ pub type Download {
       not is_enough(@policy, longer)
     }
   }
+  // Every decision comes with an explanation.
+  claim @reason.is_empty() == (@state is :checking)
   // **The name.** It suggests just the types whose extension it would be saved with.
   claim every file_type in @policy.types {
     @name.suggests(file_type) == is_named_as(@claimed_name, file_type)
@@ -137,7 +139,11 @@ export fn Download.status(self) -> Status {
 
 // Says what the file is and which rule applies, in words for the parent. It's empty while the
 // download is `checking`.
-export fn Download.explanation(self) -> Str { @reason }
+export fn Download.explanation(self) -> Str {
+  claim result.is_empty() == (@state is :checking)
+
+  @reason
+}
 
 // Takes the file's next bytes, and returns those that may be written now. A paused download takes
 // none, so keep the chunk, and push it again once the parent has approved.
@@ -151,7 +157,7 @@ export fn Download.push(edit self, chunk: [u8]) -> List<u8> fails Rejection {
   claim @has_ended == old @has_ended
 
   // **Final.** More bytes never change a decision.
-  claim if old @state is not :checking { @state == old @state }
+  claim if old @state is not :checking { @state == old @state and @reason == old @reason }
 
   // **Bounded.** It never holds more than the limit, plus one chunk.
   claim if succeeds { @held.size <= @policy.look_limit + chunk.size }
@@ -186,7 +192,7 @@ export fn Download.finish(edit self) -> List<u8> fails Rejection {
   claim @pushed == old @pushed and @has_ended
 
   // **Final.** The end of the file never changes a decision, or answers for the parent.
-  claim if old @state is not :checking { @state == old @state }
+  claim if old @state is not :checking { @state == old @state and @reason == old @reason }
 
   if @has_ended { fail :has_ended }
   @has_ended = true
@@ -198,7 +204,7 @@ export fn Download.approve(edit self) -> List<u8> fails Rejection {
   claim fails == (old @state is not :paused)
   claim if fails { identical(self, old self) }
   claim if succeeds { @state is :passing and @released == old @released + result }
-  claim @pushed == old @pushed and @has_ended == old @has_ended
+  claim @pushed == old @pushed and @has_ended == old @has_ended and @reason == old @reason
 
   if @state is not :paused { fail :is_not_paused }
   @is_answered = proof_only(true)
@@ -211,7 +217,7 @@ export fn Download.approve(edit self) -> List<u8> fails Rejection {
 export fn Download.deny(edit self) fails Rejection {
   claim fails == (old @state is not :paused)
   claim if fails { identical(self, old self) } else { @state is :refused }
-  claim @pushed == old @pushed and @has_ended == old @has_ended
+  claim @pushed == old @pushed and @has_ended == old @has_ended and @reason == old @reason
 
   if @state is not :paused { fail :is_not_paused }
   @is_answered = proof_only(true)

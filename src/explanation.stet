@@ -8,6 +8,8 @@ import ./policy { Policy }
 import ./verdict { Finding, Verdict }
 
 pub fn explain(verdict: Verdict, policy: Policy, name: Name) -> Text {
+  claim not result.is_empty()
+
   var text: Text = match verdict.likeliest {
     some(likeliest) => "This file looks like {likeliest.file_type.description}."
     none => "This file's type wasn't recognized."
