@@ -39,6 +39,14 @@ pub type Policy {
 export fn Policy.new(table_text: [u8], rules: [Rule], look_limit: u32) -> Policy fails BadPolicy {
   claim if succeeds { result.rules == rules and result.look_limit == look_limit }
 
+  // It has the table's types, and is only refused for one of the three reasons.
+  claim if catalog.parse(table_text) returns listed {
+    succeeds == (are_all_known(rules, listed) and all_fit(listed, look_limit))
+      and if succeeds { result.types == listed }
+  }
+
+  claim if catalog.parse(table_text) fails bad { fails :bad_table(bad) }
+
   types = catalog.parse(table_text) catch bad { fail :bad_table(bad) }
 
   // If a misspelled category were ignored, what the parent meant to block wouldn't be.
@@ -54,6 +62,18 @@ export fn Policy.new(table_text: [u8], rules: [Rule], look_limit: u32) -> Policy
 
   if look_limit < needed { fail :limit_too_small(needed) }
   Policy { types, rules, look_limit }
+}
+
+spec fn are_all_known(rules: [Rule], types: [FileType]) -> Bool {
+  every rule in rules {
+    any file_type in types { rule.category == file_type.category.bytes }
+  }
+}
+
+spec fn all_fit(types: [FileType], look_limit: Int) -> Bool {
+  every file_type in types {
+    every signature in file_type.signatures { signature.fits_within(look_limit) }
+  }
 }
 
 fn Rule.covers(self, file_type: FileType) -> Bool { @category == file_type.category.bytes }

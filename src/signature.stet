@@ -226,8 +226,20 @@ proof fn same_target(start: Int, hops: [Hop], bytes: [u8], longer: [u8]) {
   claim if target(start, hops, bytes) is some(at) { target(start, hops, longer) == some(at) }
 }
 
+// Whether each check's bytes, or else the first offset that it reads, end within the limit.
+pub spec fn Signature.fits_within(self, limit: Int) -> Bool {
+  every check in @checks {
+    match check.offset.hops.first() {
+      some(hop) => check.offset.start + hop.format.width <= limit
+      none => check.offset.start + check.slack + check.pattern.size <= limit
+    }
+  }
+}
+
 // Returns how much of a file the signature may read at offsets that don't come from the file.
 pub fn Signature.fixed_reach(self) -> Int {
+  claim every limit: u32 { (result <= limit) == @fits_within(limit) }
+
   var reach = 0
   for check in @checks {
     size: Int = match check.offset.hops.first() {
