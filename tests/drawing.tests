@@ -106,3 +106,48 @@ fn check_words(edit rng: Rng, check: Check) -> List<Text> {
 fn write_number(edit rng: Rng, number: Int) -> Text {
   if rng.below(2) == 0 { "{number}" } else { "0x{number.hex(1)}" }
 }
+
+// Draws a file, and then writes over it what some of the table's checks look for, since few would
+// be met by chance.
+pub fn draw_file(edit rng: Rng, types: [FileType], size: Size, scale: Scale) -> List<u8> {
+  var file = List.filled_by(size, _ => pick(edit rng, scale.bytes))
+  for signature in types.flat_map(file_type => file_type.signatures) {
+    if rng.below(2) == 0 { continue }
+    for check in signature.checks {
+      if not check.is_negated or rng.below(2) == 0 { plant(edit rng, edit file, check) }
+    }
+  }
+
+  file
+}
+
+fn plant(edit rng: Rng, edit file: List<u8>, check: Check) {
+  var at = Int(check.offset.start)
+  for hop in check.offset.hops {
+    number = rng.below(file.size + 1)
+    (low, high) = (u8.wrap(number), u8.wrap(number >> 8))
+    stored: List<u8> = match hop.format {
+      :byte => [low]
+      :le16 => [low, high]
+      :be16 => [high, low]
+      :le32 => [low, high, 0, 0]
+      :be32 => [0, 0, high, low]
+    }
+
+    overwrite(edit file, at, stored)
+    at = number + hop.add
+  }
+
+  // This may be one byte past where the check looks.
+  overwrite(
+    edit file,
+    at + pick(edit rng, [0, Int(check.slack), Int(check.slack) + 1]),
+    check.pattern,
+  )
+}
+
+fn overwrite(edit file: List<u8>, at: Int, bytes: [u8]) {
+  for index, byte in bytes {
+    if at + index < file.size { file[at + index] = byte }
+  }
+}

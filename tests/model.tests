@@ -61,11 +61,15 @@ fn start(rules: Rules, named: Named) -> Download {
   Download.new(Policy.new(small_table, listed, limit), "file.{named.name}")
 }
 
-// Pushes a file in chunks of these sizes and then the rest, and approves if that's asked for.
 fn expect_agreement(rules: Rules, named: Named, file: [u8], sizes: [ChunkSize]) {
-  fresh = start(rules, named)
+  expected = expected_status(rules, named, file)
+  _ = expect_outcome(start(rules, named), file, sizes.map(size => Int(size)), expected)
+}
+
+// Pushes a file in chunks of these sizes and then the rest, and approves if that's asked for.
+pub fn expect_outcome(fresh: Download, file: [u8], sizes: [Int], expected: Status) -> Download {
   var download = copy fresh, written = List<u8>(), at = 0
-  for size in sizes.map(size => Int(size)) + [file.size] {
+  for size in sizes + [file.size] {
     if download.status() is :paused | :refused { break }
     chunk = file[at..].first_items(size)
     at += chunk.size
@@ -79,7 +83,7 @@ fn expect_agreement(rules: Rules, named: Named, file: [u8], sizes: [ChunkSize]) 
   }
 
   if download.status() is :checking { written.append(download.finish()) }
-  expect download.status() == expected_status(rules, named, file)
+  expect download.status() == expected
   if download.status() is not :passing { expect written.is_empty() }
   if download.status() is :paused {
     written.append(download.approve())
@@ -87,6 +91,7 @@ fn expect_agreement(rules: Rules, named: Named, file: [u8], sizes: [ChunkSize]) 
   }
 
   if download.status() is :passing { expect written == file }
+  download
 }
 
 test "the gate agrees with the model" (

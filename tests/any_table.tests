@@ -1,0 +1,142 @@
+// Compares the gate with a plain model on generated tables, which have `not`, nested offsets and
+// every format. The gate gets a table's text, and the model gets what that was written from.
+
+import random { Rng }
+import ../gate { Download, Status }
+import ../src/catalog { FileType }
+import ../src/helpers { rule }
+import ../src/policy { Action, Policy, Rule }
+import ../src/signature { Check, Format, Signature }
+import ./drawing { Scale, draw_file, draw_table, extensions, pick, write_table }
+import ./model { expect_outcome }
+
+type Outcome = met | unmet | too_far
+
+fn number_at(format: Format, seen: [u8], at: Int) -> Int? {
+  width = match format {
+    :byte => 1
+    :le16 | :be16 => 2
+    :le32 | :be32 => 4
+  }
+
+  var digits = copy try seen.slice(at, at + width)
+  if format is :le16 | :le32 { digits.reverse() }
+  var number = 0
+  for digit in digits { number = 256 * number + digit }
+  number
+}
+
+fn check_outcome(check: Check, seen: [u8], has_more: Bool) -> Outcome {
+  (if_found, if_missing) = if check.is_negated {
+    (Outcome.unmet, Outcome.met)
+  } else {
+    (:met, :unmet)
+  }
+
+  var at = Int(check.offset.start)
+  for hop in check.offset.hops {
+    number = number_at(hop.format, seen, at)
+      else return if has_more { :too_far } else { if_missing }
+    at = number + hop.add
+  }
+
+  if has_more and at + check.slack + check.pattern.size > seen.size { return :too_far }
+  for start in at..=at + check.slack {
+    if seen.slice(start, start + check.pattern.size) is some(bytes) and bytes == check.pattern {
+      return if_found
+    }
+  }
+
+  if_missing
+}
+
+fn signature_outcome(signature: Signature, file: [u8], limit: Size) -> Outcome {
+  outcomes =
+    signature.checks.map(check => check_outcome(check, file.first_items(limit), file.size > limit))
+  if outcomes.has(:unmet) { :unmet } else if outcomes.has(:too_far) { :too_far } else { :met }
+}
+
+data Case { types: List<FileType>, rules: List<Rule>, limit: Size, name: Text, file: List<u8> }
+
+// Returns the status once the file is decided, and how the explanation begins.
+fn Case.expected(self) -> (Status, Text) {
+  var actions = List<Action>(), heaviest = -1, words = "This file's type wasn't recognized."
+  for file_type in @types {
+    var counts = file_type.extensions.any(extension => @name.ends_with(".{extension}"))
+    for signature in file_type.signatures {
+      outcome = signature_outcome(signature, @file, @limit)
+      if outcome is not :unmet { counts = true }
+      if outcome is :met and signature.weight > heaviest {
+        heaviest = signature.weight
+        words = "This file looks like {file_type.description}."
+      }
+    }
+
+    if not counts { continue }
+    applied = @rules.filter(listed => listed.category == file_type.category.bytes)
+    if applied.is_empty() {
+      actions.push(:ask)
+    } else {
+      actions.append(applied.map(listed => listed.action))
+    }
+  }
+
+  if heaviest < 0 { actions.push(:ask) }
+  (
+    if actions.has(:block) { :refused } else if actions.has(:ask) { :paused } else { :passing },
+    words,
+  )
+}
+
+fn draw_case(edit rng: Rng) -> Case {
+  scale = Scale { numbers: 12, bytes: [0, 0, 0, 1, 2, 'x'] }
+  types = draw_table(edit rng, scale)
+  rules = List.filled_by(
+    if types.is_empty() { 0 } else { rng.below(7) },
+    _ => rule(pick(edit rng, types).category, pick(edit rng, [
+      Action.allow,
+      :allow,
+      :allow,
+      :allow,
+      :ask,
+      :block,
+    ])),
+  )
+
+  // The larger limit lets a stored offset need its second byte.
+  limit = pick(edit rng, [Size(26), 40, 400])
+  size = pick(edit rng, [rng.below(limit), limit - 1, limit, limit + 1, 2 * limit])
+  name = "file{pick(edit rng, [".", ""])}{pick(edit rng, extensions)}"
+  Case { types, rules, limit, name, file: draw_file(edit rng, types, size, scale) }
+}
+
+test "the gate agrees with the model, whatever the table" (seed: u64) {
+  var rng = random.new(seed)
+  for _ in 0..10 {
+    case = draw_case(edit rng)
+    policy = Policy.new(write_table(edit rng, case.types), case.rules, u32(case.limit))
+    (status, words) = case.expected()
+    largest = pick(edit rng, [2, 5, 100])
+    sizes = List.filled_by(rng.below(40), _ => rng.below(largest))
+    download = expect_outcome(Download.new(policy, case.name), case.file, sizes, status)
+    expect download.explanation().starts_with(words)
+  }
+}
+
+test "the generated cases reach every status, and every outcome of each kind of check" {
+  var rng = random.new(1), statuses = Set<Status>(), reached = Set<(Format, Int, Bool, Outcome)>()
+  for _ in 0..2000 {
+    case = draw_case(edit rng)
+    statuses.add(case.expected().0)
+    for check in case.types
+        .flat_map(file_type => file_type.signatures)
+        .flat_map(signature => signature.checks) {
+      hop = check.offset.hops.last() else continue
+      outcome = check_outcome(check, case.file.first_items(case.limit), case.file.size > case.limit)
+      reached.add((hop.format, check.offset.hops.size, check.is_negated, outcome))
+    }
+  }
+
+  expect statuses.size == 3
+  expect reached.size == Format.all.size * 3 * 2 * Outcome.all.size
+}
