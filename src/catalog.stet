@@ -1,5 +1,7 @@
 // The table of file types, and the reader of its text. README.md describes the format.
 
+part table_format
+
 must not panic
 
 import codec
@@ -21,10 +23,17 @@ type Expected { what: Text }
 
 // What's left of a line.
 type Words { rest: Str }
+  claim @rest.bytes.word_start(0) == 0
 
 pub fn parse(text: [u8]) -> List<FileType> fails BadLine {
+  claim if succeeds { held_by(result) == said_by(text) }
+  claim terminates
+
   var types = List<FileType>()
   for index, line in text.lines() {
+    invariant held_by(types)
+      == text.line_list()[..index].flat_map(earlier => said_on(earlier.trim()))
+
     add_line(edit types, line) catch e {
       fail BadLine { line: index + 1, problem: "expected {e.what}" }
     }
@@ -34,6 +43,8 @@ pub fn parse(text: [u8]) -> List<FileType> fails BadLine {
 }
 
 fn add_line(edit types: List<FileType>, line: [u8]) fails Expected {
+  claim if succeeds { held_by(types) == held_by(old types) + said_on(line.trim()) }
+
   var words = Words { rest: (line.utf8() else fail Expected { what: "UTF-8 text" }).trim() }
   if words.is_done() { return }
   if words.skip("type") {
@@ -42,7 +53,16 @@ fn add_line(edit types: List<FileType>, line: [u8]) fails Expected {
   }
 
   if types.is_empty() { fail Expected { what: "`type`" } }
-  edit signatures = types[types.size - 1].signatures
+  add_checks(edit types[types.size - 1].signatures, edit words)
+  proof last_type_grew(old types, types, said_on(line.trim()))
+}
+
+// Reads a line that begins a signature, or goes on with the last one.
+fn add_checks(edit signatures: List<Signature>, edit words: Words) fails Expected {
+  spec all = (old signatures).flat_map(signature_facts) + said_on(old words.rest.bytes)
+
+  claim if succeeds { signatures.flat_map(signature_facts) == all }
+
   if words.skip("signature") {
     weight = words.number("a weight")
 
@@ -51,26 +71,46 @@ fn add_line(edit types: List<FileType>, line: [u8]) fails Expected {
   }
 
   while not words.is_done() {
+    invariant signatures.flat_map(signature_facts) + said_on(words.rest.bytes) == all
+    decreases words.rest.size
+
     if signatures.is_empty() or not words.skip("and") {
       fail Expected { what: "`type`, `signature`, or `and` after a signature" }
     }
 
+    prove signatures.flat_map(signature_facts) + said_on(words.rest.bytes) == all
+    spec rest = said_on(words.rest.bytes)
     is_negated = words.skip("not")
-    signatures[signatures.size - 1].checks.push(words.check(is_negated))
+    prove rest == negation_facts(is_negated) + said_on(words.rest.bytes)
+    check = words.check(is_negated)
+    spec before = signatures
+    spec added = check
+    prove rest == check_facts(added) + said_on(words.rest.bytes)
+    signatures[signatures.size - 1].checks.push(check)
+    proof last_signature_grew(before, signatures, added)
   }
 }
 
 fn Words.is_done(self) -> Bool { @rest.is_empty() or @rest.starts_with("#") }
 
-fn Words.peek(self) -> Str { @rest.words().first() else "" }
+fn Words.peek(self) -> Str {
+  claim result.bytes == first_word(@rest.bytes)
+
+  @rest.words().first() else ""
+}
 
 fn Words.next(edit self) -> Str {
+  claim result.bytes == first_word(old @rest.bytes) and @rest.bytes == after_word(old @rest.bytes)
+
   word = @peek()
   @rest = @rest.trim_prefix(word).trim_start()
   word
 }
 
 fn Words.skip(edit self, keyword: Str) -> Bool {
+  claim result == (first_word(old @rest.bytes) == keyword.bytes)
+  claim @rest.bytes == if result { after_word(old @rest.bytes) } else { old @rest.bytes }
+
   if @peek() != keyword { return false }
   _ = @next()
   true
@@ -81,16 +121,29 @@ fn Words.number(edit self, what: Str) -> u32 fails Expected {
 }
 
 fn Words.quoted(edit self) -> Str fails Expected {
+  claim if succeeds {
+    result.bytes == quoted_text(old @rest.bytes) and @rest.bytes == after_quote(old @rest.bytes)
+  }
+
   (inside, after) = (@rest.strip_prefix("\"") else fail Expected { what: "a quoted text" }).cut('"')
   @rest = (after else fail Expected { what: "a closing quote" }).trim_start()
   inside
 }
 
 fn Words.file_type(edit self) -> FileType fails Expected {
+  spec after = after_word(old @rest.bytes)
+
+  claim if succeeds {
+    type_facts(result)
+      == [:file_type(first_word(old @rest.bytes), quoted_text(after))] + said_on(after_quote(after))
+  }
+
   category = @next()
   description = @quoted()
   var extensions = List<Text>()
   while not @is_done() {
+    invariant extensions.map(extension_fact) + said_on(@rest.bytes) == said_on(after_quote(after))
+
     extension = @next().strip_prefix(".") else ""
     if extension.is_empty() { fail Expected { what: "an extension, such as .exe" } }
     extensions.push(extension.lower_ascii())
@@ -100,12 +153,21 @@ fn Words.file_type(edit self) -> FileType fails Expected {
 }
 
 fn Words.check(edit self, is_negated: Bool) -> Check fails Expected {
+  claim @rest.size <= old @rest.size
+  claim if succeeds {
+    check_facts(result) + said_on(@rest.bytes)
+      == negation_facts(is_negated) + said_on(old @rest.bytes)
+  }
+
   if not @skip("at") { fail Expected { what: "`at`" } }
   offset = parse_offset(@next()) else fail Expected { what: "an offset, such as 8 or le32(60)+4" }
   slack: u32 = if @skip("within") { @number("a number of bytes") } else { 0 }
 
   var pattern = List<u8>()
   while not @is_done() and @peek() != "and" {
+    invariant offset_facts(offset) + slack_facts(slack) + byte_facts(pattern) + said_on(@rest.bytes)
+      == said_on(old @rest.bytes)
+
     if @rest.starts_with("\"") {
       pattern.extend(@quoted())
     } else {
@@ -120,12 +182,19 @@ fn Words.check(edit self, is_negated: Bool) -> Check fails Expected {
 
 // In `be16(le32(60)+4)+2`, the innermost hop is taken first.
 fn parse_offset(word: Str) -> Offset? {
+  claim if result is some(offset) { offset_facts(offset) == offset_in(word.bytes) }
+
   openings = word.split('(').list()
   closings = (try openings.last()).split(')').list()
   if openings.size != closings.size { return none }
 
   var offset = Offset { start: try parse_number(try closings.first()) }
   for depth in 1..closings.size {
+    invariant offset.start == number_in(closings[0].bytes) and offset.hops.size == depth - 1
+    invariant every index, hop in offset.hops {
+      hop_fact(hop) == hop_in(openings[openings.size - 2 - index].bytes, closings[index + 1].bytes)
+    }
+
     format = try Format.from_name(openings[openings.size - 1 - depth])
     after = closings[depth]
     add: u32 = if after.is_empty() { 0 } else { try parse_number(try after.strip_prefix("+")) }
@@ -136,6 +205,8 @@ fn parse_offset(word: Str) -> Offset? {
 }
 
 fn parse_number(word: Str) -> u32? {
+  claim if result is some(number) { number == number_in(word.bytes) }
+
   if word.strip_prefix("0x") is some(digits) { return u32.of(try digits.parse_digits(16)) }
   u32.of(try word.parse_digits(10))
 }

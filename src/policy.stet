@@ -2,7 +2,7 @@
 
 must not panic
 
-import ./catalog { BadLine, FileType }
+import ./catalog { BadLine, FileType, held_by, said_by }
 
 // What a parent wants done with a file.
 pub table Action | strictness: Int {
@@ -39,24 +39,32 @@ pub type Policy {
 export fn Policy.new(table_text: [u8], rules: [Rule], look_limit: u32) -> Policy fails BadPolicy {
   claim if succeeds { result.rules == rules and result.look_limit == look_limit }
 
-  // It has the table's types, and is only refused for one of the three reasons.
+  // **The table.** Its types hold all that the text says, in the same order, and nothing else.
+  claim if succeeds { held_by(result.types) == said_by(table_text) }
+
+  // A table that can be read is only refused for a rule's category, or for the limit.
   claim if catalog.parse(table_text) returns listed {
     succeeds == (are_all_known(rules, listed) and all_fit(listed, look_limit))
       and if succeeds { result.types == listed }
   }
 
   claim if catalog.parse(table_text) fails bad { fails :bad_table(bad) }
+  claim terminates
 
   types = catalog.parse(table_text) catch bad { fail :bad_table(bad) }
 
   // If a misspelled category were ignored, what the parent meant to block wouldn't be.
   for index, rule in rules {
+    invariant are_all_known(rules[..index], types)
+
     if not types.any(file_type => rule.covers(file_type)) { fail :unknown_category(index) }
   }
 
   // A type whose fixed offset is past the limit could never be ruled out, for any long file.
   var needed = 0
-  for file_type in types {
+  for index, file_type in types {
+    invariant (needed <= look_limit) == all_fit(types[..index], look_limit)
+
     for signature in file_type.signatures { needed = max(needed, signature.fixed_reach()) }
   }
 
