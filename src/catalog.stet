@@ -31,6 +31,7 @@ pub fn parse(text: [u8]) -> List<FileType> fails BadLine {
 
   var types = List<FileType>()
   for index, line in text.lines() {
+    // The types so far hold just what the lines so far say.
     invariant held_by(types)
       == text.line_list()[..index].flat_map(earlier => said_on(earlier.trim()))
 

@@ -120,7 +120,6 @@ pub fn judge(policy: Policy, name: Name, sample: Sample) -> Verdict {
 
   var likeliest: Finding? = none, strictest: Finding? = none
   for index, file_type in policy.types {
-    invariant if likeliest is not none { strictest is not none }
     invariant (likeliest is not none)
       == any seen in policy.types[..index] { surely_has(seen, sample) }
     invariant every seen in policy.types[..index] {
@@ -132,12 +131,6 @@ pub fn judge(policy: Policy, name: Name, sample: Sample) -> Verdict {
     invariant if strictest is some(cause) {
       any seen in policy.types {
         may_have(seen, name, sample) and policy.action_for(seen) == cause.action
-      }
-    }
-
-    invariant every file: [u8] {
-      if sample.is_of(file) and likeliest is not none {
-        any seen in policy.types { has_type(file, seen) }
       }
     }
 
