@@ -63,6 +63,16 @@ test problem_with {
   `signatrue 1 at 0 "x"`          => "2: expected `type`, `signature`, or `and` after a signature"
 }
 
+test "a number too large for 32 bits is refused" {
+  expect parse_number(each("4294967295", "0xffffffff")) == some(0xffff_ffff)
+  expect parse_number(each("4294967296", "0x100000000")) is none
+}
+
+test "a check on a line of its own needs its `and`" {
+  expect problem_with("signature 1 at 0 00\n{each("at", "not at")} 1 00")
+    == "3: expected `type`, `signature`, or `and` after a signature"
+}
+
 test "a table is text, and begins with a type" {
   expect parse(`signature 1 at 0 "x"`) fails BadLine { line: 1, problem: "expected `type`" }
   expect parse([10, 255]) fails BadLine { line: 2, problem: "expected UTF-8 text" }

@@ -34,6 +34,12 @@ test "a stricter type is named after the likeliest one" {
       + " The rules block programs."
 }
 
+test "a type that can't be ruled out is a better reason than the name" {
+  expect words_for("a.run", "PM~.....", is_whole: false)
+    == "This file looks like a picture. It may be a program, but the part that would tell is too"
+      + " far in to check. The rules block programs."
+}
+
 test "a misleading name is pointed out" {
   disguise = "Its name ends in .pic, as if it were a picture."
   expect words_for("a.pic", "$")
