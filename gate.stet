@@ -44,6 +44,7 @@ pub type Download {
   claim if @state is :checking | :paused { not @is_answered }
   // **Bounded.** The chunk that takes it past the limit also decides it.
   claim if @state is :checking { @held.size <= @policy.look_limit }
+  claim @name.is_short(@policy.types)
   claim @needed <= Int(@policy.look_limit) + 1
   claim every longer: [u8] {
     if @state is :checking and is_start_of(@pushed, false, longer) and longer.size < @needed {
@@ -140,7 +141,7 @@ export fn Download.status(self) -> Status {
 // Says what the file is and which rule applies, in words for the parent. It's empty while the
 // download is `checking`.
 export fn Download.explanation(self) -> Str {
-  claim result.is_empty() == (@state is :checking)
+  claim result == @reason and result.is_empty() == (@state is :checking)
 
   @reason
 }

@@ -24,6 +24,13 @@ spec fn unpadded(name: [u8]) -> [u8] {
   if name.last() is some('.' | ' ') { unpadded(name[..name.size - 1]) } else { name }
 }
 
+// Whether it's no longer than one of these types' extensions and a dot.
+pub spec fn Name.is_short(self, types: [FileType]) -> Bool {
+  @ending.size <= 1 or any file_type in types {
+    any extension in file_type.extensions { @ending.size <= extension.size + 1 }
+  }
+}
+
 const dropped_by_windows = ascii_set(". ")
 const data_stream = "::$data"
 
@@ -34,9 +41,7 @@ pub fn Name.new(claimed: [u8], types: [FileType]) -> Name {
     result.suggests(file_type) == is_named_as(claimed, file_type)
   }
 
-  claim result.ending.size <= 1 or any file_type in types {
-    any extension in file_type.extensions { result.ending.size <= extension.size + 1 }
-  }
+  claim result.is_short(types)
 
   Name { ending: as_saved(claimed).last_items(longest_extension(types) + 1).lower_ascii() }
 }
