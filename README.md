@@ -46,16 +46,29 @@ type archives "a ZIP archive" .zip
 The gate is only as good as its table, and it sees only the start of a file. It doesn't unpack anything, so it won't find a program that's appended to a picture, or packed in a ZIP file that has a Word document's entries.
 
 ## What's proved
-For any table once it's been read, any rules, any name, and any way of splitting a file into chunks:
-- No byte is released unless the download is passing, and a refusal is final.
+For any table, any rules, any name, and any way of splitting a file into chunks:
+- A policy's types are just what its table's text says, with nothing lost, added or moved. A table that can be read is only refused for a rule's unknown category, or for too small a look limit.
+- No byte is released unless the download is passing, and a refusal is final. A paused download stays paused until the parent answers.
 - What a passing download has released is exactly what was pushed.
-- No byte of a file that matches a blocked type is released, whatever its name, its other matches, the look limit or the parent's answer.
-- A file passes without the parent only if it matches some type, and all the types that it matches are allowed.
-- If every signature can be answered within the look limit, a file that the rules allow is never paused or refused, and the gate only refuses a file that the rules block. A finished download has always been decided or paused.
-- A download that's still checking holds no more than the look limit, and a paused one takes nothing more.
-- No call panics. The process can still be ended by a lack of memory, or by C breaking the header's rules, as with an action that isn't one of the three.
+- No byte of a file that matches a blocked type is released, whatever its name, its other matches, the look limit or the parent's answer. The same goes for a file whose name has a blocked type's extension.
+- A file passes without the parent only if it matches some type, and all the types that it matches or is named as are allowed.
+- If every signature can be answered within the look limit, a file that the rules allow is never paused or refused, and the gate only refuses a file that the rules block. If one can't, its type counts against the file, and never for it.
+- How a file is split never changes the decision, even for a file that can't be settled within the look limit.
+- A download is decided or paused by the first push after which every signature is answered or the look limit is passed, or else by `finish`. It then has an explanation, which never changes.
+- A download holds no more of a file than the look limit while it's checking, and that plus one chunk while it's paused, when it takes nothing more. Of a name, it keeps no more than the table's longest extension and a dot.
+- No call panics, and reading a table always ends.
+
+### Where the proofs stop
+- They take some definitions as given: what a table's text means (src/table_format.stet), when a signature matches or can be answered (src/signature.stet), and which extension a name is saved with (src/name.stet). Those are written apart from the code that they check, and tests try them on examples. Nothing here can show that a computer treats names that way.
+- The bound counts the file's bytes. The list that holds them may take twice that much memory, and each download has its own copy of the policy.
+- They're about the Stet source, and not the compiler or the C side. What C passes in is checked at run time, and a bad value, such as an action that isn't one of the three, ends the process. So does a lack of memory. Nothing checks C's other duties in the header.
 
 out/gate.h lists the claims too, and calls three that begin with `every method` or `every pub method` "not proved". Stet says that of any such claim, since a function in gate.stet that isn't a method could go around it. These three are proved for `push`, `finish`, `approve` and `deny`, which are the only calls that change a download. That a refusal is final also follows from those calls' own claims, which the header lists as proved. A header from `stet build`, which runs no proofs, calls every claim "not proved".
 
 ## What's only tested
-Reading the table's text, finding a name's extension, the choice of the likeliest type, the explanations, signatures.txt and the C caller are only tested. So is the rule that chunk sizes change neither the explanation, nor the decision about a file that can't be settled within the look limit. The tests compare the gate with a plain model on generated files, and test/hosts.sh runs it from C, on several threads and on files that other programs wrote.
+- Which texts are refused as tables, and with what message. Generated tables are written out and read back, to show that a good one is accepted.
+- The choice of the likeliest type, and an explanation's words, including that chunk sizes don't change them.
+- signatures.txt. tests/known_types.tests lists each type again, with its category, its extensions and a sample for each signature, so change the two together. That catches a slip in either, but not a format that both have wrong.
+- The C caller, use from several threads, and the memory that a download really takes. test/hosts.sh runs those from C, partly on files that other programs wrote.
+
+The tests also compare the whole gate with a plain model, on generated tables, files and chunk sizes.
