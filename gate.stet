@@ -226,8 +226,9 @@ export fn Download.deny(edit self) fails Rejection {
   @held = []
 }
 
-// Holds a chunk, decides if enough has arrived, and returns what that releases.
-fn Download.examine(edit self, chunk: [u8]) -> List<u8> {
+// Holds a chunk, decides if enough has arrived, and returns what that releases. It's inline because
+// most small chunks get no further than its first test.
+inline fn Download.examine(edit self, chunk: [u8]) -> List<u8> {
   proved require @state is :checking
 
   claim @pushed == old @pushed + chunk and @has_ended == old @has_ended and not @is_answered
