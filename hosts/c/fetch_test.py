@@ -71,6 +71,12 @@ class Fetch(unittest.TestCase):
         self.expect(PROGRAM, "denied", FAMILY, "n\n", False, question + "Not saved.")
         self.expect(PROGRAM, "unanswered", FAMILY, "", False, question + "Not saved.")
 
+    def test_a_piped_download_cannot_approve_itself(self):
+        script = b"#!/bin/sh\n".ljust(1 << 16, b"#") + b"y\n"
+        command = [FETCH, "signatures.txt", "/dev/stdin", self.folder / "game", *FAMILY]
+        run = subprocess.run(command, input=script, capture_output=True, timeout=60)
+        self.assertEqual((run.returncode, (self.folder / "game").exists()), (1, False))
+
     def test_no_name_gets_a_blocked_program_through(self):
         for name in ["cat.jpg", "song.mp3", "essay.docx", "plain", os.fsdecode(b"\xff.png")]:
             for contents in [PROGRAM, zip_of("META-INF/MANIFEST.MF", "word/document.xml")]:
