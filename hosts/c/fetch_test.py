@@ -2,6 +2,7 @@
 import filecmp
 import gzip
 import io
+import itertools
 import os
 import pathlib
 import subprocess
@@ -76,6 +77,23 @@ class Fetch(unittest.TestCase):
         command = [FETCH, "signatures.txt", "/dev/stdin", self.folder / "game", *FAMILY]
         run = subprocess.run(command, input=script, capture_output=True, timeout=60)
         self.assertEqual((run.returncode, (self.folder / "game").exists()), (1, False))
+
+    def test_with_no_parent_only_allowed_files_are_saved_however_the_streams_are_set_up(self):
+        saved = self.folder / "saved"
+        inputs = ['fetch "$SOURCE" </dev/null', 'fetch "$SOURCE" <&-', 'fetch "$SOURCE" <"$SOURCE"',
+                  'fetch /dev/stdin <"$SOURCE"', 'cat "$SOURCE" | fetch /dev/stdin',
+                  'cat "$SOURCE" | fetch /dev/fd/3 3<&0']
+        fetch = f'fetch() {{ "$FETCH" signatures.txt "$1" "$SAVED" {" ".join(FAMILY)}; }}'
+        names = {**os.environ, "SOURCE": self.source, "SAVED": saved}
+        starts = [b"GIF89a", b"#!", b"#!\n", b""]
+        for line, closed, start in itertools.product(inputs, ["", ">&-", "2>&-"], starts):
+            with self.subTest(line=line, closed=closed, start=start):
+                contents = start + b"y\n" * 100_000
+                self.source.write_bytes(contents)
+                saved.unlink(missing_ok=True)
+                run = subprocess.run(f"{fetch}; {line} {closed}", shell=True, env=names, capture_output=True, timeout=60)
+                self.assertEqual(run.returncode, 0 if start == b"GIF89a" else 1)
+                self.assertEqual(saved.read_bytes() if saved.exists() else None, contents if start == b"GIF89a" else None)
 
     def test_no_name_gets_a_blocked_program_through(self):
         for name in ["cat.jpg", "song.mp3", "essay.docx", "plain", os.fsdecode(b"\xff.png")]:
