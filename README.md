@@ -12,7 +12,7 @@ out/fetch signatures.txt /bin/sh out/cat.jpg pictures=allow music=allow document
 This file looks like a Linux program. Its name ends in .jpg, as if it were a JPEG picture. Approval is needed for programs.
 Allow it? [y/N]
 ```
-It exits with 0 if it saved the file, 1 if the file was refused, and 2 on an error. It never overwrites a file.
+It exits with 0 if it saved the file, 1 if the file was refused, and 2 on an error. It never overwrites a file. The parent answers on standard input, so if the download comes from there too, one that needs approval is denied.
 
 ## Calling it
 Include out/gate.h, which documents each call.

@@ -5,6 +5,7 @@
 #include <stdio.h>
 #include <stdlib.h>
 #include <string.h>
+#include <sys/stat.h>
 
 enum { SAVED = 0, REFUSED = 1, TROUBLE = 2 };
 enum { LOOK_LIMIT = 1 << 20, CHUNK_SIZE = 1 << 16 };
@@ -83,7 +84,20 @@ static void save(const gate_Download *download, gate_U8ListOrRejection released)
   gate_drop_U8List(&released.ok);
 }
 
-static bool parent_approves(void) {
+// This is so for a piped download, and for any file that was opened while standard input was closed.
+static bool is_standard_input(FILE *file) {
+  struct stat a, b;
+  if (fstat(fileno(file), &a) != 0 || fstat(fileno(stdin), &b) != 0) give_up("standard input");
+  return a.st_dev == b.st_dev && a.st_ino == b.st_ino;
+}
+
+static bool parent_approves(FILE *input) {
+  // The file's own bytes would be read as the answer.
+  if (is_standard_input(input)) {
+    puts("Nobody can be asked, since the download is on standard input.");
+    return false;
+  }
+
   char line[16];
   puts("Allow it? [y/N]");
   fflush(stdout);
@@ -91,12 +105,12 @@ static bool parent_approves(void) {
 }
 
 // Shows a decision that has just been made, and asks the parent if it's theirs to make.
-static void announce(gate_Download *download) {
+static void announce(gate_Download *download, FILE *input) {
   gate_Str explanation = gate_Download_explanation(download);
   printf("%.*s\n", (int)explanation.size, explanation.data);
   if (gate_Download_status(download) != gate_Status_paused) return;
 
-  if (parent_approves()) save(download, gate_Download_approve(download));
+  if (parent_approves(input)) save(download, gate_Download_approve(download));
   else gate_Download_deny(download);
 }
 
@@ -113,7 +127,7 @@ static void transfer(gate_Download *download, const char *source) {
     bool was_checking = gate_Download_status(download) == gate_Status_checking;
     if (size > 0) save(download, gate_Download_push(download, (gate_Bytes){chunk, size}));
     else save(download, gate_Download_finish(download));
-    if (was_checking && gate_Download_status(download) != gate_Status_checking) announce(download);
+    if (was_checking && gate_Download_status(download) != gate_Status_checking) announce(download, input);
   } while (size > 0 && gate_Download_status(download) != gate_Status_refused);
 
   fclose(input);
