@@ -84,6 +84,13 @@ test "a batch file can't either" {
   expect words_for("cat.bat", "GIF89a\r\nformat c:").ends_with("Approval is needed for programs.")
 }
 
+test "a parent who's asked about an archive is told that it's a program too" {
+  script = file_of([at(0, "#!/bin/sh"), at(257, "ustar")])
+  expect words_for("photos", script)
+    == "This file looks like a tar archive. It also looks like a script."
+      + " Approval is needed for archives and programs."
+}
+
 test "the table has the known types, with their categories and extensions" {
   expect family().types.map(listed => (listed.category, listed.description, listed.extensions))
     == known_types().map(known => (known.category, known.description, known.extensions))
