@@ -53,6 +53,17 @@ pub type Download {
   }
   // Every decision comes with an explanation.
   claim @reason.is_empty() == (@state is :checking)
+  // **Informed.** A parent who's asked is told each category that they would be approving.
+  claim every file: [u8] {
+    every file_type in @policy.types {
+      if @state is :paused
+          and is_start_of(@pushed, @has_ended, file)
+          and (has_type(file, file_type) or is_named_as(@claimed_name, file_type))
+          and @policy.action_for(file_type) is :ask {
+        @reason.contains(file_type.category)
+      }
+    }
+  }
   // **The name.** It suggests just the types whose extension it would be saved with.
   claim every file_type in @policy.types {
     @name.suggests(file_type) == is_named_as(@claimed_name, file_type)
