@@ -13,6 +13,7 @@
 5. An unknown type waits for approval.
 6. How the network splits a file never changes the decision.
 7. No file or name can crash the download manager, or make the gate hold more than it was told to, plus one chunk.
+8. A parent who's asked is told each category that they would be approving.
 
 ## Other rules
 - A category with no rule waits for approval. If it has several rules, the strictest applies.

@@ -55,6 +55,7 @@ For any table, any rules, any name, and any way of splitting a file into chunks:
 - If every signature can be answered within the look limit, a file that the rules allow is never paused or refused, and the gate only refuses a file that the rules block. If one can't, its type counts against the file, and never for it.
 - How a file is split never changes the decision, even for a file that can't be settled within the look limit.
 - A download is decided or paused by the first push after which every signature is answered or the look limit is passed, or else by `finish`. It then has an explanation, which never changes.
+- A paused download's explanation has the name of each category that needs approval, among all the types that the file matches or is named as.
 - A download holds no more of a file than the look limit while it's checking, and that plus one chunk while it's paused, when it takes nothing more. Of a name, it keeps no more than the table's longest extension and a dot.
 - No call panics, and reading a table always ends.
 
@@ -67,7 +68,7 @@ out/gate.h lists the claims too, and calls three that begin with `every method` 
 
 ## What's only tested
 - Which texts are refused as tables, and with what message. Generated tables are written out and read back, to show that a good one is accepted.
-- The choice of the likeliest type, and an explanation's words, including that chunk sizes don't change them.
+- The choice of the likeliest type, and the rest of an explanation's words, including that chunk sizes don't change them.
 - signatures.txt. tests/known_types.tests lists each type again, with its category, its extensions and a sample for each signature, so change the two together. That catches a slip in either, but not a format that both have wrong.
 - The C caller, use from several threads, and the memory that a download really takes. test/hosts.sh runs those from C, partly on files that other programs wrote.
 

@@ -9,28 +9,38 @@ import ./verdict { Finding, Verdict }
 
 pub fn explain(verdict: Verdict, policy: Policy, name: Name) -> Text {
   claim not result.is_empty()
+  claim every cause in verdict.causes { result.contains(cause.file_type.category) }
 
   var text: Text = match verdict.likeliest {
     some(likeliest) => "This file looks like {likeliest.file_type.description}."
     none => "This file's type wasn't recognized."
   }
 
-  if other_type(verdict, name) is some(sentence) { text.add(" {sentence}") }
+  for cause in verdict.causes {
+    if verdict.likeliest is some(likeliest) and cause.shares_category(likeliest) { continue }
+    if other_type(cause, name) is some(sentence) { text.add(" {sentence}") }
+  }
+
   if disguise(verdict, policy, name) is some(sentence) { text.add(" {sentence}") }
 
-  category = verdict.cause?.file_type.category else "unknown types"
+  categories = categories_in(verdict)
   match verdict.action {
-    :allow => "{text} The rules allow {category}."
-    :ask => "{text} Approval is needed for {category}."
-    :block => "{text} The rules block {category}."
+    :allow => "{text} The rules allow {categories}."
+    :ask => "{text} Approval is needed for {categories}."
+    :block => "{text} The rules block {categories}."
   }
 }
 
-// Says why a rule was applied that isn't the likeliest type's.
-fn other_type(verdict: Verdict, name: Name) -> Text? {
-  cause = try verdict.cause
-  if verdict.likeliest is some(likeliest) and likeliest.action == cause.action { return none }
+fn categories_in(verdict: Verdict) -> Text {
+  if verdict.causes.is_empty() {
+    return verdict.likeliest?.file_type.category else "unknown types"
+  }
 
+  verdict.causes.map(cause => cause.file_type.category).join(" and ")
+}
+
+// Says why a rule was applied that isn't the likeliest type's.
+fn other_type(cause: Finding, name: Name) -> Text? {
   description = cause.file_type.description
   match cause.evidence {
     :matched(_) => "It also looks like {description}."
@@ -44,13 +54,9 @@ fn other_type(verdict: Verdict, name: Name) -> Text? {
 
 // Points out a name that suggests a type which hasn't been mentioned.
 fn disguise(verdict: Verdict, policy: Policy, name: Name) -> Text? {
-  if fits(name, verdict.likeliest) { return none }
-  if other_type(verdict, name) is not none and fits(name, verdict.cause) { return none }
+  if verdict.likeliest is some(likeliest) and name.suggests(likeliest.file_type) { return none }
+  if verdict.causes.any(cause => name.suggests(cause.file_type)) { return none }
 
   suggested = try policy.types.first_where(file_type => name.suggests(file_type))
   "Its name ends in .{try name.extension_for(suggested)}, as if it were {suggested.description}."
-}
-
-fn fits(name: Name, finding: Finding?) -> Bool {
-  finding is some(found) and name.suggests(found.file_type)
 }

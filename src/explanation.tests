@@ -1,4 +1,4 @@
-import ./helpers { small_policy }
+import ./helpers { small_policy, small_table }
 import ./signature { Sample }
 import ./verdict { judge }
 
@@ -38,6 +38,17 @@ test "a type that can't be ruled out is a better reason than the name" {
   expect words_for("a.run", "PM~.....", is_whole: false)
     == "This file looks like a picture. It may be a program, but the part that would tell is too"
       + " far in to check. The rules block programs."
+}
+
+test "each category that needs approval is named once, with its strongest evidence" {
+  policy = Policy.new(small_table, [], 16)
+  name = Name.new("a.song", policy.types)
+  verdict = judge(policy, name, Sample { bytes: "PM~$....", is_whole: false })
+  expect explain(verdict, policy, name)
+    == "This file looks like a picture. It also looks like a script."
+      + " It may be a program, but the part that would tell is too far in to check."
+      + " Its name ends in .song, so the computer may open it as a song."
+      + " Approval is needed for pictures and scripts and programs and music."
 }
 
 test "a misleading name is pointed out" {

@@ -13,9 +13,10 @@ pub type Evidence = matched(Int) | possible | named
 
 pub data Finding { file_type: read FileType, action: Action, evidence: Evidence }
 
-// `likeliest` is the heaviest match, and `cause` is the finding whose rule was applied. There's no
-// cause if the parent is asked only because nothing matched.
-pub data Verdict { action: Action, likeliest: Finding?, cause: Finding? }
+// `likeliest` is the heaviest match. `causes` has the strongest finding in each category that
+// stopped the file, strongest first. It's empty if the file is allowed, or if the parent is asked
+// only because nothing matched.
+pub data Verdict { action: Action, likeliest: Finding?, causes: List<Finding> }
 
 // What the parent's rules say about a whole file. These know nothing of samples or weights.
 pub spec fn has_type(file: [u8], file_type: FileType) -> Bool {
@@ -118,42 +119,115 @@ pub fn judge(policy: Policy, name: Name, sample: Sample) -> Verdict {
     }
   }
 
-  var likeliest: Finding? = none, strictest: Finding? = none
-  for index, file_type in policy.types {
-    invariant (likeliest is not none)
-      == any seen in policy.types[..index] { surely_has(seen, sample) }
-    invariant every seen in policy.types[..index] {
-      if may_have(seen, name, sample) {
-        strictest is some(cause) and policy.action_for(seen).strictness <= cause.action.strictness
+  claim every file: [u8] {
+    every file_type in policy.types {
+      if result.action is not :allow
+          and sample.is_of(file)
+          and (has_type(file, file_type) or name.suggests(file_type))
+          and policy.action_for(file_type) == result.action {
+        any cause in result.causes { cause.file_type.category == file_type.category }
       }
     }
-
-    invariant if strictest is some(cause) {
-      any seen in policy.types {
-        may_have(seen, name, sample) and policy.action_for(seen) == cause.action
-      }
-    }
-
-    invariant every file: [u8] {
-      every seen in policy.types[..index] {
-        if sample.is_of(file) and (has_type(file, seen) or name.suggests(seen)) {
-          strictest is some(cause) and policy.action_for(seen).strictness <= cause.action.strictness
-        }
-      }
-    }
-
-    evidence = evidence_for(file_type, name, sample) else continue
-    finding = Finding { file_type, action: policy.action_for(file_type), evidence }
-    if evidence is :matched(_) and finding.is_likelier_than(likeliest) { likeliest = finding }
-    if finding.overrules(strictest) { strictest = finding }
   }
+
+  prove every file: [u8] {
+    every file_type in policy.types {
+      if sample.is_of(file) and (surely_has(file_type, sample) or is_answered(file_type, sample)) {
+        has_type(file, file_type) == surely_has(file_type, sample)
+      }
+    }
+  } by {
+    holds_for_the_file(file_type, sample, file)
+  }
+
+  findings = findings_for(policy, name, sample)
+  likeliest = findings.first_where(finding => finding.evidence is :matched(_))
 
   // Only a match can let a file pass.
-  if strictest is some(cause) and (likeliest is not none or cause.action is not :allow) {
-    return Verdict { action: cause.action, likeliest, cause }
+  if likeliest is not none and findings.all(finding => finding.action is :allow) {
+    return Verdict { action: :allow, likeliest, causes: [] }
   }
 
-  Verdict { action: :ask, likeliest: none, cause: none }
+  action: Action = if findings.any(finding => finding.action is :block) { :block } else { :ask }
+  Verdict { action, likeliest, causes: causes_of(action, findings) }
+}
+
+spec fn are_findings(
+  findings: [Finding],
+  types: [FileType],
+  policy: Policy,
+  name: Name,
+  sample: Sample,
+) -> Bool {
+  every file_type in types {
+    if may_have(file_type, name, sample) {
+      any finding in findings { finding.is_for(file_type, policy, sample) }
+    }
+  }
+    and every finding in findings {
+      any file_type in types {
+        may_have(file_type, name, sample) and finding.is_for(file_type, policy, sample)
+      }
+    }
+}
+
+spec fn Finding.is_for(self, file_type: FileType, policy: Policy, sample: Sample) -> Bool {
+  @file_type.category == file_type.category
+    and @action == policy.action_for(file_type)
+    and (@evidence is :matched(_)) == surely_has(file_type, sample)
+}
+
+// Whatever a sample settles about a type is true of the whole file.
+proof fn holds_for_the_file(file_type: FileType, sample: Sample, file: [u8]) {
+  require sample.is_of(file)
+
+  claim if surely_has(file_type, sample) or is_answered(file_type, sample) {
+    has_type(file, file_type) == surely_has(file_type, sample)
+  }
+
+  prove every signature in file_type.signatures {
+    if not signature.is_open(sample) { signature.matches(file) == signature.matches(sample.bytes) }
+  } by {
+    stays_settled(signature, sample, Sample { bytes: file, is_whole: true })
+  }
+}
+
+// Returns a finding for each type that the file has, may have or is named as, strongest first.
+fn findings_for(policy: Policy, name: Name, sample: Sample) -> List<Finding> {
+  claim are_findings(result, policy.types, policy, name, sample)
+
+  var findings = List<Finding>()
+  for index, file_type in policy.types {
+    invariant are_findings(findings, policy.types[..index], policy, name, sample)
+
+    evidence = evidence_for(file_type, name, sample) else continue
+    findings.push(Finding { file_type, action: policy.action_for(file_type), evidence })
+  }
+
+  findings.sort_with((a, b) => a.evidence.outweighs(b.evidence))
+  findings
+}
+
+// Returns the first finding in each category whose rule is this action.
+fn causes_of(action: Action, take findings: List<Finding>) -> List<Finding> {
+  claim every finding in old findings {
+    if finding.action == action {
+      any cause in result { cause.file_type.category == finding.file_type.category }
+    }
+  }
+
+  var causes = List<Finding>()
+  for finding in take findings {
+    if finding.action == action and not causes.any(cause => cause.shares_category(finding)) {
+      causes.push(finding)
+    }
+  }
+
+  causes
+}
+
+pub fn Finding.shares_category(self, other: Finding) -> Bool {
+  @file_type.category == other.file_type.category
 }
 
 // Once every signature is answered, more of the file can't change the ruling.
@@ -214,16 +288,4 @@ table Evidence.outweighs(self, other: Evidence) -> Bool {
   :matched(_) | _           => true
   :possible   | :named      => true
   _           | _           => false
-}
-
-fn Finding.is_likelier_than(self, best: Finding?) -> Bool {
-  other = best else return true
-  @evidence.outweighs(other.evidence)
-}
-
-// Weights only choose among types whose rules are equally strict.
-fn Finding.overrules(self, best: Finding?) -> Bool {
-  other = best else return true
-  if @action != other.action { return @action.strictness > other.action.strictness }
-  @evidence.outweighs(other.evidence)
 }

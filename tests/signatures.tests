@@ -41,8 +41,21 @@ fn is_allowed_as(file: [u8], description: Str, category: Str) -> Bool {
   words_for("a", file) == "This file looks like {description}. The rules allow {category}."
 }
 
+// What the family is told about a file of this type. A ZIP file that has a program's entry, and no
+// document's, is an archive too.
+fn usual_words(file: [u8], description: Str, category: Str) -> Text {
+  rest: Text = match category {
+    "pictures" | "music" | "documents" => "The rules allow {category}."
+    "programs" if file.starts_with("PK") =>
+      "It also looks like a ZIP archive. Approval is needed for programs and archives."
+    else => "Approval is needed for {category}."
+  }
+
+  "This file looks like {description}. {rest}"
+}
+
 fn waits_as(file: [u8], description: Str, category: Str) -> Bool {
-  words_for("a", file) == "This file looks like {description}. Approval is needed for {category}."
+  words_for("a", file) == usual_words(file, description, category)
 }
 
 test "pictures, music and documents are allowed" {
@@ -71,7 +84,8 @@ test "ZIP files are told apart by their entries" {
   expect is_allowed_as(zip_of(["[Content_Types].xml", word]), "a Word document", "documents")
   expect waits_as(zip_of(["notes.txt"]), "a ZIP archive", "archives")
   expect waits_as(zip_of(["META-INF/MANIFEST.MF"]), "a Java program", "programs")
-  expect waits_as(zip_of([word, "word/vbaProject.bin"]), "an Office file with macros", "programs")
+  expect words_for("a", zip_of([word, "word/vbaProject.bin"]))
+    == "This file looks like an Office file with macros. Approval is needed for programs."
 }
 
 test "a disc image can't hide behind a picture's header" {
@@ -114,11 +128,10 @@ test "each sample is recognized, and gets its category's rule" {
   policy = family()
   for known in known_types() {
     is_allowed = known.category is "pictures" | "music" | "documents"
-    outcome = if is_allowed { "The rules allow" } else { "Approval is needed for" }
     for marks in known.samples {
       download = download_of(policy, "a", file_of(marks))
       expect download.explanation()
-        == "This file looks like {known.description}. {outcome} {known.category}."
+        == usual_words(file_of(marks), known.description, known.category)
       expect download.status() == if is_allowed { :passing } else { :paused }
     }
   }
@@ -173,9 +186,8 @@ test "a ZIP file's entry is found anywhere in its first 64 KiB of names and data
     ("vbaProject.bin", "an Office file with macros", "programs"),
   )
 
-  outcome = if category == "documents" { "The rules allow" } else { "Approval is needed for" }
-  expect words_for("a", file_of(zip_with(entry, 30 + 65536)))
-    == "This file looks like {description}. {outcome} {category}."
+  file = file_of(zip_with(entry, 30 + 65536))
+  expect words_for("a", file) == usual_words(file, description, category)
   expect waits_as(file_of(zip_with(entry, each(29, 31 + 65536))), "a ZIP archive", "archives")
 }
 
