@@ -100,6 +100,14 @@ class Fetch(unittest.TestCase):
             for contents in [PROGRAM, zip_of("META-INF/MANIFEST.MF", "word/document.xml")]:
                 self.expect(contents, name, STRICT, "y\n", False, "The rules block programs.\nNot saved.")
 
+    def test_an_archive_with_a_document_in_it_is_still_an_archive(self):
+        file = io.BytesIO()
+        with zipfile.ZipFile(file, "w") as archive:
+            archive.writestr("manual.docx", zip_of("word/document.xml"))
+            archive.writestr("game", PROGRAM)
+        for name in ["a.zip", "a.docx", "a"]:
+            self.expect(file.getvalue(), name, STRICT + ["archives=block"], "y\n", False, "looks like a ZIP archive.")
+
     def test_a_file_of_two_types_gets_the_stricter_rule(self):
         self.expect(tar_of("GIF89a"), "a.gif", FAMILY, "", False, "It also looks like a tar archive.")
 
