@@ -199,6 +199,18 @@ test "a ZIP file that's a byte away from being a document is an archive" {
   }
 }
 
+test "an ordinary ZIP archive gets the rule for archives, whichever type of file is packed in it" {
+  policy = blocking("archives")
+  earlier = zip_of(["notes.txt", "folder/"].first_items(each(0..=2)))
+  for known in known_types() {
+    for marks in known.samples {
+      name = "a.{known.extensions[0]}"
+      archive = earlier + file_of(zip_with(name)) + file_of(marks)
+      expect download_of(policy, name, archive).status() == :refused
+    }
+  }
+}
+
 test "a Java class isn't taken for a Mac program, though they begin alike" {
   expect waits_as(hex("cafebabe00000041001d0a00"), "a Java program", "programs")
   expect waits_as(hex("cafebabe0000000201000007"), "a Mac program or installer", "programs")
