@@ -22,4 +22,5 @@
 - A decision waits until every signature is answered, the file ends or the look limit is passed. With signatures.txt that's about 32 KiB, or 64 KiB for a ZIP file.
 - A name is read without regard to ASCII case, up to any zero byte, and without the trailing dots, spaces or `::$DATA` that Windows drops. An extension that isn't in the table has no effect, and one that several types list brings in all of their rules.
 - An explanation never quotes the name, apart from an extension that's in the table. It stays the same after the parent answers.
+- In signatures.txt, a ZIP file whose first entry isn't part of a document is an archive, even if there's a document in it.
 - In signatures.txt, old Office files (.doc, .xls) count as programs, since their start is the same as a Windows installer's.

@@ -40,11 +40,11 @@ type documents "a PDF document" .pdf
 type documents "an RTF document" .rtf
   signature 70 at 0 "{\rtf1"
 type documents "a Word document" .docx
-  signature 70 at 0 "PK" 0304 and at 30 within 65536 "word/document.xml"
+  signature 30 at 0 "PK" 0304 and at 30 within 65536 "word/document.xml"
 type documents "an Excel workbook" .xlsx
-  signature 70 at 0 "PK" 0304 and at 30 within 65536 "xl/workbook.xml"
+  signature 30 at 0 "PK" 0304 and at 30 within 65536 "xl/workbook.xml"
 type documents "a PowerPoint presentation" .pptx
-  signature 70 at 0 "PK" 0304 and at 30 within 65536 "ppt/presentation.xml"
+  signature 30 at 0 "PK" 0304 and at 30 within 65536 "ppt/presentation.xml"
 type documents "an OpenDocument file" .odt .ods .odp
   signature 90 at 0 "PK" 0304 and at 30 "mimetypeapplication/vnd.oasis.opendocument."
 type documents "an e-book" .epub
@@ -57,6 +57,13 @@ type archives "a ZIP archive" .zip
     and not at 30 within 65536 "word/document.xml"
     and not at 30 within 65536 "xl/workbook.xml"
     and not at 30 within 65536 "ppt/presentation.xml"
+    and not at 30 "mimetypeapplication/vnd.oasis.opendocument."
+    and not at 30 "mimetypeapplication/epub+zip"
+  # A document's entry names also show through an archive that it's packed in. So a ZIP file whose
+  # first entry isn't part of a document is an archive, and this outweighs any document found in it.
+  signature 40 at 0 "PK" 0304
+    and not at 30 "[Content_Types].xml" and not at 30 "_rels/" and not at 30 "docProps/"
+    and not at 30 "customXml/" and not at 30 "word/" and not at 30 "xl/" and not at 30 "ppt/"
     and not at 30 "mimetypeapplication/vnd.oasis.opendocument."
     and not at 30 "mimetypeapplication/epub+zip"
 type archives "a compressed archive" .gz .tgz .xz .7z .rar

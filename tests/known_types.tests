@@ -3,10 +3,11 @@
 
 import codec
 
-// Some bytes that a format has at an offset.
-pub data Mark { offset: Size, bytes: List<u8> }
+// Some bytes that a format has at an offset. Without one that isn't needed, another of the type's
+// signatures would match.
+pub data Mark { offset: Size, bytes: List<u8>, is_needed: Bool = true }
 
-// A sample is just the marks that give a file this type, so every byte of them matters.
+// A sample is just the marks that give a file this type, so every byte of a needed one matters.
 pub data KnownType {
   category: Text,
   description: Text,
@@ -87,8 +88,15 @@ fn documents() -> List<KnownType> {
 
 fn archives() -> List<KnownType> {
   compressed = starts(["1f8b08", "fd377a585a00", "377abcaf271c", "526172211a07"].map(hex))
+  header = at(0, hex("504b0304"))
+  zip: List<List<Mark>> = [
+    [header],
+    [header, Mark { ..at(30, "[Content_Types].xml"), is_needed: false }],
+    [header, Mark { ..at(30, "password/document.xml"), is_needed: false }],
+  ]
+
   [
-    known("archives", "a ZIP archive", "zip", starts([hex("504b0304")])),
+    known("archives", "a ZIP archive", "zip", zip),
     known("archives", "a compressed archive", "gz tgz xz 7z rar", compressed),
     known("archives", "a tar archive", "tar", [[at(257, "ustar")]]),
     known("archives", "a disc image", "iso", [[at(0x8000, "\u{1}CD001")]]),

@@ -141,7 +141,7 @@ test "a sample isn't recognized once any of its bytes is changed" {
   policy = family()
   for known in known_types() {
     for marks in known.samples {
-      for mark in marks {
+      for mark in marks.filter(mark => mark.is_needed) {
         for offset in mark.offset..mark.offset + mark.bytes.size {
           var file = file_of(marks)
           file[offset] ^= 0x80
@@ -186,9 +186,21 @@ test "a ZIP file's entry is found anywhere in its first 64 KiB of names and data
     ("vbaProject.bin", "an Office file with macros", "programs"),
   )
 
-  file = file_of(zip_with(entry, 30 + 65536))
+  file = file_of(zip_with("_rels/") + [at(30 + 65536, entry)])
   expect words_for("a", file) == usual_words(file, description, category)
-  expect waits_as(file_of(zip_with(entry, each(29, 31 + 65536))), "a ZIP archive", "archives")
+  for marks in [zip_with(entry, 29), zip_with("_rels/") + [at(31 + 65536, entry)]] {
+    expect waits_as(file_of(marks), "a ZIP archive", "archives")
+  }
+}
+
+test "an Office document may begin with any of its parts, but not with a name that's a byte away" {
+  first = each("[Content_Types].xml", "_rels/", "docProps/", "customXml/", "word/", "xl/", "ppt/")
+  expect is_allowed_as(zip_of([first, "word/document.xml"]), "a Word document", "documents")
+  expect waits_as(
+    zip_of([first[..first.size - 1], "word/document.xml"]),
+    "a ZIP archive",
+    "archives",
+  )
 }
 
 test "a ZIP file that's a byte away from being a document is an archive" {
