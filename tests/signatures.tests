@@ -223,6 +223,11 @@ test "an ordinary ZIP archive gets the rule for archives, whichever type of file
   }
 }
 
+test "a workbook's macros are found after a large sheet" {
+  file = file_of(zip_with("xl/workbook.xml") + [at(100_000, "xl/vbaProject.bin")])
+  expect download_of(blocking("programs"), each("a.xlsm", "a.xls"), file).status() == :refused
+}
+
 test "a Java class isn't taken for a Mac program, though they begin alike" {
   expect waits_as(hex("cafebabe00000041001d0a00"), "a Java program", "programs")
   expect waits_as(hex("cafebabe0000000201000007"), "a Mac program or installer", "programs")
