@@ -16,6 +16,7 @@ FETCH = os.environ["FETCH"]
 FAMILY = ["pictures=allow", "music=allow", "documents=allow", "programs=ask"]
 STRICT = FAMILY + ["programs=block"]
 PROGRAM = pathlib.Path(FETCH).read_bytes()
+LOOK_LIMIT = 1 << 20
 NOISE = bytes(range(256)) * 1000
 
 
@@ -107,6 +108,31 @@ class Fetch(unittest.TestCase):
             archive.writestr("game", PROGRAM)
         for name in ["a.zip", "a.docx", "a"]:
             self.expect(file.getvalue(), name, STRICT + ["archives=block"], "y\n", False, "looks like a ZIP archive.")
+
+    def test_order_and_padding_never_change_a_zip_files_type_within_the_look_limit(self):
+        entries = {
+            "word/document.xml": ("a Word document", True),
+            "xl/workbook.xml": ("an Excel workbook", True),
+            "ppt/presentation.xml": ("a PowerPoint presentation", True),
+            "META-INF/MANIFEST.MF": ("a Java program", False),
+            "AndroidManifest.xml": ("an Android app", False),
+            "xl/vbaProject.bin": ("an Office file with macros", False),
+        }
+
+        def padded(order, size):
+            file = io.BytesIO()
+            with zipfile.ZipFile(file, "w") as archive:
+                for name in order:
+                    archive.writestr(name, bytes(size if name == "docProps/padding" else 0))
+            return file.getvalue()
+
+        for entry, (description, is_saved) in entries.items():
+            for order in itertools.permutations([entry, "[Content_Types].xml", "docProps/padding"]):
+                for size in [1 << 10, 1 << 17, LOOK_LIMIT]:
+                    with self.subTest(order=order, size=size):
+                        (self.folder / "a").unlink(missing_ok=True)
+                        contents = padded(order, size - len(padded(order, 0)))
+                        self.expect(contents, "a", STRICT + ["archives=allow"], "", is_saved, f"This file looks like {description}.")
 
     def test_a_file_of_two_types_gets_the_stricter_rule(self):
         self.expect(tar_of("GIF89a"), "a.gif", FAMILY, "", False, "It also looks like a tar archive.")
