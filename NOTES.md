@@ -19,7 +19,7 @@
 - A category with no rule waits for approval. If it has several rules, the strictest applies.
 - A policy is refused if a rule names a category that isn't in the table, or if the look limit is too small for the table's fixed offsets.
 - Plain text and empty files have no signature, so they wait as unknown types.
-- A decision waits until every signature is answered, the file ends or the look limit is passed. With signatures.txt that's about 32 KiB, or 64 KiB for a ZIP file.
+- A decision waits until every signature is answered, the file ends or the look limit is passed. With signatures.txt that's about 32 KiB, or up to 1 MiB for a ZIP file or a Windows program.
 - A name is read without regard to ASCII case, up to any zero byte, and without the trailing dots, spaces or `::$DATA` that Windows drops. An extension that isn't in the table has no effect, and one that several types list brings in all of their rules.
 - An explanation never quotes the name, apart from an extension that's in the table. It stays the same after the parent answers.
 - In signatures.txt, a ZIP file whose first entry isn't part of a document is an archive, even if there's a document in it.

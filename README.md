@@ -19,7 +19,7 @@ Include out/gate.h, which documents each call.
 
 | Call | What it does |
 |-|-|
-| `gate_Policy_new(table, rules, look_limit)` | Reads the table's text. A rule gives one of its categories `allow`, `ask` or `block`. The gate looks at no more than a file's first `look_limit` bytes, and 1 MiB suits signatures.txt. |
+| `gate_Policy_new(table, rules, look_limit)` | Reads the table's text. A rule gives one of its categories `allow`, `ask` or `block`. The gate looks at no more than a file's first `look_limit` bytes, and signatures.txt needs 1 MiB. |
 | `gate_Download_new(&policy, name, &download)` | Starts a file, with the name that it would be saved under. |
 | `gate_Download_push(&download, chunk)` | Takes the next bytes, and returns those that may be written now. |
 | `gate_Download_finish(&download)` | Says that the file is complete, and returns any bytes that this releases. |
