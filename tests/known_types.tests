@@ -123,7 +123,9 @@ fn programs() -> List<KnownType> {
     known("programs", "a Windows shortcut", "lnk", starts([hex("4c00000001140200")])),
     known("programs", "a script", "sh command py pyw pyz pl", starts([text("#!")])),
     known("programs", "a Windows script", "bat cmd ps1 vbs vbe js jse wsf hta reg msc", []),
-    known("programs", "a Windows app package", "msix appx application", []),
+    known("programs", "a Windows app package", "msix appx application", [
+      zip_with("AppxManifest.xml"),
+    ]),
     known("programs", "a desktop launcher", "desktop", []),
   ]
 }

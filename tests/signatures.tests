@@ -183,6 +183,7 @@ test "a ZIP file's entry is found anywhere in its first MiB of names and data" {
     ("ppt/presentation.xml", "a PowerPoint presentation", "documents"),
     ("META-INF/MANIFEST.MF", "a Java program", "programs"),
     ("AndroidManifest.xml", "an Android app", "programs"),
+    ("AppxManifest.xml", "a Windows app package", "programs"),
     ("vbaProject.bin", "an Office file with macros", "programs"),
   )
 

@@ -116,6 +116,7 @@ class Fetch(unittest.TestCase):
             "ppt/presentation.xml": ("a PowerPoint presentation", True),
             "META-INF/MANIFEST.MF": ("a Java program", False),
             "AndroidManifest.xml": ("an Android app", False),
+            "AppxManifest.xml": ("a Windows app package", False),
             "xl/vbaProject.bin": ("an Office file with macros", False),
         }
 
