@@ -99,6 +99,8 @@ type programs "a Java program" .jar .class
   signature 40 at 0 cafebabe
 type programs "an Android app" .apk
   signature 70 at 0 "PK" 0304 and at 30 within 1048500 "AndroidManifest.xml"
+type programs "a Windows app package" .msix .appx .application
+  signature 70 at 0 "PK" 0304 and at 30 within 1048500 "AppxManifest.xml"
 type programs "an Office file with macros" .docm .xlsm .pptm
   signature 80 at 0 "PK" 0304 and at 30 within 1048500 "vbaProject.bin"
 # These two share a container, and its start doesn't tell them apart.
@@ -111,5 +113,4 @@ type programs "a script" .sh .command .py .pyw .pyz .pl
 
 # These have no signature, and run because of their names.
 type programs "a Windows script" .bat .cmd .ps1 .vbs .vbe .js .jse .wsf .hta .reg .msc
-type programs "a Windows app package" .msix .appx .application
 type programs "a desktop launcher" .desktop
