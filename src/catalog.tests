@@ -63,6 +63,11 @@ test problem_with {
   `signatrue 1 at 0 "x"`          => "2: expected `type`, `signature`, or `and` after a signature"
 }
 
+test "a comma after an extension is refused" {
+  expect problem_with(`type programs "a script" .bat, .cmd`)
+    == "2: expected an extension, such as .exe"
+}
+
 test "a number too large for 32 bits is refused" {
   expect parse_number(each("4294967295", "0xffffffff")) == some(0xffff_ffff)
   expect parse_number(each("4294967296", "0x100000000")) is none
