@@ -39,6 +39,7 @@ type archives "a ZIP archive" .zip
     and not at 30 within 65536 "word/document.xml"
 ```
 - A file has a type if it meets every check of any one of that type's signatures.
+- An extension has only ASCII letters, digits, `_-+~$!` and inner dots. Anything else, such as a comma, is refused.
 - A signature begins with its weight. The explanation names the heaviest match, but the strictest rule applies whatever the weights are.
 - A check is `at OFFSET BYTES`. The bytes are hex and quoted text, which has no escapes. With `within N`, they may begin up to N bytes later. Any check but the first may have `not`.
 - An offset is a number, or is read from the file by `byte`, `le16`, `be16`, `le32` or `be32`, and may be added to and nested, as in `le16(le32(0x3c)+4)+2`.

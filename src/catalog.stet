@@ -146,11 +146,19 @@ fn Words.file_type(edit self) -> FileType fails Expected {
     invariant extensions.map(extension_fact) + said_on(@rest.bytes) == said_on(after_quote(after))
 
     extension = @next().strip_prefix(".") else ""
-    if extension.is_empty() { fail Expected { what: "an extension, such as .exe" } }
+    if not is_extension(extension) { fail Expected { what: "an extension, such as .exe" } }
     extensions.push(extension.lower_ascii())
   }
 
   FileType { category, description, extensions }
+}
+
+const extension_symbols = ascii_set("._-+~$!")
+
+// If a slip such as `.bat,` were accepted, files named .bat would silently lose their rule.
+fn is_extension(word: [u8]) -> Bool {
+  if word.is_empty() or word.starts_with(".") or word.ends_with(".") { return false }
+  word.all(byte => byte.is_letter() or byte.is_digit() or extension_symbols.has(byte))
 }
 
 fn Words.check(edit self, is_negated: Bool) -> Check fails Expected {
