@@ -75,9 +75,7 @@ int main(void) {
 
   assert(measure(&made.ok, "a", "GIF89a", gate_Status_passing) <= CHUNK + SMALL);
   assert(measure(&made.ok, "a", "unknown", gate_Status_paused) <= CHUNK + SMALL);
-
-  // The list that holds a file's start may have as much room again, since it grows by doubling.
-  assert(measure(&made.ok, "a", "GIFMZ\xff\xff\xff\xff", gate_Status_refused) <= 2 * (LIMIT + CHUNK) + SMALL);
+  assert(measure(&made.ok, "a", "GIFMZ\xff\xff\xff\xff", gate_Status_refused) <= LIMIT + CHUNK + SMALL);
 
   static char long_name[16 << 20];
   memset(long_name, 'a', sizeof long_name);
