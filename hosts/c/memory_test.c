@@ -17,7 +17,7 @@ static const char table[] =
 
 typedef union { size_t size; max_align_t aligned; } Header;
 
-static size_t in_use, peak;
+static size_t in_use, peak, resizes;
 
 static void *resize(void *block, size_t size) {
   Header *header = block ? (Header *)block - 1 : NULL;
@@ -26,6 +26,7 @@ static void *resize(void *block, size_t size) {
   assert(header);
   header->size = size;
   in_use += size;
+  resizes++;
   if (in_use > peak) peak = in_use;
   return header + 1;
 }
@@ -42,17 +43,19 @@ static void release(void *block) {
 static gate_Bytes text(const char *s) { return (gate_Bytes){(const uint8_t *)s, strlen(s)}; }
 
 // Pushes up to 16 MiB that begin with `start`, and returns the most memory that this took at once.
-static size_t measure(const gate_Policy *policy, const char *name, const char *start, gate_Status expected) {
-  static uint8_t chunk[CHUNK];
+static size_t measure(const gate_Policy *policy, const char *name, const char *start, size_t chunk_size,
+                      gate_Status expected) {
+  static char file[16 << 20];
+  strncpy(file, start, 64);
+
   size_t before = peak = in_use;
   gate_Download download;
   gate_Download_new(policy, text(name), &download);
 
-  memcpy(chunk, start, strlen(start));
-  for (int i = 0; i < 256; i++) {
-    gate_U8ListOrRejection released = gate_Download_push(&download, (gate_Bytes){chunk, CHUNK});
-    if (released.kind == gate_U8ListOrRejection_ok) gate_drop_U8List(&released.ok);
-    memset(chunk, 0, CHUNK);
+  for (size_t at = 0; at + chunk_size <= sizeof file; at += chunk_size) {
+    gate_U8ListOrRejection released = gate_Download_push(&download, (gate_Bytes){(uint8_t *)file + at, chunk_size});
+    if (released.kind != gate_U8ListOrRejection_ok) break;
+    gate_drop_U8List(&released.ok);
   }
 
   assert(gate_Download_status(&download) == expected);
@@ -62,27 +65,46 @@ static size_t measure(const gate_Policy *policy, const char *name, const char *s
   return peak - before;
 }
 
-int main(void) {
-  static const gate_Allocator counting = {allocate, allocate_zeros, resize, release};
-  gate_use_allocator(&counting);
-
+static gate_Policy policy_with(uint32_t look_limit) {
   const gate_Rule rules[] = {
       {.category = {(uint8_t *)"pictures", 8, 0}, .action = gate_Action_allow},
       {.category = {(uint8_t *)"programs", 8, 0}, .action = gate_Action_block},
   };
-  gate_PolicyOrBadPolicy made = gate_Policy_new(text(table), (gate_RuleSlice){rules, 2}, LIMIT);
+  gate_PolicyOrBadPolicy made = gate_Policy_new(text(table), (gate_RuleSlice){rules, 2}, look_limit);
   assert(made.kind == gate_PolicyOrBadPolicy_ok && in_use > 0);
+  return made.ok;
+}
 
-  assert(measure(&made.ok, "a", "GIF89a", gate_Status_passing) <= CHUNK + SMALL);
-  assert(measure(&made.ok, "a", "unknown", gate_Status_paused) <= CHUNK + SMALL);
-  assert(measure(&made.ok, "a", "GIFMZ\xff\xff\xff\xff", gate_Status_refused) <= LIMIT + CHUNK + SMALL);
+// This file is held for as long as the limit allows.
+static void test_far_offset(uint32_t look_limit, size_t chunk_size) {
+  gate_Policy policy = policy_with(look_limit);
+  resizes = 0;
+  size_t taken = measure(&policy, "a", "GIFMZ\xff\xff\xff\xff", chunk_size, gate_Status_refused);
+  assert(taken <= look_limit + chunk_size + SMALL);
+  assert(resizes <= 200);  // Growing on every push would keep to the bound, but could copy far too much.
+  gate_drop_Policy(&policy);
+}
+
+int main(void) {
+  static const gate_Allocator counting = {allocate, allocate_zeros, resize, release};
+  gate_use_allocator(&counting);
+
+  gate_Policy policy = policy_with(LIMIT);
+  assert(measure(&policy, "a", "GIF89a", CHUNK, gate_Status_passing) <= CHUNK + SMALL);
+  assert(measure(&policy, "a", "unknown", CHUNK, gate_Status_paused) <= CHUNK + SMALL);
+
+  const uint32_t limits[] = {9, 5000, 70000, LIMIT - 1, LIMIT, LIMIT + 1};
+  const size_t chunk_sizes[] = {1, 3, 1500, CHUNK, LIMIT - 2, 3 * LIMIT};
+  for (int i = 0; i < 6; i++) {
+    for (int j = 0; j < 6; j++) test_far_offset(limits[i], chunk_sizes[j]);
+  }
 
   static char long_name[16 << 20];
   memset(long_name, 'a', sizeof long_name);
   strcpy(long_name + sizeof long_name - sizeof ".exe", ".exe");
-  assert(measure(&made.ok, long_name, "GIF89a", gate_Status_refused) <= CHUNK + SMALL);
+  assert(measure(&policy, long_name, "GIF89a", CHUNK, gate_Status_refused) <= CHUNK + SMALL);
 
-  gate_drop_Policy(&made.ok);
+  gate_drop_Policy(&policy);
   assert(in_use == 0);
   puts("The memory tests passed.");
 }
