@@ -62,7 +62,7 @@ For any table, any rules, any name, and any way of splitting a file into chunks:
 
 ### Where the proofs stop
 - They take some definitions as given: what a table's text means (src/table_format.stet), when a signature matches or can be answered (src/signature.stet), and which extension a name is saved with (src/name.stet). Those are written apart from the code that they check, and tests try them on examples. Nothing here can show that a computer treats names that way.
-- The bound counts the file's bytes. The list that holds them may take twice that much memory, and each download has its own copy of the policy.
+- The bound counts the file's bytes. That the memory which holds them keeps to it too is only tested. Each download also has its own copy of the policy.
 - They're about the Stet source, and not the compiler or the C side. What C passes in is checked at run time, and a bad value, such as an action that isn't one of the three, ends the process. So does a lack of memory. Nothing checks C's other duties in the header.
 
 out/gate.h lists the claims too, and calls three that begin with `every method` or `every pub method` "not proved". Stet says that of any such claim, since a function in gate.stet that isn't a method could go around it. These three are proved for `push`, `finish`, `approve` and `deny`, which are the only calls that change a download. That a refusal is final also follows from those calls' own claims, which the header lists as proved. A header from `stet build`, which runs no proofs, calls every claim "not proved".

@@ -247,7 +247,7 @@ inline fn Download.examine(edit self, chunk: [u8]) -> List<u8> {
   claim (@state is :checking) == not (@has_ended or is_enough(@policy, @pushed))
 
   @pushed = proof_only(@pushed + chunk)
-  @held.extend(chunk)
+  hold(edit @held, chunk, @policy.look_limit)
   if @held.size < @needed and not @has_ended { return [] }
 
   // Bytes past the limit are ignored even if they're here, or the size of a chunk could change the
@@ -286,6 +286,15 @@ inline fn Download.examine(edit self, chunk: [u8]) -> List<u8> {
   }
 
   []
+}
+
+// The list's room doubles as usual, but it has none to spare past the limit.
+inline fn hold(edit held: List<u8>, chunk: [u8], limit: u32) {
+  claim held == old held + chunk
+
+  next_power_of_two: Int = 1 << u32(min(held.size, limit)).bit_width()
+  held.reserve_exact(max(min(next_power_of_two, limit) - held.size, chunk.size))
+  held.extend(chunk)
 }
 
 // The harms that a parent fears, stated without the weights, the limit or the strictest rule. The
