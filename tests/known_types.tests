@@ -118,13 +118,18 @@ fn programs() -> List<KnownType> {
     known("programs", "a Mac program or installer", "dmg pkg", mac),
     known("programs", "a Java program", "jar class", java),
     known("programs", "an Android app", "apk", [zip_with("AndroidManifest.xml")]),
-    known("programs", "a Windows app package", "msix appx application", [
+    known("programs", "a Windows app package", "msix appx application msixbundle appxbundle", [
       zip_with("AppxManifest.xml"),
     ]),
-    known("programs", "an Office file with macros", "docm xlsm pptm", [zip_with("vbaProject.bin")]),
+    known(
+      "programs",
+      "an Office file with macros",
+      "docm xlsm pptm dotm xltm xlam potm ppsm ppam",
+      [zip_with("vbaProject.bin")],
+    ),
     known("programs", "a Windows installer or an old Office file", "msi msp", installer),
     known("programs", "a Windows shortcut", "lnk", starts([hex("4c00000001140200")])),
-    known("programs", "a script", "sh command py pyw pyz pl", starts([text("#!")])),
+    known("programs", "a script", "sh command py pyw pyz pl bash zsh rb", starts([text("#!")])),
     known("programs", "a Windows script", "bat cmd ps1 vbs vbe js jse wsf hta reg msc", []),
     known("programs", "a desktop launcher", "desktop", []),
   ]
