@@ -99,16 +99,16 @@ type programs "a Java program" .jar .class
   signature 40 at 0 cafebabe
 type programs "an Android app" .apk
   signature 70 at 0 "PK" 0304 and at 30 within 1048500 "AndroidManifest.xml"
-type programs "a Windows app package" .msix .appx .application
+type programs "a Windows app package" .msix .appx .application .msixbundle .appxbundle
   signature 70 at 0 "PK" 0304 and at 30 within 1048500 "AppxManifest.xml"
-type programs "an Office file with macros" .docm .xlsm .pptm
+type programs "an Office file with macros" .docm .xlsm .pptm .dotm .xltm .xlam .potm .ppsm .ppam
   signature 80 at 0 "PK" 0304 and at 30 within 1048500 "vbaProject.bin"
 # These two share a container, and its start doesn't tell them apart.
 type programs "a Windows installer or an old Office file" .msi .msp
   signature 80 at 0 d0cf11e0a1b11ae1
 type programs "a Windows shortcut" .lnk
   signature 80 at 0 4c000000 01140200
-type programs "a script" .sh .command .py .pyw .pyz .pl
+type programs "a script" .sh .command .py .pyw .pyz .pl .bash .zsh .rb
   signature 30 at 0 "#!"
 
 # These have no signature, and run because of their names.
