@@ -12,7 +12,7 @@ out/fetch signatures.txt /bin/sh out/cat.jpg pictures=allow music=allow document
 This file looks like a Linux program. Its name ends in .jpg, as if it were a JPEG picture. Approval is needed for programs.
 Allow it? [y/N]
 ```
-It exits with 0 if it saved the file, 1 if the file was refused, and 2 on an error. It never overwrites a file. The parent answers on standard input, so if the download comes from there too, one that needs approval is denied.
+It exits with 0 if it saved the file, 1 if the file was refused, and 2 on an error. It never overwrites a file, but if it's killed, it leaves what it had saved so far. The parent answers on standard input, so if the download comes from there too, one that needs approval is denied.
 
 ## Calling it
 Include out/gate.h, which documents each call.
@@ -20,7 +20,7 @@ Include out/gate.h, which documents each call.
 | Call | What it does |
 |-|-|
 | `gate_Policy_new(table, rules, look_limit)` | Reads the table's text. A rule gives one of its categories `allow`, `ask` or `block`. The gate looks at no more than a file's first `look_limit` bytes, and signatures.txt needs 1 MiB. |
-| `gate_Download_new(&policy, name, &download)` | Starts a file, with the name that it would be saved under. |
+| `gate_Download_new(&policy, name, &download)` | Starts a file, with the name that it would be saved under. Decode and tidy the name first, since the gate doesn't resolve `%2E` or a path such as `a.bat\.`. |
 | `gate_Download_push(&download, chunk)` | Takes the next bytes, and returns those that may be written now. |
 | `gate_Download_finish(&download)` | Says that the file is complete, and returns any bytes that this releases. |
 | `gate_Download_status(&download)` | Gives `checking`, `passing`, `paused` or `refused`. |
@@ -44,7 +44,7 @@ type archives "a ZIP archive" .zip
 - A check is `at OFFSET BYTES`. The bytes are hex and quoted text, which has no escapes. With `within N`, they may begin up to N bytes later. Any check but the first may have `not`.
 - An offset is a number, or is read from the file by `byte`, `le16`, `be16`, `le32` or `be32`, and may be added to and nested, as in `le16(le32(0x3c)+4)+2`.
 
-The gate is only as good as its table, and it sees only the start of a file. It doesn't unpack anything, so it won't find a program that's appended to a picture, or packed in a ZIP file that has a Word document's entries.
+The gate is only as good as its table, and it sees only the start of a file. It doesn't unpack anything, so it won't find a program that's appended to a picture, or added to a Word document, or a ZIP entry past the first MiB. NOTES.md has these as open questions.
 
 ## What's proved
 For any table, any rules, any name, and any way of splitting a file into chunks:
@@ -61,6 +61,7 @@ For any table, any rules, any name, and any way of splitting a file into chunks:
 - No call panics, and reading a table always ends.
 
 ### Where the proofs stop
+- A file has a type only if it matches the table's signatures. If those miss a program, renaming it can get it through.
 - They take some definitions as given: what a table's text means (src/table_format.stet), when a signature matches or can be answered (src/signature.stet), and which extension a name is saved with (src/name.stet). Those are written apart from the code that they check, and tests try them on examples. Nothing here can show that a computer treats names that way.
 - The bound counts the file's bytes. That the memory which holds them keeps to it too is only tested. Each download also has its own copy of the policy.
 - They're about the Stet source, and not the compiler or the C side. What C passes in is checked at run time, and a bad value, such as an action that isn't one of the three, ends the process. So does a lack of memory. Nothing checks C's other duties in the header.
