@@ -5,6 +5,7 @@ import io
 import itertools
 import os
 import pathlib
+import random
 import subprocess
 import tarfile
 import tempfile
@@ -134,6 +135,18 @@ class Fetch(unittest.TestCase):
                         (self.folder / "a").unlink(missing_ok=True)
                         contents = padded(order, size - len(padded(order, 0)))
                         self.expect(contents, "a", STRICT + ["archives=allow"], "", is_saved, f"This file looks like {description}.")
+
+    def test_a_large_workbook_is_saved_unless_it_has_macros(self):
+        def workbook(*last_parts):
+            file = io.BytesIO()
+            with zipfile.ZipFile(file, "w", zipfile.ZIP_DEFLATED) as archive:
+                for name in ["[Content_Types].xml", "xl/workbook.xml", "xl/worksheets/sheet1.xml", *last_parts]:
+                    archive.writestr(name, random.Random(1).randbytes(2 << 20) if "sheet1" in name else "")
+            return file.getvalue()
+
+        self.expect(workbook(), "a.xlsx", STRICT, "", True, "This file looks like an Excel workbook.")
+        self.expect(workbook("xl/vbaProject.bin"), "a.xls", STRICT, "y\n", False,
+                    "This file looks like an Office file with macros.")
 
     def test_a_file_of_two_types_gets_the_stricter_rule(self):
         self.expect(tar_of("GIF89a"), "a.gif", FAMILY, "", False, "It also looks like a tar archive.")

@@ -1,0 +1,86 @@
+// Tries signatures.txt on ZIP files whose entries lie far in, on both sides of the look limit.
+
+import random
+import ../gate { Download, Status }
+import ../src/helpers { rule }
+import ../src/policy { Action, Policy }
+
+const table_text: [u8] = embed "../signatures.txt"
+const mib = 1 << 20
+const too_far = "but the part that would tell is too far in to check."
+
+// Allows pictures, music and documents.
+fn family(limit: u32, programs: Action, archives: Action? = none) -> Policy {
+  var rules = ["pictures", "music", "documents"].map(category => rule(category, :allow))
+  rules.push(rule("programs", programs))
+  if archives is some(action) { rules.push(rule("archives", action)) }
+  Policy.new(table_text, rules, limit)
+}
+
+// An entry's header takes 30 bytes, and its name and contents follow.
+fn entry(name: Str, size: Size = 0) -> List<u8> {
+  var rng = random.new(1)
+  concat(["PK\u{3}\u{4}", List.filled(26, u8(0)), name, rng.bytes(size)])
+}
+
+fn sheet() -> List<u8> { entry("xl/worksheets/sheet1.xml", 2 * mib) }
+
+fn workbook() -> List<u8> {
+  entry("[Content_Types].xml") + entry("xl/workbook.xml") + sheet()
+}
+
+// Returns the decision and its explanation, and expects just a passing file to come out, unchanged.
+fn decide(policy: Policy, name: Str, file: [u8], chunk_size: Size = 1 << 16) -> (Status, Text) {
+  var download = Download.new(policy, name), written = List<u8>()
+  for chunk in file.chunks(chunk_size) {
+    if download.status() is :paused | :refused { break }
+    written.append(download.push(chunk))
+  }
+
+  written.append(download.finish())
+  expect if download.status() is :passing { written == file } else { written.is_empty() }
+  (download.status(), download.explanation())
+}
+
+test "a workbook whose macros follow a large sheet is refused, though it's renamed" {
+  file = workbook() + entry("xl/vbaProject.bin")
+  (status, words) = decide(family(64 * mib, :block), "a.xls", file)
+  expect status == :refused
+    and words.starts_with("This file looks like an Office file with macros.")
+
+  (unseen_status, unseen_words) = decide(family(mib, :block), "a.xls", file)
+  expect unseen_status == :refused and unseen_words.contains(too_far)
+}
+
+test "a large workbook passes if it fits in the limit, and otherwise gets the rule for programs" {
+  (limit, programs, expected) = each(
+    (64 * mib, Action.block, Status.passing),
+    (mib, :block, :refused),
+    (mib, :ask, :paused),
+    (mib, :allow, :passing),
+  )
+
+  (status, words) = decide(family(u32(limit), programs), "a.xlsx", workbook())
+  expect status == expected and words.starts_with("This file looks like an Excel workbook.")
+  expect words.contains(too_far) == (expected is not :passing)
+}
+
+test "a workbook whose main part follows a large sheet isn't taken for an archive" {
+  file = entry("docProps/app.xml") + sheet() + entry("xl/workbook.xml")
+  expect decide(family(64 * mib, :block), "a.xlsx", file)
+    == (:passing, "This file looks like an Excel workbook. The rules allow documents.")
+}
+
+test "an app whose manifest follows a large picture is refused, though archives are allowed" {
+  manifest = each("META-INF/MANIFEST.MF", "AndroidManifest.xml", "AppxManifest.xml")
+  file = entry("title.png", 2 * mib) + entry(manifest)
+  expect decide(family(each(mib, 64 * mib), :block, :allow), "game.zip", file).0 == :refused
+}
+
+test "an archive passes if it just fits in the limit, and waits if it's a byte longer" {
+  file = (entry("a.png", mib) + entry("b.png", mib))[..2_097_152]
+  expect decide(family(2_097_152, :ask, :allow), "photos.zip", file).0 == :passing
+
+  (status, words) = decide(family(2_097_151, :ask, :allow), "photos.zip", file)
+  expect status == :paused and words.ends_with("{too_far} Approval is needed for programs.")
+}
