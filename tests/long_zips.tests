@@ -1,9 +1,10 @@
 // Tries signatures.txt on ZIP files whose entries lie far in, on both sides of the look limit.
 
-import random
+import random { Rng }
 import ../gate { Download, Status }
 import ../src/helpers { rule }
 import ../src/policy { Action, Policy }
+import ./drawing { pick }
 
 const table_text: [u8] = embed "../signatures.txt"
 const mib = 1 << 20
@@ -83,4 +84,87 @@ test "an archive passes if it just fits in the limit, and waits if it's a byte l
 
   (status, words) = decide(family(2_097_151, :ask, :allow), "photos.zip", file)
   expect status == :paused and words.ends_with("{too_far} Approval is needed for programs.")
+}
+
+const document_parts = ["word/document.xml", "xl/workbook.xml", "ppt/presentation.xml"]
+
+const program_parts = [
+  "xl/vbaProject.bin",
+  "META-INF/MANIFEST.MF",
+  "AndroidManifest.xml",
+  "AppxManifest.xml",
+]
+
+table Start | first_entry: Str {
+  office    | "[Content_Types].xml"
+  e_book    | "mimetypeapplication/epub+zip"
+  other     | "title.png"
+}
+
+// `ends` has the names of the later entries, and where each name ends.
+data Zip { start: Start, ends: List<(Str, Int)>, bytes: List<u8> }
+
+// The names and the file often end right at the limit, or a byte to one side.
+fn draw_zip(edit rng: Rng, names: [Str], limit: Int) -> Zip {
+  start = pick(edit rng, Start.all)
+  var zip = Zip { start, ends: [], bytes: entry(start.first_entry) }
+  for name in names {
+    pad(edit rng, edit zip.bytes, limit - entry(name).size)
+    zip.bytes.append(entry(name))
+    zip.ends.push((name, zip.bytes.size))
+  }
+
+  pad(edit rng, edit zip.bytes, limit)
+  zip
+}
+
+fn pad(edit rng: Rng, edit bytes: List<u8>, edge: Int) {
+  size = pick(edit rng, [0, 0, rng.below(edge), edge - 1, edge, edge + 1, rng.below(2 * edge)])
+  if size > bytes.size { bytes.grow_to(size, 0xaa) }
+}
+
+// The categories that the gate has to count, if it sees this much. The unseen part could hold any
+// entry, but it can't change the first one, or take back one that was seen.
+fn Zip.categories(self, limit: Int) -> List<Str> {
+  seen = @ends.filter(((_, end)) => end <= limit).map(((name, _)) => name)
+  is_long = @bytes.size > limit
+  is_document = @start is :e_book or seen.any(name => document_parts.has(name))
+
+  var categories = List<Str>()
+  if is_long or seen.any(name => program_parts.has(name)) { categories.push("programs") }
+  if is_long or is_document { categories.push("documents") }
+  if @start is :other or not is_document { categories.push("archives") }
+
+  // Only the unseen part could tell a document from an archive.
+  if is_long and @start is :office and seen.is_empty() { categories.push("unknown types") }
+  categories
+}
+
+test "a ZIP file gets the strictest rule of all that it is, or that its unseen part could make it" (
+  seed: u64,
+) {
+  var rng = random.new(seed)
+  limit = pick(edit rng, [mib, mib + 1 + rng.below(2 * mib)])
+  zip = draw_zip(edit rng, rng.sample(document_parts[..] + program_parts, rng.below(4)), limit)
+
+  var actions = Map<Text, Action>()
+  for category in ["documents", "archives", "programs"] {
+    actions[category] = pick(edit rng, [Action.allow, :allow, :allow, :ask, :block])
+  }
+
+  applied = zip.categories(limit).map(category => actions.get(category) else Action.ask)
+  policy = Policy.new(table_text, actions.map((name, action) => rule(name, action)), u32(limit))
+  expect decide(policy, "a", zip.bytes, pick(edit rng, [Size(1500), 8 * mib])).0
+    == if applied.has(:block) { :refused } else if applied.has(:ask) { :paused } else { :passing }
+}
+
+test "no name, padding or limit gets a packaged program past a block" (seed: u64) {
+  var rng = random.new(seed)
+  var names = rng.sample(document_parts, rng.below(3)) + [pick(edit rng, program_parts)]
+  rng.shuffle(edit names)
+
+  limit = mib + rng.below(2 * mib)
+  name = pick(edit rng, ["a", "a.xls", "a.xlsx", "a.epub", "a.zip", "a.jpg"])
+  file = draw_zip(edit rng, names, limit).bytes
+  expect decide(family(u32(limit), :block, :allow), name, file).0 == :refused
 }
