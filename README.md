@@ -41,7 +41,8 @@ type archives "a ZIP archive" .zip
 - A file has a type if it meets every check of any one of that type's signatures.
 - An extension has only ASCII letters, digits, `_-+~$!` and inner dots. Anything else, such as a comma, is refused.
 - A signature begins with its weight. The explanation names the heaviest match, but the strictest rule applies whatever the weights are.
-- A check is `at OFFSET BYTES`. The bytes are hex and quoted text, which has no escapes. With `within N`, they may begin up to N bytes later. Any check but the first may have `not`.
+- A check is `at OFFSET BYTES`. The bytes are hex and quoted text, which has no escapes. With `within N`, they may begin up to N bytes later, and with `onward`, anywhere from there to the end of the file. Any check but the first may have `not`.
+- An `onward` search is made once, when the file ends or passes the look limit, so the file is held until then unless another of the signature's checks fails. If the file goes on and the bytes weren't found, the search can't be answered, and the signature's type counts against the file.
 - An offset is a number, or is read from the file by `byte`, `le16`, `be16`, `le32` or `be32`, and may be added to and nested, as in `le16(le32(0x3c)+4)+2`.
 
 The gate is only as good as its table, and it sees only the start of a file. It doesn't unpack anything, so it won't find a program that's appended to a picture, or added to a Word document, or a ZIP entry past the first MiB. NOTES.md has these as open questions.

@@ -114,8 +114,7 @@ spec fn obeys(state: Status, is_answered: Bool, policy: Policy, name: Name, file
 
 // Whether every signature can be answered within the look limit.
 spec fn can_tell(policy: Policy, file: [u8]) -> Bool {
-  file.size <= policy.look_limit
-    or is_settled(policy, Sample { bytes: file[..policy.look_limit], is_whole: false })
+  is_settled(policy, visible_part(policy, file))
 }
 
 // Whether this start of a file calls for a decision, even if more is to come.
@@ -130,7 +129,7 @@ spec fn decision(state: Status, is_answered: Bool) -> Action {
 
 spec fn visible_part(policy: Policy, file: [u8]) -> Sample {
   if file.size <= policy.look_limit { return Sample { bytes: file, is_whole: true } }
-  Sample { bytes: file[..policy.look_limit], is_whole: false }
+  Sample { bytes: file[..policy.look_limit], is_whole: false, is_at_limit: true }
 }
 
 // Starts a download, with the name that the file would be saved under. It keeps its own copy of the
@@ -253,8 +252,14 @@ inline fn Download.examine(edit self, chunk: [u8]) -> List<u8> {
   // Bytes past the limit are ignored even if they're here, or the size of a chunk could change the
   // decision.
   limit = Int(@policy.look_limit)
-  sample = Sample { bytes: @held.first_items(limit), is_whole: @has_ended and @held.size <= limit }
-  if @held.size <= limit and size_needed(@policy, sample) is some(size) {
+  is_at_limit = @held.size > limit
+  sample = Sample {
+    bytes: @held.first_items(limit),
+    is_whole: @has_ended and not is_at_limit,
+    is_at_limit,
+  }
+
+  if not is_at_limit and size_needed(@policy, sample) is some(size) {
     // One byte past the limit shows that the file doesn't end there.
     @needed = min(size, limit + 1)
     return []

@@ -170,11 +170,16 @@ fn Words.check(edit self, is_negated: Bool) -> Check fails Expected {
 
   if not @skip("at") { fail Expected { what: "`at`" } }
   offset = parse_offset(@next()) else fail Expected { what: "an offset, such as 8 or le32(60)+4" }
-  slack: u32 = if @skip("within") { @number("a number of bytes") } else { 0 }
+  is_onward = @skip("onward")
+  slack: u32 = if not is_onward and @skip("within") { @number("a number of bytes") } else { 0 }
 
   var pattern = List<u8>()
   while not @is_done() and @peek() != "and" {
-    invariant offset_facts(offset) + slack_facts(slack) + byte_facts(pattern) + said_on(@rest.bytes)
+    invariant offset_facts(offset)
+        + onward_facts(is_onward)
+        + slack_facts(slack)
+        + byte_facts(pattern)
+        + said_on(@rest.bytes)
       == said_on(old @rest.bytes)
 
     if @rest.starts_with("\"") {
@@ -186,7 +191,7 @@ fn Words.check(edit self, is_negated: Bool) -> Check fails Expected {
   }
 
   if pattern.is_empty() { fail Expected { what: "some bytes to look for" } }
-  Check { offset, pattern, slack, is_negated }
+  Check { offset, pattern, slack, is_onward, is_negated }
 }
 
 // In `be16(le32(60)+4)+2`, the innermost hop is taken first.

@@ -57,6 +57,8 @@ test problem_with {
   `signature 1 at 0 "x" and`      => "2: expected `at`"
   `signature 1 at "x"`            => "2: expected an offset, such as 8 or le32(60)+4"
   `signature 1 at 0 within "x"`   => "2: expected a number of bytes"
+  `signature 1 at 0 onward "x"`   => "none"
+  `signature 1 at 0 onward`       => "2: expected some bytes to look for"
   `signature 1 at 0 ""`           => "2: expected some bytes to look for"
   `signature 1 at 0 4d5`          => "2: expected hex bytes or a quoted text"
   `and at 0 "x"`                  => "2: expected `type`, `signature`, or `and` after a signature"
@@ -66,6 +68,11 @@ test problem_with {
 test "a comma after an extension is refused" {
   expect problem_with(`type programs "a script" .bat, .cmd`)
     == "2: expected an extension, such as .exe"
+}
+
+test "a search can't be both onward and within a range" {
+  expect problem_with("signature 1 at 0 {each("onward within 10", "within 10 onward")} 00")
+    == "2: expected hex bytes or a quoted text"
 }
 
 test "a number too large for 32 bits is refused" {

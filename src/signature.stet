@@ -17,14 +17,22 @@ pub data Hop { format: Format, add: u32 }
 // A position in a file, which is reached from `start` by taking each hop in turn.
 pub data Offset { start: u32, hops: List<Hop> = [] }
 
-// Looks for `pattern` at an offset, or beginning up to `slack` bytes after it.
-pub data Check { offset: Offset, pattern: List<u8>, slack: u32 = 0, is_negated: Bool = false }
+// Looks for `pattern` at an offset, or beginning up to `slack` bytes after it. If it `is_onward`,
+// it looks from the offset to the end of the file instead.
+pub data Check {
+  offset: Offset,
+  pattern: List<u8>,
+  slack: u32 = 0,
+  is_onward: Bool = false,
+  is_negated: Bool = false,
+}
 
 // A file matches a signature if it meets all of the checks.
 pub data Signature { weight: Int, checks: List<Check> }
 
-// The start of a file, which `is_whole` if nothing comes after it.
-pub data Sample { bytes: [u8], is_whole: Bool }
+// The start of a file, which `is_whole` if nothing comes after it. It `is_at_limit` if the file
+// goes on, but no more of it will be looked at.
+pub data Sample { bytes: [u8], is_whole: Bool, is_at_limit: Bool = false }
 
 // `yes` and `no` are final, whatever arrives later. `needs` says how long the sample has to be
 // before it's worth asking again.
@@ -39,31 +47,47 @@ pub spec fn Sample.is_of(self, file: [u8]) -> Bool {
     and if @is_whole { @bytes.size == file.size }
 }
 
+// Whether a later sample of the same file could be this one.
+pub spec fn Sample.leads_to(self, longer: Sample) -> Bool {
+  @is_of(longer.bytes) and if @is_whole or @is_at_limit { longer.is_whole }
+}
+
 // What it means for a whole file to match, with no thought for how it arrives.
 pub spec fn Signature.matches(self, file: [u8]) -> Bool {
   every check in @checks { check.is_met_by(file) }
 }
 
-spec fn Check.is_met_by(self, file: [u8]) -> Bool {
-  is_found = target(@offset.start, @offset.hops, file) is some(start)
-    and 0 <= start <= file.size
-    and file[start..min(start + @slack + @pattern.size, file.size)].contains(@pattern)
+spec fn Check.is_met_by(self, file: [u8]) -> Bool { @is_found_in(file) != @is_negated }
 
-  is_found != @is_negated
+spec fn Check.is_found_in(self, file: [u8]) -> Bool {
+  start = target(@offset.start, @offset.hops, file) else return false
+  end = if @is_onward { file.size } else { min(start + @slack + @pattern.size, file.size) }
+  0 <= start <= file.size and file[start..end].contains(@pattern)
 }
 
-// A signature is open until the file has ended, or the sample has all that its checks look at, or
-// all that one failing check does.
+// A signature is open until the file has ended, or the sample settles all of its checks, or one
+// that fails.
 pub spec fn Signature.is_open(self, sample: Sample) -> Bool {
   not sample.is_whole
-    and any check in @checks { not check.is_within(sample.bytes) }
+    and any check in @checks { not check.is_settled_by(sample) }
     and every check in @checks {
-      if check.is_within(sample.bytes) { check.is_met_by(sample.bytes) }
+      if check.is_settled_by(sample) { check.is_met_by(sample.bytes) }
     }
 }
 
+// The sample has to have all that the check looks at. No start of a file has that for an onward
+// search, which is settled at the limit if it has found its pattern by then.
+spec fn Check.is_settled_by(self, sample: Sample) -> Bool {
+  if @is_onward {
+    sample.is_at_limit and @is_found_in(sample.bytes)
+  } else {
+    @is_within(sample.bytes)
+  }
+}
+
 spec fn Check.is_within(self, bytes: [u8]) -> Bool {
-  target(@offset.start, @offset.hops, bytes) is some(start)
+  not @is_onward
+    and target(@offset.start, @offset.hops, bytes) is some(start)
     and start + @slack + @pattern.size <= bytes.size
 }
 
@@ -137,7 +161,7 @@ fn Check.answer(self, is_found: Bool) -> Answer {
 }
 
 fn Check.test(self, sample: Sample) -> Answer {
-  claim (result is :needs(_)) == not (sample.is_whole or @is_within(sample.bytes))
+  claim (result is :needs(_)) == not (sample.is_whole or @is_settled_by(sample))
   claim every longer: [u8] {
     if sample.is_of(longer) and result is :needs(size) and longer.size < size {
       not @is_within(longer)
@@ -152,6 +176,12 @@ fn Check.test(self, sample: Sample) -> Answer {
   bytes = sample.bytes
   match @offset.locate(bytes) {
     :cut_off(end) => if sample.is_whole { @answer(false) } else { :needs(end) }
+    :at(start) if @is_onward => {
+      // This searches only once no more is to come, however many chunks the file came in.
+      is_last = sample.is_whole or sample.is_at_limit
+      is_found = is_last and start <= bytes.size and bytes[start..].contains(@pattern)
+      if is_found or sample.is_whole { @answer(is_found) } else { :needs(Int.max_value()) }
+    }
     :at(start) => {
       // A range is searched only once it has all arrived, so that small chunks don't each repeat
       // the search.
@@ -204,15 +234,15 @@ pub fn Signature.test(self, sample: Sample) -> Answer {
 
 // What a sample has settled stays settled, and the same, in any longer sample of the file.
 pub proof fn stays_settled(signature: Signature, sample: Sample, longer: Sample) {
-  require sample.is_of(longer.bytes), if sample.is_whole { longer.is_whole }
+  require sample.leads_to(longer)
   require not signature.is_open(sample)
 
   claim not signature.is_open(longer)
   claim signature.matches(longer.bytes) == signature.matches(sample.bytes)
 
   prove every check in signature.checks {
-    if check.is_within(sample.bytes) {
-      check.is_within(longer.bytes)
+    if check.is_settled_by(sample) {
+      (longer.is_whole or check.is_settled_by(longer))
         and check.is_met_by(longer.bytes) == check.is_met_by(sample.bytes)
     }
   } by {

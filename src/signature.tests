@@ -3,6 +3,7 @@ fn at(start: u32, pattern: Str, hops: [Hop] = []) -> Check {
 }
 
 fn start_of(bytes: [u8]) -> Sample { Sample { bytes, is_whole: false } }
+fn cut_short(bytes: [u8]) -> Sample { Sample { bytes, is_whole: false, is_at_limit: true } }
 fn whole(bytes: [u8]) -> Sample { Sample { bytes, is_whole: true } }
 
 test "a fixed check waits for its bytes, unless the file has ended" {
@@ -46,6 +47,20 @@ test "a search covers its range and no more" {
   expect check.test(start_of(each("ab....", "....ab"))) == :no
   expect check.test(start_of(".ab")) == :needs(5)
   expect check.test(whole(".ab")) == :yes
+}
+
+test "an onward search waits for the end or the limit, and only the end can rule it out" {
+  is_negated = each(false, true)
+  (found, missing) = if is_negated { (Answer.no, Answer.yes) } else { (:yes, :no) }
+  check = Check { ..at(1, "ab"), is_onward: true, is_negated }
+  for bytes in [".ab", "......ab", "..ab...."] {
+    expect check.test(start_of(bytes)) == :needs(Int.max_value())
+    expect check.test(whole(bytes)) == found and check.test(cut_short(bytes)) == found
+  }
+
+  for bytes in ["", "ab", ".......a"] {
+    expect check.test(whole(bytes)) == missing and check.test(cut_short(bytes)) is :needs(_)
+  }
 }
 
 test "a negated check is met by other bytes, or by none" {

@@ -13,6 +13,7 @@ pub spec type Fact =
   | negated
   | at(Int)
   | hop(List<u8>, Int)
+  | onward
   | slack(Int)
   | byte(u8)
 
@@ -46,6 +47,7 @@ spec fn said_on(rest: [u8]) -> List<Fact> {
   if word == "and" { return said_on(next) }
   if word == "not" { return [:negated] + said_on(next) }
   if word == "at" { return offset_in(argument) + said_on(after) }
+  if word == "onward" { return [:onward] + said_on(next) }
   if word == "within" { return slack_facts(number_in(argument)) + said_on(after) }
   if word[0] == '.' { return [:extension(word[1..].lower_ascii())] + said_on(next) }
   byte_facts(codec.hex_decoded(word) else []) + said_on(next)
@@ -101,6 +103,7 @@ spec fn signature_facts(signature: Signature) -> List<Fact> {
 spec fn check_facts(check: Check) -> List<Fact> {
   negation_facts(check.is_negated)
     + offset_facts(check.offset)
+    + onward_facts(check.is_onward)
     + slack_facts(check.slack)
     + byte_facts(check.pattern)
 }
@@ -114,6 +117,10 @@ spec fn offset_facts(offset: Offset) -> List<Fact> {
 }
 
 spec fn hop_fact(hop: Hop) -> Fact { :hop(hop.format.name.bytes, hop.add) }
+
+spec fn onward_facts(is_onward: Bool) -> List<Fact> {
+  if is_onward { [:onward] } else { [] }
+}
 
 spec fn slack_facts(slack: Int) -> List<Fact> {
   if slack == 0 { [] } else { [:slack(slack)] }

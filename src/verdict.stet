@@ -232,7 +232,7 @@ pub fn Finding.shares_category(self, other: Finding) -> Bool {
 
 // Once every signature is answered, more of the file can't change the ruling.
 pub proof fn ruling_is_final(policy: Policy, name: Name, sample: Sample, longer: Sample) {
-  require sample.is_of(longer.bytes), if sample.is_whole { longer.is_whole }
+  require sample.leads_to(longer)
   require is_settled(policy, sample)
 
   claim is_settled(policy, longer) and ruling(policy, name, longer) == ruling(policy, name, sample)

@@ -40,14 +40,15 @@ fn check_outcome(check: Check, seen: [u8], has_more: Bool) -> Outcome {
     at = number + hop.add
   }
 
-  if has_more and at + check.slack + check.pattern.size > seen.size { return :too_far }
-  for start in at..=at + check.slack {
+  last = if check.is_onward { seen.size } else { at + check.slack }
+  if has_more and not check.is_onward and last + check.pattern.size > seen.size { return :too_far }
+  for start in at..=last {
     if seen.slice(start, start + check.pattern.size) is some(bytes) and bytes == check.pattern {
       return if_found
     }
   }
 
-  if_missing
+  if has_more and check.is_onward { :too_far } else { if_missing }
 }
 
 fn signature_outcome(signature: Signature, file: [u8], limit: Size) -> Outcome {
@@ -125,18 +126,24 @@ test "the gate agrees with the model, whatever the table" (seed: u64) {
 
 test "the generated cases reach every status, and every outcome of each kind of check" {
   var rng = random.new(1), statuses = Set<Status>(), reached = Set<(Format, Int, Bool, Outcome)>()
+  var reached_onward = Set<(Bool, Bool, Outcome)>()
   for _ in 0..2000 {
     case = draw_case(edit rng)
     statuses.add(case.expected().0)
     for check in case.types
         .flat_map(file_type => file_type.signatures)
         .flat_map(signature => signature.checks) {
+      has_more = case.file.size > case.limit
+      outcome = check_outcome(check, case.file.first_items(case.limit), has_more)
+      if check.is_onward { reached_onward.add((has_more, check.is_negated, outcome)) }
       hop = check.offset.hops.last() else continue
-      outcome = check_outcome(check, case.file.first_items(case.limit), case.file.size > case.limit)
       reached.add((hop.format, check.offset.hops.size, check.is_negated, outcome))
     }
   }
 
   expect statuses.size == 3
   expect reached.size == Format.all.size * 3 * 2 * Outcome.all.size
+
+  // An onward search finds its pattern or doesn't, in a file that fits and in one that's longer.
+  expect reached_onward.size == 2 * 2 * 2
 }

@@ -36,10 +36,12 @@ fn draw_check(edit rng: Rng, scale: Scale, may_negate: Bool) -> Check {
     add: draw_number(edit rng, scale),
   })
 
+  is_onward = rng.below(5) == 0
   Check {
     offset: Offset { start: draw_number(edit rng, scale), hops },
     pattern: List.filled_by(1 + rng.below(4), _ => pick(edit rng, scale.bytes)),
-    slack: draw_number(edit rng, scale),
+    slack: if is_onward { 0 } else { draw_number(edit rng, scale) },
+    is_onward,
     is_negated: may_negate and rng.below(2) == 0,
   }
 }
@@ -85,7 +87,9 @@ fn check_words(edit rng: Rng, check: Check) -> List<Text> {
   }
 
   var words: List<Text> = [if check.is_negated { "not at" } else { "at" }, offset]
-  if check.slack > 0 or rng.below(4) == 0 {
+  if check.is_onward {
+    words.push("onward")
+  } else if check.slack > 0 or rng.below(4) == 0 {
     words.push("within {write_number(edit rng, check.slack)}")
   }
 
@@ -139,11 +143,8 @@ fn plant(edit rng: Rng, edit file: List<u8>, check: Check) {
   }
 
   // This may be one byte past where the check looks.
-  overwrite(
-    edit file,
-    at + pick(edit rng, [0, Int(check.slack), Int(check.slack) + 1]),
-    check.pattern,
-  )
+  slack = if check.is_onward { rng.below(file.size + 1) } else { Int(check.slack) }
+  overwrite(edit file, at + pick(edit rng, [0, slack, slack + 1]), check.pattern)
 }
 
 fn overwrite(edit file: List<u8>, at: Int, bytes: [u8]) {
