@@ -1,6 +1,5 @@
 # Notes
 ## Open questions about the spec
-- **Should a ZIP file that's longer than the look limit wait?** signatures.txt judges it by its first MiB. So a large workbook whose macros come later is refused as `a.xlsm` but passes as `a.xls`, which falls short of rule 3. The alternative is to ask about every Office document over 1 MiB.
 - **Should the gate look inside files, or at their ends?** It doesn't, since the spec holds back only the start. So a Java program that's appended to a picture passes, and so does a program that's added to a Word document, or an OpenDocument file with macros. Allowing archives allows any program in one, including a `.pyz` that's renamed `.zip`. The alternative is to hold and unpack whole files.
 - **Should an extension that isn't in the table wait?** Here it has no effect, and no list has every extension that a computer may run. So a script that begins with `GIF89a` passes as `cat.tcl`. The alternative also asks about harmless names such as `cat.jfif`.
 - **Should old Office files count as documents?** In signatures.txt, .doc and .xls files count as programs, since their start is the same as a Windows installer's. Allowing them would allow a renamed installer.
@@ -18,12 +17,13 @@
 6. How the network splits a file never changes the decision.
 7. No file or name can crash the download manager, or make the gate hold more than it was told to, plus one chunk.
 8. A parent who's asked is told each category that they would be approving.
+9. No name and no amount of padding gets a workbook with macros, or a Java, Android or Windows app package, past a block on programs.
 
 ## Other rules
 - A category with no rule waits for approval. If it has several rules, the strictest applies.
 - A policy is refused if a rule names a category that isn't in the table, or if the look limit is too small for the table's fixed offsets.
 - Plain text and empty files have no signature, so they wait as unknown types.
-- A decision waits until every signature is answered, the file ends or the look limit is passed. With signatures.txt that's about 32 KiB, or up to 1 MiB for a ZIP file or a Windows program.
+- A decision waits until every signature is answered, the file ends or the look limit is passed. With signatures.txt that's about 32 KiB, or as far as a Windows program's header, or the whole of a ZIP file.
 - A name is read without regard to ASCII case, up to any zero byte, and without the trailing dots, spaces or `::$DATA` that Windows drops. An extension that several types list brings in all of their rules.
 - An explanation never quotes the name, apart from an extension that's in the table. It stays the same after the parent answers.
 - In signatures.txt, a ZIP file whose first entry isn't part of a document is an archive, even if there's a document in it.

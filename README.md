@@ -19,7 +19,7 @@ Include out/gate.h, which documents each call.
 
 | Call | What it does |
 |-|-|
-| `gate_Policy_new(table, rules, look_limit)` | Reads the table's text. A rule gives one of its categories `allow`, `ask` or `block`. The gate looks at no more than a file's first `look_limit` bytes, and signatures.txt needs 1 MiB. |
+| `gate_Policy_new(table, rules, look_limit)` | Reads the table's text. A rule gives one of its categories `allow`, `ask` or `block`. The gate looks at no more than a file's first `look_limit` bytes, and signatures.txt needs at least 32,774. |
 | `gate_Download_new(&policy, name, &download)` | Starts a file, with the name that it would be saved under. Decode and tidy the name first, since the gate doesn't resolve `%2E` or a path such as `a.bat\.`. |
 | `gate_Download_push(&download, chunk)` | Takes the next bytes, and returns those that may be written now. |
 | `gate_Download_finish(&download)` | Says that the file is complete, and returns any bytes that this releases. |
@@ -28,6 +28,13 @@ Include out/gate.h, which documents each call.
 | `gate_Download_approve(&download)`, `gate_Download_deny(&download)` | Answers for a paused download. Approving returns the bytes that were held. |
 
 Write what the calls return and nothing else, and free each list with `gate_drop_U8List`. Look at the status after each push and after finishing. While it's `paused`, stop reading the network, since a push is rejected and takes none of its bytes. Free the handles with `gate_drop_Download` and `gate_drop_Policy`. Threads may share a policy, but only one at a time may use a download.
+
+### Choosing a look limit
+With signatures.txt, the limit matters most for ZIP files, which include Office documents and e-books. Their entries may be in any order, so each is held until it ends or passes the limit.
+- **A ZIP file that fits** is judged by all of it.
+- **A longer one** has the types that were found within the limit, and may be any other that the rest could make it, which always includes a program and a document. It's refused if such a type is blocked, and waits if one needs approval. The explanation says that the part that would tell is too far in to check.
+- **A larger limit gains** fewer honest files that are stopped for their length. With 1 MiB and programs blocked, a 2 MiB workbook is refused. fetch uses 64 MiB, so that ordinary large documents pass.
+- **It costs** memory and delay. Each ZIP file that's downloading may take up to the limit plus one chunk, and none of it is written until it's decided. The call that decides it searches all that's held. A Windows program's header may be waited for that far too. Other files are decided after about 32 KiB whatever the limit, and a small download takes no more memory.
 
 ## The table
 signatures.txt is a table of common types to start from.
@@ -45,7 +52,7 @@ type archives "a ZIP archive" .zip
 - An `onward` search is made once, when the file ends or passes the look limit, so the file is held until then unless another of the signature's checks fails. If the file goes on and the bytes weren't found, the search can't be answered, and the signature's type counts against the file.
 - An offset is a number, or is read from the file by `byte`, `le16`, `be16`, `le32` or `be32`, and may be added to and nested, as in `le16(le32(0x3c)+4)+2`.
 
-The gate is only as good as its table, and it sees only the start of a file. It doesn't unpack anything, so it won't find a program that's appended to a picture, or added to a Word document, or a ZIP entry past the first MiB. NOTES.md has these as open questions.
+The gate is only as good as its table, and it sees only the start of a file. It doesn't unpack anything, so it won't find a program that's appended to a picture, or added to a Word document. NOTES.md has these as open questions.
 
 ## What's proved
 For any table, any rules, any name, and any way of splitting a file into chunks:

@@ -1,5 +1,5 @@
 # A table of common file types to start from. README.md describes the format.
-# A ZIP file's entries may be in any order, so the searches for them fill a look limit of 1 MiB.
+# A ZIP file's entries may be in any order, so the searches for them go on to its end.
 
 type pictures "a JPEG picture" .jpg .jpeg
   signature 60 at 0 ffd8ff
@@ -41,11 +41,11 @@ type documents "a PDF document" .pdf
 type documents "an RTF document" .rtf
   signature 70 at 0 "{\rtf1"
 type documents "a Word document" .docx
-  signature 30 at 0 "PK" 0304 and at 30 within 1048500 "word/document.xml"
+  signature 30 at 0 "PK" 0304 and at 30 onward "word/document.xml"
 type documents "an Excel workbook" .xlsx
-  signature 30 at 0 "PK" 0304 and at 30 within 1048500 "xl/workbook.xml"
+  signature 30 at 0 "PK" 0304 and at 30 onward "xl/workbook.xml"
 type documents "a PowerPoint presentation" .pptx
-  signature 30 at 0 "PK" 0304 and at 30 within 1048500 "ppt/presentation.xml"
+  signature 30 at 0 "PK" 0304 and at 30 onward "ppt/presentation.xml"
 type documents "an OpenDocument file" .odt .ods .odp
   signature 90 at 0 "PK" 0304 and at 30 "mimetypeapplication/vnd.oasis.opendocument."
 type documents "an e-book" .epub
@@ -55,9 +55,9 @@ type documents "an e-book" .epub
 # to them all.
 type archives "a ZIP archive" .zip
   signature 40 at 0 "PK" 0304
-    and not at 30 within 1048500 "word/document.xml"
-    and not at 30 within 1048500 "xl/workbook.xml"
-    and not at 30 within 1048500 "ppt/presentation.xml"
+    and not at 30 onward "word/document.xml"
+    and not at 30 onward "xl/workbook.xml"
+    and not at 30 onward "ppt/presentation.xml"
     and not at 30 "mimetypeapplication/vnd.oasis.opendocument."
     and not at 30 "mimetypeapplication/epub+zip"
   # A document's entry names also show through an archive that it's packed in. So a ZIP file whose
@@ -95,14 +95,14 @@ type programs "a Mac program or installer" .dmg .pkg
   signature 50 at 0 cafebabe 00000003
   signature 50 at 0 cafebabe 00000004
 type programs "a Java program" .jar .class
-  signature 60 at 0 "PK" 0304 and at 30 within 1048500 "META-INF/MANIFEST.MF"
+  signature 60 at 0 "PK" 0304 and at 30 onward "META-INF/MANIFEST.MF"
   signature 40 at 0 cafebabe
 type programs "an Android app" .apk
-  signature 70 at 0 "PK" 0304 and at 30 within 1048500 "AndroidManifest.xml"
+  signature 70 at 0 "PK" 0304 and at 30 onward "AndroidManifest.xml"
 type programs "a Windows app package" .msix .appx .application .msixbundle .appxbundle
-  signature 70 at 0 "PK" 0304 and at 30 within 1048500 "AppxManifest.xml"
+  signature 70 at 0 "PK" 0304 and at 30 onward "AppxManifest.xml"
 type programs "an Office file with macros" .docm .xlsm .pptm .dotm .xltm .xlam .potm .ppsm .ppam
-  signature 80 at 0 "PK" 0304 and at 30 within 1048500 "vbaProject.bin"
+  signature 80 at 0 "PK" 0304 and at 30 onward "vbaProject.bin"
 # These two share a container, and its start doesn't tell them apart.
 type programs "a Windows installer or an old Office file" .msi .msp
   signature 80 at 0 d0cf11e0a1b11ae1

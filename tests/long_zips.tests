@@ -86,6 +86,23 @@ test "an archive passes if it just fits in the limit, and waits if it's a byte l
   expect status == :paused and words.ends_with("{too_far} Approval is needed for programs.")
 }
 
+test "a larger limit doesn't hold back a file that isn't a ZIP file" {
+  var download = Download.new(family(64 * mib, :block), "a")
+  expect download.push("GIF89a".pad_end(32_774, '.')).size == 32_774
+}
+
+test "a workbook that's longer than the limit is recognized by a main part anywhere within it" {
+  file = entry("docProps/app.xml") + sheet() + entry("xl/workbook.xml") + sheet()
+  expect decide(family(3 * mib, :allow, :block), "a.xlsx", file)
+    == (:passing, "This file looks like an Excel workbook. The rules allow documents.")
+}
+
+// This would take hours if each push repeated a search.
+test "a ZIP file may come a byte at a time" {
+  (limit, expected) = each((mib, Status.refused), (64 * mib, :passing))
+  expect decide(family(u32(limit), :block), "a.xlsx", workbook(), chunk_size: 1).0 == expected
+}
+
 const document_parts = ["word/document.xml", "xl/workbook.xml", "ppt/presentation.xml"]
 
 const program_parts = [

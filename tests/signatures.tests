@@ -176,7 +176,7 @@ test "each extension brings in its own category's rule, and no other" {
   }
 }
 
-test "a ZIP file's entry is found anywhere in its first MiB of names and data" {
+test "a ZIP file's entry is found anywhere from its first name to the look limit" {
   (entry, description, category) = each(
     ("word/document.xml", "a Word document", "documents"),
     ("xl/workbook.xml", "an Excel workbook", "documents"),
@@ -187,11 +187,13 @@ test "a ZIP file's entry is found anywhere in its first MiB of names and data" {
     ("vbaProject.bin", "an Office file with macros", "programs"),
   )
 
-  file = file_of(zip_with("_rels/") + [at(30 + 1_048_500, entry)])
+  file = file_of(zip_with("_rels/") + [at((1 << 20) - entry.size, entry)])
   expect words_for("a", file) == usual_words(file, description, category)
-  for marks in [zip_with(entry, 29), zip_with("_rels/") + [at(31 + 1_048_500, entry)]] {
-    expect waits_as(file_of(marks), "a ZIP archive", "archives")
-  }
+  expect words_for("a", concat([file, "."])).starts_with("This file looks like {description}.")
+  expect waits_as(file_of(zip_with(entry, 29)), "a ZIP archive", "archives")
+
+  cut_off = file_of(zip_with("_rels/") + [at((1 << 20) + 1 - entry.size, entry)])
+  expect words_for("a", cut_off).starts_with("This file's type wasn't recognized. It may be")
 }
 
 test "an Office document may begin with any of its parts, but not with a name that's a byte away" {
@@ -239,8 +241,8 @@ test "a signed Android app isn't taken for a Java program" {
   expect waits_as(file, "an Android app", "programs")
 }
 
-test "a decision waits for about 32 KiB, or 1 MiB of a ZIP file" {
-  (start, needed) = each(("GIF89a", 32_774), ("PK\u{3}\u{4}", 1_048_550))
+test "a decision waits for about 32 KiB, or for a ZIP file to end or pass the look limit" {
+  (start, needed) = each(("GIF89a", 32_774), ("PK\u{3}\u{4}", (1 << 20) + 1))
   var download = Download.new(family(), "a")
   _ = download.push(file_of([at(0, start), at(needed - 1, "")]))
   expect download.status() == :checking

@@ -8,7 +8,7 @@
 #include <sys/stat.h>
 
 enum { SAVED = 0, REFUSED = 1, TROUBLE = 2 };
-enum { LOOK_LIMIT = 1 << 20, CHUNK_SIZE = 1 << 16 };
+enum { LOOK_LIMIT = 64 << 20, CHUNK_SIZE = 1 << 16 };
 
 // The file is only created once the gate has released something for it.
 static const char *destination;

@@ -17,7 +17,7 @@ FETCH = os.environ["FETCH"]
 FAMILY = ["pictures=allow", "music=allow", "documents=allow", "programs=ask"]
 STRICT = FAMILY + ["programs=block"]
 PROGRAM = pathlib.Path(FETCH).read_bytes()
-LOOK_LIMIT = 1 << 20
+LOOK_LIMIT = 64 << 20
 NOISE = bytes(range(256)) * 1000
 
 
@@ -130,7 +130,7 @@ class Fetch(unittest.TestCase):
 
         for entry, (description, is_saved) in entries.items():
             for order in itertools.permutations([entry, "[Content_Types].xml", "docProps/padding"]):
-                for size in [1 << 10, 1 << 17, LOOK_LIMIT]:
+                for size in [1 << 10, 1 << 17, 1 << 20, LOOK_LIMIT]:
                     with self.subTest(order=order, size=size):
                         (self.folder / "a").unlink(missing_ok=True)
                         contents = padded(order, size - len(padded(order, 0)))
@@ -147,6 +147,12 @@ class Fetch(unittest.TestCase):
         self.expect(workbook(), "a.xlsx", STRICT, "", True, "This file looks like an Excel workbook.")
         self.expect(workbook("xl/vbaProject.bin"), "a.xls", STRICT, "y\n", False,
                     "This file looks like an Office file with macros.")
+
+    def test_a_zip_file_past_the_look_limit_may_be_a_program(self):
+        contents = zip_of("word/document.xml").ljust(LOOK_LIMIT + 1, b"\0")
+        words = "but the part that would tell is too far in to check."
+        self.expect(contents, "refused.docx", STRICT, "y\n", False, words + " The rules block programs.")
+        self.expect(contents, "approved.docx", FAMILY, "y\n", True, words + " Approval is needed for programs.")
 
     def test_a_file_of_two_types_gets_the_stricter_rule(self):
         self.expect(tar_of("GIF89a"), "a.gif", FAMILY, "", False, "It also looks like a tar archive.")
