@@ -21,6 +21,10 @@ pub fn explain(verdict: Verdict, policy: Policy, name: Name) -> Text {
     if other_type(cause, name) is some(sentence) { text.add(" {sentence}") }
   }
 
+  if verdict.guess is some(guess) and other_type(guess, name) is some(sentence) {
+    text.add(" {sentence}")
+  }
+
   if disguise(verdict, policy, name) is some(sentence) { text.add(" {sentence}") }
 
   categories = categories_in(verdict)
@@ -55,6 +59,7 @@ fn other_type(cause: Finding, name: Name) -> Text? {
 // Points out a name that suggests a type which hasn't been mentioned.
 fn disguise(verdict: Verdict, policy: Policy, name: Name) -> Text? {
   if verdict.likeliest is some(likeliest) and name.suggests(likeliest.file_type) { return none }
+  if verdict.guess is some(guess) and name.suggests(guess.file_type) { return none }
   if verdict.causes.any(cause => name.suggests(cause.file_type)) { return none }
 
   suggested = try policy.types.first_where(file_type => name.suggests(file_type))

@@ -15,8 +15,13 @@ pub data Finding { file_type: read FileType, action: Action, evidence: Evidence 
 
 // `likeliest` is the heaviest match. `causes` has the strongest finding in each category that
 // stopped the file, strongest first. It's empty if the file is allowed, or if the parent is asked
-// only because nothing matched.
-pub data Verdict { action: Action, likeliest: Finding?, causes: List<Finding> }
+// only because nothing matched. In that last case, `guess` has a type that couldn't be ruled out.
+pub data Verdict {
+  action: Action,
+  likeliest: Finding?,
+  causes: List<Finding>,
+  guess: Finding? = none,
+}
 
 // What the parent's rules say about a whole file. These know nothing of samples or weights.
 pub spec fn has_type(file: [u8], file_type: FileType) -> Bool {
@@ -149,7 +154,9 @@ pub fn judge(policy: Policy, name: Name, sample: Sample) -> Verdict {
   }
 
   action: Action = if findings.any(finding => finding.action is :block) { :block } else { :ask }
-  Verdict { action, likeliest, causes: causes_of(action, findings) }
+  possible = findings.first_where(finding => finding.evidence is :possible)
+  causes = causes_of(action, findings)
+  Verdict { action, likeliest, causes, guess: if causes.is_empty() { possible } else { none } }
 }
 
 spec fn are_findings(

@@ -97,6 +97,13 @@ test "a workbook that's longer than the limit is recognized by a main part anywh
     == (:passing, "This file looks like an Excel workbook. The rules allow documents.")
 }
 
+test "a ZIP file that waits because only its unseen part could give it a type says so" {
+  file = entry("docProps/app.xml") + sheet() + entry("word/document.xml")
+  words = "This file's type wasn't recognized. It may be a Word document, {too_far}"
+  expect decide(family(mib, :allow, :allow), each("a", "a.docx"), file)
+    == (:paused, "{words} Approval is needed for unknown types.")
+}
+
 // This would take hours if each push repeated a search.
 test "a ZIP file may come a byte at a time" {
   (limit, expected) = each((mib, Status.refused), (64 * mib, :passing))
@@ -171,8 +178,15 @@ test "a ZIP file gets the strictest rule of all that it is, or that its unseen p
 
   applied = zip.categories(limit).map(category => actions.get(category) else Action.ask)
   policy = Policy.new(table_text, actions.map((name, action) => rule(name, action)), u32(limit))
-  expect decide(policy, "a", zip.bytes, pick(edit rng, [Size(1500), 8 * mib])).0
+  (status, words) = decide(policy, "a", zip.bytes, pick(edit rng, [Size(1500), 8 * mib]))
+  expect status
     == if applied.has(:block) { :refused } else if applied.has(:ask) { :paused } else { :passing }
+
+  // The length is never blamed if it all fits, and always is if nothing else could be the reason.
+  if zip.bytes.size <= limit { expect not words.contains(too_far) }
+  if zip.bytes.size > limit and zip.start is :office and zip.ends.all(((_, end)) => end > limit) {
+    expect words.contains(too_far)
+  }
 }
 
 test "no name, padding or limit gets a packaged program past a block" (seed: u64) {
