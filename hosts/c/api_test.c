@@ -98,6 +98,36 @@ static void test_pausing(void) {
   gate_drop_Download(&download);
 }
 
+// Expects this file to wait for approval under these rules, with an explanation that ends so.
+static void expect_question(gate_Bytes table_text, gate_RuleSlice rules, const char *file, const char *ending) {
+  gate_PolicyOrBadPolicy made = gate_Policy_new(table_text, rules, LIMIT);
+  assert(made.kind == gate_PolicyOrBadPolicy_ok);
+  gate_Download download;
+  gate_Download_new(&made.ok, text("a"), &download);
+  assert(receive(gate_Download_push(&download, text(file)), (const uint8_t *)file, 0) == 0);
+  assert(receive(gate_Download_finish(&download), (const uint8_t *)file, 0) == 0);
+  assert(gate_Download_status(&download) == gate_Status_paused);
+
+  gate_Str words = gate_Download_explanation(&download);
+  size_t size = strlen(ending);
+  assert(words.size >= size && memcmp(words.data + words.size - size, ending, size) == 0);
+  gate_drop_Download(&download);
+  gate_drop_Policy(&made.ok);
+}
+
+static void test_a_rule_with_no_action(void) {
+  static uint8_t signatures[1 << 16];
+  FILE *file = fopen("signatures.txt", "rb");
+  assert(file);
+  gate_Bytes table_text = {signatures, fread(signatures, 1, sizeof signatures, file)};
+  assert(feof(file));
+  fclose(file);
+
+  gate_Rule rule = {0};
+  rule.category = (gate_U8List){(uint8_t *)"programs", 8, 0};
+  expect_question(table_text, (gate_RuleSlice){&rule, 1}, "\177ELF", "Approval is needed for programs.");
+}
+
 static void *download_many(void *unused) {
   uint8_t file[200] = "GIFMZ";
   store_le32(file + 60, 100);
@@ -131,6 +161,7 @@ int main(void) {
   }
 
   test_pausing();
+  test_a_rule_with_no_action();
   test_threads_that_share_a_policy();
   gate_drop_Policy(&policy);
   puts("The C tests passed.");
