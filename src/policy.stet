@@ -97,6 +97,13 @@ pub fn Policy.action_for(self, file_type: FileType) -> Action {
       if rule.category == category { rule.action is :allow }
     })
 
+  // **Unset.** C sees an action as its position, so one that's left unset is 0. That asks.
+  claim every rule in @rules {
+    if rule.category == category and Int(rule.action) == 0 {
+      rule.action is :ask and result is not :allow
+    }
+  }
+
   if @has_rule(file_type, :block) { return :block }
   if @has_rule(file_type, :allow) and not @has_rule(file_type, :ask) { :allow } else { :ask }
 }
