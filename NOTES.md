@@ -18,6 +18,7 @@
 7. No file or name can crash the download manager, or make the gate hold more than it was told to, plus one chunk.
 8. A parent who's asked is told each category that they would be approving.
 9. No name and no amount of padding gets a workbook with macros, or a Java, Android or Windows app package, past a block on programs.
+10. A rule or a table line is never silently read as more lenient than it was written.
 
 ## Other rules
 - A category with no rule waits for approval. If it has several rules, the strictest applies.

@@ -19,7 +19,7 @@ Include out/gate.h, which documents each call.
 
 | Call | What it does |
 |-|-|
-| `gate_Policy_new(table, rules, look_limit)` | Reads the table's text. A rule gives one of its categories `allow`, `ask` or `block`. The gate looks at no more than a file's first `look_limit` bytes, and signatures.txt needs at least 32,774. |
+| `gate_Policy_new(table, rules, look_limit)` | Reads the table's text. A rule gives one of its categories `allow`, `ask` or `block`, and an action that's left as zero is `ask`. The gate looks at no more than a file's first `look_limit` bytes, and signatures.txt needs at least 32,774. |
 | `gate_Download_new(&policy, name, &download)` | Starts a file, with the name that it would be saved under. Decode and tidy the name first, since the gate doesn't resolve `%2E` or a path such as `a.bat\.`. |
 | `gate_Download_push(&download, chunk)` | Takes the next bytes, and returns those that may be written now. |
 | `gate_Download_finish(&download)` | Says that the file is complete, and returns any bytes that this releases. |
@@ -27,7 +27,7 @@ Include out/gate.h, which documents each call.
 | `gate_Download_explanation(&download)` | Gives the words for the parent. They have no zero byte after them. |
 | `gate_Download_approve(&download)`, `gate_Download_deny(&download)` | Answers for a paused download. Approving returns the bytes that were held. |
 
-Write what the calls return and nothing else, and free each list with `gate_drop_U8List`. Look at the status after each push and after finishing. While it's `paused`, stop reading the network, since a push is rejected and takes none of its bytes. Free the handles with `gate_drop_Download` and `gate_drop_Policy`. Threads may share a policy, but only one at a time may use a download.
+Write what the calls return and nothing else, and free each list with `gate_drop_U8List`. Look at the status after each push and after finishing. While it's `paused`, stop reading the network, since a push is rejected and takes none of its bytes. Free the handles with `gate_drop_Download` and `gate_drop_Policy`. Use and store actions by name, since their numbers can differ between versions. Threads may share a policy, but only one at a time may use a download.
 
 ### Choosing a look limit
 With signatures.txt, the limit matters most for ZIP files, which include Office documents and e-books. Their entries may be in any order, so each is held until it ends or passes the limit.
@@ -60,6 +60,7 @@ For any table, any rules, any name, and any way of splitting a file into chunks:
 - No byte is released unless the download is passing, and a refusal is final. A paused download stays paused until the parent answers.
 - What a passing download has released is exactly what was pushed.
 - No byte of a file that matches a blocked type is released, whatever its name, its other matches, the look limit or the parent's answer. The same goes for a file whose name has a blocked type's extension.
+- A rule whose action is zero is a rule to ask, so its category is never allowed.
 - A file passes without the parent only if it matches some type, and all the types that it matches or is named as are allowed.
 - If every signature can be answered within the look limit, a file that the rules allow is never paused or refused, and the gate only refuses a file that the rules block. If one can't, its type counts against the file, and never for it.
 - How a file is split never changes the decision, even for a file that can't be settled within the look limit.

@@ -4,10 +4,11 @@ must not panic
 
 import ./catalog { BadLine, FileType, held_by, said_by }
 
-// What a parent wants done with a file.
+// What a parent wants done with a file. `ask` comes first, so that it's what a zeroed rule has in
+// C.
 pub table Action | strictness: Int {
-  allow          | 0
   ask            | 1
+  allow          | 0
   block          | 2
 }
 
