@@ -1,8 +1,11 @@
 // Expects a good table to be read as it was written, and a slip in one not to lose a rule.
 
 import random
-import ../src/catalog
+import ../gate { Download }
+import ../src/catalog { BadLine }
+import ../src/helpers { rule }
 import ../src/name { Name }
+import ../src/policy { Policy }
 import ./drawing { Scale, draw_table, write_table }
 
 test "a table reads back as it was written" (seed: u64) {
@@ -24,6 +27,29 @@ test "a stray character beside an extension is either reported or harmless" {
   if listed.starts_with("#") { return }  // This is a comment.
   types = catalog.parse("type programs \"a script\" {listed}") catch _ { return }
   expect Name.new("cat.bat", types).suggests(types[0])
+}
+
+test "a comment that ends with a lone carriage return doesn't swallow the next line" {
+  text = each("", "\u{feff}")
+    + "type pictures \"a GIF\" .gif\nsignature 1 at 0 \"GIF89a\"\ntype programs \"a script\" .sh\n"
+    + "# by name\rtype programs \"a Windows script\" .bat\n"
+
+  policy = Policy.new(text, [rule("pictures", :allow), rule("programs", :block)], 100)
+  var download = Download.new(policy, "cat.bat")
+  expect download.push("GIF89a") == "" and download.status() == :refused
+}
+
+test "each kind of line end counts as one line" {
+  expect catalog.parse("# one\r# two\r\n# three\noops") fails BadLine {
+    line: 4,
+    problem: "expected `type`",
+  }
+}
+
+test "one byte order mark is skipped, and only at the very start" {
+  expect catalog.parse("\u{feff}").is_empty() and catalog.parse("\u{feff}type a \"b\"").size == 1
+  (start, line) = each(("\u{feff}\u{feff}", 1), (" \u{feff}", 1), ("\n\u{feff}", 2))
+  expect catalog.parse("{start}type a \"b\"") fails BadLine { line, problem: "expected `type`" }
 }
 
 test "real extensions with unusual characters are accepted" {
