@@ -22,7 +22,16 @@ pub spec type Fact =
 pub spec fn said_by(text: [u8]) -> List<Fact> {
   opaque
 
-  text.line_list().flat_map(line => said_on(line.trim()))
+  said_from(if text.starts_with([0xef, 0xbb, 0xbf]) { text[3..] } else { text })
+}
+
+// Nothing on a line, such as a comment, reaches past a CR or an LF. The empty line between the two
+// bytes of a CRLF says nothing.
+spec fn said_from(rest: [u8]) -> List<Fact> {
+  decreases rest.size
+
+  end = rest.find_where(byte => byte is '\r' | '\n') else return said_on(rest.trim())
+  said_on(rest[..end].trim()) + said_from(rest[end + 1..])
 }
 
 // Reads the rest of a line, from the start of a word.

@@ -7,6 +7,7 @@ import ../src/signature { Check, Format, Hop, Offset, Signature }
 
 pub const categories = ["pictures", "music", "programs"]
 pub const extensions = ["a", "b", "ab", "a.b", "longer"]
+pub const line_ends = ["\n", "\r\n", "\r"]
 
 // How large a drawn table's numbers get, and which bytes its patterns are made of.
 pub data Scale { numbers: Int, bytes: List<u8> }
@@ -71,12 +72,21 @@ pub fn write_table(edit rng: Rng, types: [FileType]) -> Text {
     }
   }
 
-  words.map(word => word + pick(edit rng, [" ", " ", "\t", "   "])).join("").trim_end()
-    + pick(edit rng, ["", "\n"])
+  text = words.map(word => word + pick(edit rng, [" ", " ", "\t", "   "])).join("")
+  start = pick(edit rng, ["", "\u{feff}"])
+  start
+    + pick(edit rng, [text[..], text.trim_start()]).trim_end()
+    + pick(edit rng, ["", "\n", "\r"])
 }
 
 fn line_break(edit rng: Rng) -> Text {
-  pick(edit rng, ["\n", "\r\n", "\n\n\t", "# and at 0 00\n", "\n# type a \"b\"\n  "])
+  (first, second) = (pick(edit rng, line_ends), pick(edit rng, line_ends))
+  pick(edit rng, [
+    first,
+    "{first}{second}\t",
+    "# and at 0 00{first}",
+    "{first}# type a \"b\"{second}  ",
+  ])
 }
 
 fn check_words(edit rng: Rng, check: Check) -> List<Text> {
@@ -97,6 +107,7 @@ fn check_words(edit rng: Rng, check: Check) -> List<Text> {
     if piece.utf8() is some(chars)
         and not chars.has('"')
         and not chars.has('\n')
+        and not chars.has('\r')
         and rng.below(3) > 0 {
       words.push("\"{chars}\"")
     } else {

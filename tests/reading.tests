@@ -6,7 +6,7 @@ import ../src/catalog { BadLine }
 import ../src/helpers { rule }
 import ../src/name { Name }
 import ../src/policy { Policy }
-import ./drawing { Scale, draw_table, write_table }
+import ./drawing { Scale, draw_table, line_ends, pick, write_table }
 
 test "a table reads back as it was written" (seed: u64) {
   var rng = random.new(seed)
@@ -43,6 +43,23 @@ test "each kind of line end counts as one line" {
   expect catalog.parse("# one\r# two\r\n# three\noops") fails BadLine {
     line: 4,
     problem: "expected `type`",
+  }
+}
+
+test "a bad line is reported by its number, however the lines before it end" (seed: u64) {
+  var rng = random.new(seed), text: Text = pick(edit rng, ["", "\u{feff}"])
+  count = rng.below(10)
+  for _ in 0..count {
+    line = pick(edit rng, ["", " ", "# note", "type a \"b\"", "type a \"b\" .c # note"])
+    end = pick(edit rng, line_ends)
+
+    // An empty line can't be written between a CR and an LF.
+    text.add(if text.ends_with("\r") and line == "" and end == "\n" { "\r\n" } else { line + end })
+  }
+
+  expect catalog.parse("{text}type a b{pick(edit rng, line_ends)}") fails BadLine {
+    line: count + 1,
+    problem: "expected a quoted text",
   }
 }
 
