@@ -45,6 +45,7 @@ type archives "a ZIP archive" .zip
   signature 40 at 0 "PK" 0304
     and not at 30 within 65536 "word/document.xml"
 ```
+- A line ends at LF, CRLF or a lone CR, and a comment ends with it. One UTF-8 byte order mark at the very start is skipped.
 - A file has a type if it meets every check of any one of that type's signatures.
 - An extension has only ASCII letters, digits, `_-+~$!` and inner dots. Anything else, such as a comma, is refused.
 - A signature begins with its weight. The explanation names the heaviest match, but the strictest rule applies whatever the weights are.

@@ -25,19 +25,31 @@ type Expected { what: Text }
 type Words { rest: Str }
   claim @rest.bytes.word_start(0) == 0
 
+const byte_order_mark = "\u{feff}"
+const line_ends = ascii_set("\r\n")
+
+// A line ends at LF, CRLF or a lone CR.
 pub fn parse(text: [u8]) -> List<FileType> fails BadLine {
   claim if succeeds { held_by(result) == said_by(text) }
   claim terminates
 
-  var types = List<FileType>()
-  for index, line in text.lines() {
+  var types = List<FileType>(), rest = text.strip_prefix(byte_order_mark) else text, line = 1
+  while not rest.is_empty() {
     // The types so far hold just what the lines so far say.
-    invariant held_by(types)
-      == text.line_list()[..index].flat_map(earlier => said_on(earlier.trim()))
+    invariant held_by(types) + said_from(rest) == said_by(text)
+    invariant line + rest.size <= text.size + 1
+    decreases rest.size
 
-    add_line(edit types, line) catch e {
-      fail BadLine { line: index + 1, problem: "expected {e.what}" }
+    end = rest.find_in_or_end(line_ends)
+    add_line(edit types, rest[..end]) catch e {
+      fail BadLine { line, problem: "expected {e.what}" }
     }
+
+    if end == rest.size { break }
+    prove held_by(types) + said_from(rest[end + 1..]) == said_by(text)
+    proof empty_line_says_nothing(rest[end + 1..])
+    rest = rest[end..].strip_prefix("\r\n") else rest[end + 1..]
+    line += 1
   }
 
   types

@@ -75,6 +75,11 @@ test "a search can't be both onward and within a range" {
     == "2: expected hex bytes or a quoted text"
 }
 
+test "a quoted text can't go on past a line end" {
+  expect problem_with("signature 1 at 0 \"a{each("\n", "\r\n", "\r")}b\"")
+    == "2: expected a closing quote"
+}
+
 test "a number too large for 32 bits is refused" {
   expect parse_number(each("4294967295", "0xffffffff")) == some(0xffff_ffff)
   expect parse_number(each("4294967296", "0x100000000")) is none

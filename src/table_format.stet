@@ -137,6 +137,14 @@ spec fn slack_facts(slack: Int) -> List<Fact> {
 
 spec fn byte_facts(bytes: [u8]) -> List<Fact> { bytes.map(byte => Fact.byte(byte)) }
 
+// ## The LF of a CRLF can be skipped
+
+proof fn empty_line_says_nothing(rest: [u8]) {
+  claim if rest.starts_with("\n") { said_from(rest) == said_from(rest[1..]) }
+
+  prove said_on([]) == []
+}
+
 // ## Adding to the last type or signature adds to the end of the row
 
 proof fn last_type_grew(before: [FileType], after: [FileType], added: [Fact]) {
