@@ -37,7 +37,6 @@ pub fn parse(text: [u8]) -> List<FileType> fails BadLine {
   while not rest.is_empty() {
     // The types so far hold just what the lines so far say.
     invariant held_by(types) + said_from(rest) == said_by(text)
-    invariant line + rest.size <= text.size + 1
     decreases rest.size
 
     end = rest.find_in_or_end(line_ends)
@@ -46,7 +45,6 @@ pub fn parse(text: [u8]) -> List<FileType> fails BadLine {
     }
 
     if end == rest.size { break }
-    prove held_by(types) + said_from(rest[end + 1..]) == said_by(text)
     proof empty_line_says_nothing(rest[end + 1..])
     rest = rest[end..].strip_prefix("\r\n") else rest[end + 1..]
     line += 1

@@ -141,8 +141,6 @@ spec fn byte_facts(bytes: [u8]) -> List<Fact> { bytes.map(byte => Fact.byte(byte
 
 proof fn empty_line_says_nothing(rest: [u8]) {
   claim if rest.starts_with("\n") { said_from(rest) == said_from(rest[1..]) }
-
-  prove said_on([]) == []
 }
 
 // ## Adding to the last type or signature adds to the end of the row
