@@ -13,7 +13,8 @@ static const char table[] =
     "type pictures \"a picture\" .gif\n"
     "  signature 70 at 0 \"GIF\"\n"
     "type programs \"a program\" .exe\n"
-    "  signature 90 at 0 \"GIFMZ\" and at le32(5) \"PE\"\n";
+    "  signature 90 at 0 \"GIFMZ\" and at le32(5) \"PE\"\n"
+    "  signature 50 at 0 \"GIFPK\" and at 5 onward \"JAR\"\n";
 
 typedef union { size_t size; max_align_t aligned; } Header;
 
@@ -75,14 +76,35 @@ static gate_Policy policy_with(uint32_t look_limit) {
   return made.ok;
 }
 
-// This file is held for as long as the limit allows.
-static void test_far_offset(uint32_t look_limit, size_t chunk_size) {
+// A file with this start is held for as long as the limit allows.
+static void test_held_to_the_limit(const char *start, uint32_t look_limit, size_t chunk_size) {
   gate_Policy policy = policy_with(look_limit);
   resizes = 0;
-  size_t taken = measure(&policy, "a", "GIFMZ\xff\xff\xff\xff", chunk_size, gate_Status_refused);
+  size_t taken = measure(&policy, "a", start, chunk_size, gate_Status_refused);
   assert(taken <= look_limit + chunk_size + SMALL);
   assert(resizes <= 200);  // Growing on every push would keep to the bound, but could copy far too much.
   gate_drop_Policy(&policy);
+}
+
+// Returns the most memory that's taken by a file which is held until it ends.
+static size_t measure_whole(size_t size, uint32_t look_limit) {
+  static uint8_t file[LIMIT] = "GIFPK";
+  gate_Policy policy = policy_with(look_limit);
+  size_t before = peak = in_use;
+  gate_Download download;
+  gate_Download_new(&policy, text("a"), &download);
+
+  for (size_t at = 0; at < size; at += CHUNK) {
+    gate_Bytes chunk = {file + at, size - at < CHUNK ? size - at : CHUNK};
+    assert(gate_Download_push(&download, chunk).ok.size == 0);
+  }
+
+  gate_U8ListOrRejection released = gate_Download_finish(&download);
+  assert(released.kind == gate_U8ListOrRejection_ok && released.ok.size == size);
+  gate_drop_U8List(&released.ok);
+  gate_drop_Download(&download);
+  gate_drop_Policy(&policy);
+  return peak - before;
 }
 
 int main(void) {
@@ -96,8 +118,14 @@ int main(void) {
   const uint32_t limits[] = {9, 5000, 70000, LIMIT - 1, LIMIT, LIMIT + 1};
   const size_t chunk_sizes[] = {1, 3, 1500, CHUNK, LIMIT - 2, 3 * LIMIT};
   for (int i = 0; i < 6; i++) {
-    for (int j = 0; j < 6; j++) test_far_offset(limits[i], chunk_sizes[j]);
+    for (int j = 0; j < 6; j++) {
+      test_held_to_the_limit("GIFMZ\xff\xff\xff\xff", limits[i], chunk_sizes[j]);
+      test_held_to_the_limit("GIFPK", limits[i], chunk_sizes[j]);
+    }
   }
+
+  const size_t sizes[] = {100, 4096, 100000, LIMIT - 1, LIMIT};
+  for (int i = 0; i < 5; i++) assert(measure_whole(sizes[i], 64 * LIMIT) <= measure_whole(sizes[i], LIMIT));
 
   static char long_name[16 << 20];
   memset(long_name, 'a', sizeof long_name);
