@@ -297,6 +297,7 @@ inline fn Download.examine(edit self, chunk: [u8]) -> List<u8> {
 inline fn hold(edit held: List<u8>, chunk: [u8], limit: u32) {
   claim held == old held + chunk
 
+  if chunk.is_empty() { return }
   next_power_of_two: Int = 1 << u32(min(held.size, limit)).bit_width()
   held.reserve_exact(max(min(next_power_of_two, limit) - held.size, chunk.size))
   held.extend(chunk)
