@@ -1,12 +1,6 @@
 # Notes
 ## Open questions about the spec
-- **Should the gate look inside files, or at their ends?** It doesn't, since the spec holds back only the start. So a Java program that's appended to a picture passes, and so does a program that's added to a Word document, or an OpenDocument file with macros. Allowing archives allows any program in one, including a `.pyz` that's renamed `.zip`. The alternative is to hold and unpack whole files.
-- **Should an extension that isn't in the table wait?** Here it has no effect, and no list has every extension that a computer may run. So a script that begins with `GIF89a` passes as `cat.tcl`. The alternative also asks about harmless names such as `cat.jfif`.
-- **Should old Office files count as documents?** In signatures.txt, .doc and .xls files count as programs, since their start is the same as a Windows installer's. Allowing them would allow a renamed installer.
-- **What may the claimed name do?** The spec only says that it can't make a blocked type acceptable. Here it can make a decision stricter, and never more lenient. A picture named `cat.bat` gets the rule for programs, since the computer would run it as one.
-- **What do weights decide, if the strictest rule always applies?** Here they only choose which type the explanation names. They never outvote a rule.
-- **How much may be held back?** A file's own offset can point gigabytes ahead, so the manager sets how far the gate looks. A signature that can't be answered by then counts against the file, so a far offset can't turn a refusal into a question. It never counts in the file's favor. A `within` search is answered at the end of its range, whatever comes later.
-- **Can the parent overrule a refusal?** Here they can't. They answer only for a paused download, and change the rules for anything else.
+- **Should a long ZIP file pass if it could only be an allowed type, though it's not known which?** One that begins like an Office file, with no main part within the look limit, may be a document or an archive. It matches neither for sure, so by rule 5 it waits even if documents, archives and programs are all allowed. The alternative is to let types that can't be ruled out count in a file's favor.
 
 ## Rules that must always hold
 1. No byte is released before the decision, and none of a refused file ever is.
@@ -21,6 +15,13 @@
 10. A rule or a table line is never silently read as more lenient than it was written.
 
 ## Other rules
+- The gate doesn't unpack files or look for appended ones. So a Java program that's appended to a picture passes, and so does a program that's added to a Word document, or an OpenDocument file with macros. A ZIP file with anything in front of it counts as appended, so it's judged by what's in front. Allowing archives allows any program in one that the table doesn't know by an entry's name, including a `.pyz` that's renamed `.zip`.
+- An extension that isn't in the table has no effect, so a script that begins with `GIF89a` passes as `cat.tcl`.
+- In signatures.txt, old Office files (.doc and .xls) count as programs, since their start is the same as a Windows installer's.
+- A name only makes a decision stricter. A picture named `cat.bat` gets the rule for programs, since the computer would run it as one.
+- Weights only choose which type the explanation names. They never outvote a rule.
+- A type that can't be ruled out within the look limit counts against the file, and never for it. That includes one whose stored offset always lies past the limit, such as `byte(0)+2000000` with a limit of 1 MiB. A `within` search is answered at the end of its range, whatever comes later.
+- The parent can't overrule a refusal. They answer only for a paused download, and change the rules for anything else.
 - A category with no rule waits for approval. If it has several rules, the strictest applies.
 - A policy is refused if a rule names a category that isn't in the table, or if the look limit is too small for the table's fixed offsets.
 - Plain text and empty files have no signature, so they wait as unknown types.

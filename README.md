@@ -43,21 +43,21 @@ type programs "a Windows program" .exe .dll     # a category, words for the pare
   signature 90 at 0 "MZ" and at le32(60) "PE" 0000
 type archives "a ZIP archive" .zip
   signature 40 at 0 "PK" 0304
-    and not at 30 within 65536 "word/document.xml"
+    and not at 30 onward "word/document.xml"
 ```
 - A line ends at LF, CRLF or a lone CR, and a comment ends with it. One UTF-8 byte order mark at the very start is skipped.
 - A file has a type if it meets every check of any one of that type's signatures.
 - An extension has only ASCII letters, digits, `_-+~$!` and inner dots. Anything else, such as a comma, is refused.
 - A signature begins with its weight. The explanation names the heaviest match, but the strictest rule applies whatever the weights are.
 - A check is `at OFFSET BYTES`. The bytes are hex and quoted text, which has no escapes. With `within N`, they may begin up to N bytes later, and with `onward`, anywhere from there to the end of the file. Any check but the first may have `not`.
-- An `onward` search is made once, when the file ends or passes the look limit, so the file is held until then unless another of the signature's checks fails. If the file goes on and the bytes weren't found, the search can't be answered, and the signature's type counts against the file.
+- An `onward` search is made only when the file ends or passes the look limit, so the file is held until then unless another of the signature's checks fails. If the file goes on and the bytes weren't found, the search can't be answered, and the signature's type counts against the file.
 - An offset is a number, or is read from the file by `byte`, `le16`, `be16`, `le32` or `be32`, and may be added to and nested, as in `le16(le32(0x3c)+4)+2`.
 
-The gate is only as good as its table, and it sees only the start of a file. It doesn't unpack anything, so it won't find a program that's appended to a picture, or added to a Word document. NOTES.md has these as open questions.
+The gate is only as good as its table, and it sees no further than the look limit. It doesn't unpack anything, so it won't find a program that's appended to a picture, or added to a Word document. signatures.txt knows a ZIP file by its first bytes, and a program in that form by an entry's usual name, spelled exactly. NOTES.md lists the other limits.
 
 ## What's proved
 For any table, any rules, any name, and any way of splitting a file into chunks:
-- A policy's types are just what its table's text says, with nothing lost, added or moved. A table that can be read is only refused for a rule's unknown category, or for too small a look limit.
+- A policy's types are just what its table's text says, with nothing lost, added or moved, whichever line ends it has. A table that can be read is only refused for a rule's unknown category, or for too small a look limit.
 - No byte is released unless the download is passing, and a refusal is final. A paused download stays paused until the parent answers.
 - What a passing download has released is exactly what was pushed.
 - No byte of a file that matches a blocked type is released, whatever its name, its other matches, the look limit or the parent's answer. The same goes for a file whose name has a blocked type's extension.
@@ -65,7 +65,7 @@ For any table, any rules, any name, and any way of splitting a file into chunks:
 - A file passes without the parent only if it matches some type, and all the types that it matches or is named as are allowed.
 - If every signature can be answered within the look limit, a file that the rules allow is never paused or refused, and the gate only refuses a file that the rules block. If one can't, its type counts against the file, and never for it.
 - How a file is split never changes the decision, even for a file that can't be settled within the look limit.
-- A download is decided or paused by the first push after which every signature is answered or the look limit is passed, or else by `finish`. It then has an explanation, which never changes.
+- A download is decided or paused by the first push after which every signature is answered or the look limit is passed, or else by `finish`. An `onward` search only counts as answered at the limit or the end. The download then has an explanation, which never changes.
 - A paused download's explanation has the name of each category that needs approval, among all the types that the file matches or is named as.
 - A download holds no more of a file than the look limit while it's checking, and that plus one chunk while it's paused, when it takes nothing more. Of a name, it keeps no more than the table's longest extension and a dot.
 - No call panics, and reading a table always ends.
@@ -79,9 +79,10 @@ For any table, any rules, any name, and any way of splitting a file into chunks:
 out/gate.h lists the claims too, and calls three that begin with `every method` or `every pub method` "not proved". Stet says that of any such claim, since a function in gate.stet that isn't a method could go around it. These three are proved for `push`, `finish`, `approve` and `deny`, which are the only calls that change a download. That a refusal is final also follows from those calls' own claims, which the header lists as proved. A header from `stet build`, which runs no proofs, calls every claim "not proved".
 
 ## What's only tested
-- Which texts are refused as tables, and with what message. Generated tables are written out and read back, to show that a good one is accepted.
+- Which texts are refused as tables, and with what message and line number. Generated tables are written out and read back, to show that a good one is accepted.
 - The choice of the likeliest type, and the rest of an explanation's words, including that chunk sizes don't change them.
-- signatures.txt. tests/known_types.tests lists each type again, with its category, its extensions and a sample for each signature, so change the two together. That catches a slip in either, but not a format that both have wrong.
-- The C caller, use from several threads, and the memory that a download really takes. test/hosts.sh runs those from C, partly on files that other programs wrote.
+- signatures.txt. tests/known_types.tests lists each type again, with its category, its extensions and a sample for each signature, so change the two together. That catches a slip in either, but not a format that both have wrong. That no padding gets a packaged program past a block rests on this table, so it's tested too, on generated ZIP files on both sides of the limit.
+- That the time stays in proportion to the bytes pushed. Tests push long files a byte at a time.
+- The C caller, a zeroed rule as C passes it, use from several threads, and the memory that a download really takes. test/hosts.sh runs those from C, partly on files that other programs wrote.
 
 The tests also compare the whole gate with a plain model, on generated tables, files and chunk sizes.
