@@ -1,6 +1,6 @@
 # Notes
 ## Open questions about the spec
-- **Should a long ZIP file pass if it could only be an allowed type, though it's not known which?** One that begins like an Office file, with no main part within the look limit, may be a document or an archive. It matches neither for sure, so by rule 5 it waits even if documents, archives and programs are all allowed. The alternative is to let types that can't be ruled out count in a file's favor.
+None.
 
 ## Rules that must always hold
 1. No byte is released before the decision, and none of a refused file ever is.
@@ -9,13 +9,16 @@
 4. If several types match, the strictest rule applies.
 5. An unknown type waits for approval.
 6. How the network splits a file never changes the decision.
-7. No file or name can crash the download manager, or make the gate hold more than it was told to, plus one chunk.
+7. No file or name can crash or stall the download manager, or make the gate hold more than it was told to, plus one chunk. Looking inside a ZIP file takes at most 4 MiB beyond that, and with a 64 MiB limit the worst one takes seconds.
 8. A parent who's asked is told each category that they would be approving.
 9. No name and no amount of padding gets a workbook with macros, or a Java, Android or Windows app package, past a block on programs.
 10. A rule or a table line is never silently read as more lenient than it was written.
+11. Packing a file of a blocked type in ZIP files never gets it saved, whatever its name, the order, the padding or the depth. One whose type needs approval is never saved until the parent has been told its category and has approved.
+12. Entries only make a decision stricter. A ZIP file that can't all be checked may hold any type in the table, and all of them count against it.
 
 ## Other rules
-- The gate doesn't unpack files or look for appended ones. So a Java program that's appended to a picture passes, and so does a program that's added to a Word document, or an OpenDocument file with macros. A ZIP file with anything in front of it counts as appended, so it's judged by what's in front. Allowing archives allows any program in one that the table doesn't know by an entry's name, including a `.pyz` that's renamed `.zip`.
+- The gate looks inside each download that begins with `PK` 03 04, and README.md gives the rules and limits for that. It opens no other archive, and doesn't look for appended files. So a Java program that's appended to a picture passes, and allowing archives allows any program in a 7z file. A ZIP file with anything in front of it counts as appended, so it's judged by what's in front. An entry of no known type has no effect, so an OpenDocument file with Basic macros passes.
+- A long ZIP file that matches no type for sure waits, even if every category is allowed.
 - An extension that isn't in the table has no effect, so a script that begins with `GIF89a` passes as `cat.tcl`.
 - In signatures.txt, old Office files (.doc and .xls) count as programs, since their start is the same as a Windows installer's.
 - A name only makes a decision stricter. A picture named `cat.bat` gets the rule for programs, since the computer would run it as one.
@@ -25,7 +28,7 @@
 - A category with no rule waits for approval. If it has several rules, the strictest applies.
 - A policy is refused if a rule names a category that isn't in the table, or if the look limit is too small for the table's fixed offsets.
 - Plain text and empty files have no signature, so they wait as unknown types.
-- A decision waits until every signature is answered, the file ends or the look limit is passed. With signatures.txt that's about 32 KiB, or as far as a Windows program's header, or the whole of a ZIP file.
+- A decision waits until every signature is answered, the file ends or the look limit is passed. With signatures.txt that's about 32 KiB, or as far as a Windows program's header. With any table, a ZIP file waits for its end or the limit.
 - A name is read without regard to ASCII case, up to any zero byte, and without the trailing dots, spaces or `::$DATA` that Windows drops. An extension that several types list brings in all of their rules.
 - An explanation never quotes the name, apart from an extension that's in the table. It stays the same after the parent answers.
 - In signatures.txt, a ZIP file whose first entry isn't part of a document is an archive, even if there's a document in it.
