@@ -1,3 +1,4 @@
+import gzip
 import ./policy { Action, Policy, Rule }
 
 pub fn rule(category: Str, action: Action) -> Rule {
@@ -21,4 +22,10 @@ pub const small_table = """
 pub fn small_policy() -> Policy {
   rules = [rule("pictures", :allow), rule("music", :allow), rule("programs", :block)]
   Policy.new(small_table, rules, 16)
+}
+
+// A gzip file is DEFLATE data between a header of 10 bytes and a trailer of 8.
+pub fn deflate(bytes: [u8]) -> List<u8> {
+  file = gzip.compress(bytes)
+  copy file[10..file.size - 8]
 }
