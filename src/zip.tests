@@ -1,0 +1,119 @@
+import ./zip_writer { Form, Item, each_form, item, stored, unicode_name, zip_of }
+
+fn entries(file: [u8]) -> List<Entry> fails Obstacle {
+  places(file, 3).map(place => entry_at(file, place) else fail Obstacle.damaged)
+}
+
+fn names(file: [u8]) -> List<u8> { entries(file).map(entry => copy entry.name).join(" ") }
+
+// Adds to a byte of the last record that begins with `start`.
+fn changed(take file: List<u8>, start: Str, offset: Size, amount: Int = 1) -> List<u8> {
+  at = (file.find_last_bytes(start) else panic("there's no such record")) + offset
+  file[at] = u8.wrap(file[at] + amount)
+  file
+}
+
+fn three(form: Form) -> List<Item> {
+  [item("a", "first", form), item("b/", "", form), item("c", "third", form)]
+}
+
+test "entries are read in every form, with comments and extra fields" {
+  var items = three(each_form())
+  items[0].comment = "a note"
+  items[2].extra = unicode_name("ç")
+  file = zip_of(items, "another note")
+  expect names(file) == "a b/ c"
+  for index, entry in entries(file) {
+    expect entry.data == items[index].data and entry.padded == entry.data
+    expect entry.packing == if items[0].form.method == stored { :stored } else { :deflated }
+    expect (entry.unicode_name else "") == if index == 2 { "ç" } else { "" }
+  }
+}
+
+test "the directory may list the entries in any order" {
+  file = zip_of([item("a"), item("b")])
+  at = try file.find_bytes(listing_magic)
+  expect names(concat([file[..at], file[at + 47..at + 94], file[at..at + 47], file[at + 94..]]))
+    == "a b"
+}
+
+test "padding, appended bytes and a comment that looks like an end record aren't damage" {
+  var items = three(each_form())
+  items[each(0..3)].padding = List.filled(each(1, 4096), 0)
+  file = zip_of(items, end_magic.pad_end(each(4, 22, 40), each('\0', 'x')))
+  expect names(file + List.filled(each(0, 70_000), u8(0))) == "a b/ c"
+}
+
+test "a file that's cut short anywhere is damaged" {
+  file = zip_of([item("a.zip", zip_of([item("b")]), each_form())])
+  for size in 0..file.size { expect names(file[..size]) fails :damaged }
+}
+
+test "a second ZIP file, in the comment or after it, is damage" {
+  (first, second) = (zip_of([item("a")]), zip_of([item("b", "", each_form())]))
+  expect names(first + second) fails :damaged
+  expect names(zip_of([item("a")], second)) fails :damaged
+}
+
+test "an end record that's wrong about the directory is damage" {
+  amount = each(-2, 2)
+  (short, long) = (zip_of(three(Form {})), zip_of(three(Form { is_zip64: true })))
+  expect names(changed(each(short, long), end_magic, each(10, 12, 16), amount)) fails :damaged
+  expect names(changed(long, zip64_end_magic, each(0, 32, 40, 48), amount)) fails :damaged
+  expect names(changed(long, zip64_locator_magic, each(0, 8), amount)) fails :damaged
+}
+
+test "an entry that's left out of the directory is damage" {
+  var items = three(each_form())
+  items[0].padding = List.filled(each(0, 3), 0)
+  items[each(0..3)].is_listed = false
+  expect names(zip_of(items)) fails :damaged
+}
+
+test "an overstated size doesn't hide an entry that's left out" {
+  (first, hidden) = (item("a", "first", each_form()), Item { ..item("b"), is_listed: false })
+  file = zip_of([first, hidden])
+  data_end = (try file.find_bytes(first.data)) + first.data.size
+  covered = (try file.find_bytes(listing_magic)) - data_end
+  offset = if first.form.is_zip64 { 59 } else { 20 }
+  expect names(changed(file, listing_magic, offset, covered)) fails :damaged
+}
+
+test "nor does one that both headers agree on, if the deflated data ends before it" {
+  var first = item("a", "first", Form { has_late_sizes: each(false, true) })
+  first.data.append(item("b").written())
+  first.packed_size = u32(first.data.size)
+  expect names(zip_of([first])) fails :damaged
+}
+
+test "the entries of an inner ZIP file aren't taken for ones that are left out" {
+  expect names(zip_of([item("a.zip", zip_of(three(each_form())), each_form())])) == "a.zip"
+}
+
+test "a header that disagrees with the directory about a name or a method is damage" {
+  file = zip_of([Item { ..item("a", "", each_form()), extra: unicode_name("b") }])
+  (start, offset) =
+    each((magic, 8), (magic, 30), (magic, 40), (listing_magic, 10), (listing_magic, 46))
+  expect names(changed(file, start, offset)) fails :damaged
+}
+
+test "entries that overlap each other or the directory are damage" {
+  var items = three(each_form())
+  items[each(0..3)].packed_size += if items[0].form.has_late_sizes { 25 } else { 1 }
+  expect names(zip_of(items)) fails :damaged
+
+  twins = zip_of([item("a"), item("a")])
+  expect names(twins) == "a a"
+  expect names(changed(twins, listing_magic, 42, -item("a").written().size)) fails :damaged
+}
+
+test "an entry is encrypted if either header says so, whatever its method" {
+  file = zip_of([item("a", "", Form { method: 99 })])
+  (start, offset) = each((magic, 6), (listing_magic, 8))
+  expect entries(file)[0].packing == :other
+  expect entries(changed(file, start, offset))[0].packing == :encrypted
+}
+
+test "more entries than there's room for are too many" {
+  expect names(zip_of(three(Form {}) + [item("d")])) fails :too_large
+}
