@@ -1,0 +1,191 @@
+// Looks inside a ZIP file, and the ZIP files in it, for the types that their entries bring in.
+
+must not panic
+
+import ./catalog { FileType }
+import ./inflate { Inflater }
+import ./name { Name, is_named_as }
+import ./policy { Policy }
+import ./signature { Sample, Signature }
+import ./zip { Obstacle, Place }
+
+const entry_look_limit = 65_536
+const max_entries = 20_000
+const max_nesting = 3
+
+// Why a type's rule applies to an entry. A match has its weight, and a name its extension.
+pub type Sign = matched(Int) | named(Text) | possible
+
+pub data Clue { description: Text, sign: Sign }
+
+// `clues` has the strongest one for each category that an entry brings in. `obstacle` is the first
+// reason why something couldn't be checked. A file that isn't a ZIP file has neither.
+pub data Contents { clues: Map<Text, Clue> = Map(), obstacle: Obstacle? = none }
+
+// Whether this type's rule applies because of what's in the file, or what may be.
+pub fn Contents.bring_in(self, file_type: FileType) -> Bool {
+  @obstacle is not none or @clues.has(file_type.category)
+}
+
+// What has been found so far, and what's left of the limits that all the ZIP files share.
+type Search { found: Contents = Contents {}, bytes_left: u32, entries_left: Size = max_entries }
+
+pub fn is_zip(file: [u8]) -> Bool { file.starts_with(zip.magic) }
+
+// Takes a whole file, or more of its start than the look limit.
+pub fn look_inside(policy: Policy, file: [u8]) -> Contents {
+  claim terminates
+
+  if not is_zip(file) { return Contents {} }
+  bytes_left = u32.of(policy.look_limit - file.size) else return Contents { obstacle: :too_large }
+  var search = Search { bytes_left }
+  search.open(policy, file)
+  search.found
+}
+
+fn Search.open(edit self, policy: Policy, file: [u8]) {
+  @check_entries(policy, file) catch failure {
+    @found.add_obstacle(match failure {
+      Obstacle(obstacle) => obstacle
+      TooDeep(_) => :too_large
+    })
+  }
+}
+
+// An entry that can't be checked doesn't stop the search, so the parent hears about the others.
+fn Search.check_entries(edit self, policy: Policy, file: [u8]) fails Obstacle | TooDeep {
+  max_depth max_nesting
+
+  places = zip.places(file, @entries_left)
+  @entries_left -= places.size
+  for place in places {
+    @check(policy, file, place) catch obstacle { @found.add_obstacle(obstacle) }
+  }
+}
+
+fn Search.check(edit self, policy: Policy, file: [u8], place: Place) fails Obstacle {
+  entry = zip.entry_at(file, place) else fail :damaged
+  @found.add_name(policy, entry.name)
+  if entry.unicode_name is some(name) { @found.add_name(policy, name) }
+
+  match entry.packing {
+    :encrypted => fail :locked
+    :other => fail :unfamiliar
+    :deflated => @check_bytes(policy, @unpack(policy, entry.data))
+    :stored => {
+      @check_bytes(policy, entry.data)
+
+      // Only the stated sizes say where stored data ends, and a tool may go by a larger one.
+      if entry.padded.size > entry.data.size and not is_zip(entry.data) {
+        @check_bytes(policy, entry.padded)
+      }
+    }
+  }
+}
+
+fn Search.check_bytes(edit self, policy: Policy, bytes: [u8]) fails Obstacle {
+  if not is_zip(bytes) {
+    limit = look_limit(policy)
+    is_whole = bytes.size <= limit
+    sample = Sample { bytes: bytes.first_items(limit), is_whole, is_at_limit: not is_whole }
+    return @found.add_sample(policy, sample)
+  }
+
+  @spend(bytes.size)
+  @found.add_sample(policy, Sample { bytes, is_whole: true })
+  @open(policy, bytes)
+}
+
+fn look_limit(policy: Policy) -> u32 { min(policy.look_limit, entry_look_limit) }
+
+// Returns all of an entry, or more than its limit, to show that it doesn't end there.
+fn Search.unpack(edit self, policy: Policy, data: [u8]) -> List<u8> fails Obstacle {
+  var inflater = Inflater.new(data)
+  inflater.fill(Int(look_limit(policy)) + 1) catch _ { fail :damaged }
+  if is_zip(inflater.output) {
+    inflater.fill(Int(@bytes_left) + 1) catch _ {
+      @spend(inflater.output.size)
+      fail :damaged
+    }
+  }
+
+  inflater.output
+}
+
+// A ZIP file that's damaged or too large uses up the limit too, or thousands of them could each be
+// unpacked that far.
+fn Search.spend(edit self, size: Size) fails Obstacle {
+  left = u32.of(@bytes_left - size)
+  @bytes_left = left else 0
+  if left is none { fail :too_large }
+}
+
+fn Contents.add_obstacle(edit self, obstacle: Obstacle) { @obstacle = @obstacle else obstacle }
+
+fn Contents.add_name(edit self, policy: Policy, claimed: [u8]) {
+  claim @has_gained(old self, policy.types, file_type => is_named_as(claimed, file_type))
+
+  name = Name.new(claimed, policy.types)
+  for index, file_type in policy.types {
+    invariant @has_gained(old self, policy.types[..index], seen => is_named_as(claimed, seen))
+
+    if name.extension_for(file_type) is some(extension) { @add(file_type, :named(extension)) }
+  }
+}
+
+fn Contents.add_sample(edit self, policy: Policy, sample: Sample) {
+  claim @has_gained(old self, policy.types, file_type => may_match(sample, file_type.signatures))
+
+  for index, file_type in policy.types {
+    invariant @has_gained(
+      old self,
+      policy.types[..index],
+      seen => may_match(sample, seen.signatures),
+    )
+
+    spec before = self
+    for tested, signature in file_type.signatures {
+      invariant @has_gained(
+        before,
+        [file_type],
+        _ => may_match(sample, file_type.signatures[..tested]),
+      )
+
+      match signature.test(sample) {
+        :yes => @add(file_type, :matched(signature.weight))
+        :needs(_) => @add(file_type, :possible)
+        :no => {}
+      }
+    }
+  }
+}
+
+// Whether it has just the categories that it had before, and those of the types that apply.
+spec fn Contents.has_gained(
+  self,
+  before: Contents,
+  types: [FileType],
+  applies: fn(FileType) -> Bool,
+) -> Bool {
+  @obstacle == before.obstacle and every category: Text {
+    @clues.has(category)
+      == (before.clues.has(category)
+        or any file_type in types { file_type.category == category and applies(file_type) })
+  }
+}
+
+spec fn may_match(sample: Sample, signatures: [Signature]) -> Bool {
+  any signature in signatures { signature.is_open(sample) or signature.matches(sample.bytes) }
+}
+
+fn Contents.add(edit self, file_type: FileType, take sign: Sign) {
+  if @clues.get(file_type.category) is some(clue) and not sign.outweighs(clue.sign) { return }
+  @clues[file_type.category] = Clue { description: file_type.description, sign }
+}
+
+table Sign.outweighs(self, other: Sign) -> Bool {
+  :matched(a) | :matched(b) => a > b
+  :matched(_) | _           => true
+  :named(_)   | :possible   => true
+  _           | _           => false
+}

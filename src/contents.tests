@@ -1,0 +1,127 @@
+import ./helpers { small_table }
+import ./zip_writer { Form, Item, each_form, item, stored, unicode_name, zip_of }
+
+const program = "M.\u{3}X"
+
+const far_types = """
+
+  type late "a late mark" .late
+    signature 1 at 0 "L" and at 1 onward "!"
+  type apps "an app"
+    signature 1 at 0 "PK" and at 0 onward "manifest"
+  """
+
+fn inside(items: [Item], limit: u32 = 1 << 20) -> Contents {
+  look_inside(Policy.new(small_table + far_types, [], limit), zip_of(items))
+}
+
+fn sign_of(contents: Contents, category: Str) -> Sign? { contents.clues.get(category)?.sign }
+
+test "an entry gets its types from its bytes and its name, and an unknown one has none" {
+  form = each_form()
+  contents =
+    inside([item("a/b.SONG", program, form), item("c", "?", form), item("d.pic/", "", form)])
+  expect contents.clues.size == 2 and contents.obstacle is none
+  expect contents.clues["music"] == Clue { description: "a song", sign: :named("song") }
+  expect contents.clues["programs"] == Clue { description: "a program", sign: :matched(5) }
+}
+
+test "a Unicode name counts as well as the plain one" {
+  contents = inside([Item { ..item("a.pic"), extra: unicode_name("a.run") }])
+  expect contents.clues.keys() == ["pictures", "programs"]
+}
+
+test "a category's clue is its heaviest match, or else a name, in either order" {
+  (weaker, stronger, category, sign) = each(
+    (item("a", ".S"), item("b", ".Song"), "music", Sign.matched(90)),
+    (item("a.song"), item("b", ".S"), "music", Sign.matched(10)),
+    (item("a", "L".repeat(70_000)), item("b.late"), "late", Sign.named("late")),
+  )
+
+  expect sign_of(inside([weaker, stronger]), category) == sign
+  expect sign_of(inside([stronger, weaker]), category) == sign
+}
+
+test "an entry is seen as far as 65,536 bytes, or the policy's limit if that's smaller" {
+  (limit, seen, form) = each(
+    (1 << 20, 65_536, Form {}),
+    (1 << 20, 65_536, Form { method: stored }),
+    (1000, 1000, Form {}),
+  )
+
+  (ending, sign) = each(("!.", some(Sign.matched(1))), (".!", some(:possible)), (".", none))
+  expect sign_of(inside([item("a", "L".repeat(seen - 1) + ending, form)], u32(limit)), "late")
+    == sign
+}
+
+test "an inner ZIP file is judged by all of it, and opened" {
+  padding = item("a", ".".repeat(100_000), Form { method: stored })
+  contents = inside([item("b", zip_of([padding, item("manifest", program)]), each_form())])
+  expect sign_of(contents, "apps") == :matched(1) and sign_of(contents, "programs") == :matched(5)
+  expect inside([item("b", zip_of([padding]))]).clues.keys() == ["pictures"]
+}
+
+test "what really unpacks counts, whatever size is stated" {
+  form = each_form()
+  size = each(u32(0), 1, 1 << 30)
+  for bytes in [copy program.bytes, zip_of([item("a", program)])] {
+    contents = inside([Item { ..item("a", bytes, form), unpacked_size: size }])
+    expect sign_of(contents, "programs") == :matched(5) and contents.obstacle is none
+  }
+}
+
+test "a stored entry can't hide behind an understated size" {
+  entry = Item { ..item("a", program, Form { method: stored }), packed_size: u32(each(0..4)) }
+  expect sign_of(inside([entry]), "programs") == :matched(5)
+}
+
+fn cut_short(take entry: Item) -> Item {
+  entry.data.pop()
+  entry.packed_size -= 1
+  entry
+}
+
+test "only the bytes that are needed have to unpack" {
+  long = "?".repeat(100_000)
+  expect inside([cut_short(item("a", long))]).obstacle is none
+  expect inside([cut_short(item("a", long[..65_536]))]).obstacle == :damaged
+
+  inner = zip_of([item("a", long, Form { method: stored })])
+  expect inside([cut_short(item("a", inner))]).obstacle == :damaged
+}
+
+test "an entry that can't be checked hides neither its name nor the other entries, at any depth" {
+  (entry, obstacle) = each(
+    (Item { ..item("a.song"), is_encrypted: true }, Obstacle.locked),
+    (item("a.song", "", Form { method: 12 }), Obstacle.unfamiliar),
+    (cut_short(item("a.song")), Obstacle.damaged),
+  )
+
+  var items: List<Item> = [entry, item("b", program)]
+  for _ in 0..each(0..3) { items = [item("c", zip_of(items))] }
+  contents = inside(items)
+  expect contents.obstacle == obstacle
+  expect contents.clues.has("music") and contents.clues.has("programs")
+}
+
+test "nor does an unlisted entry, or an inner ZIP file with no directory, hide the others" {
+  entry = each(Item { ..item("a"), padding: item("b").written() }, item("a", zip.magic))
+  contents = inside([entry, item("c", program)])
+  expect contents.obstacle == :damaged and contents.clues.has("programs")
+}
+
+test "every inner ZIP file's length counts toward the limit, beside another or inside it" {
+  form = each_form()
+  small = zip_of([item("a")])
+  middle = zip_of([item("b", small, form)])
+  items = [item("c", middle, form), item("d", small, form)]
+  total = u32(zip_of(items).size + middle.size + 2 * small.size)
+  expect inside(items, total).obstacle is none
+  expect inside(items, total - 1).obstacle == :too_large
+}
+
+test "the entries of all the ZIP files are counted together, with folders" {
+  half = item("a", zip_of(List.filled(9999, item("b/"))))
+  expect inside([half, half], 4 << 20).obstacle is none
+  expect inside([half, half, item("c")], 4 << 20).obstacle == :too_large
+}
