@@ -4,6 +4,7 @@ import random { Rng }
 import ../gate { Download, Status }
 import ../src/helpers { rule }
 import ../src/policy { Action, Policy }
+import ../src/zip_writer { Form, Item, item, stored, zip_of }
 import ./drawing { pick }
 
 const table_text: [u8] = embed "../signatures.txt"
@@ -18,16 +19,15 @@ fn family(limit: u32, programs: Action, archives: Action? = none) -> Policy {
   Policy.new(table_text, rules, limit)
 }
 
-// An entry's header takes 30 bytes, and its name and contents follow.
-fn entry(name: Str, size: Size = 0) -> List<u8> {
+fn entry(name: Str, size: Size = 0) -> Item {
   var rng = random.new(1)
-  concat(["PK\u{3}\u{4}", List.filled(26, u8(0)), name, rng.bytes(size)])
+  item(name, rng.bytes(size), Form { method: stored })
 }
 
-fn sheet() -> List<u8> { entry("xl/worksheets/sheet1.xml", 2 * mib) }
+fn sheet() -> Item { entry("xl/worksheets/sheet1.xml", 2 * mib) }
 
-fn workbook() -> List<u8> {
-  entry("[Content_Types].xml") + entry("xl/workbook.xml") + sheet()
+fn workbook(last_parts: [Item] = []) -> List<u8> {
+  zip_of([entry("[Content_Types].xml"), entry("xl/workbook.xml"), sheet()] + last_parts)
 }
 
 // Returns the decision and its explanation, and expects just a passing file to come out, unchanged.
@@ -44,7 +44,7 @@ fn decide(policy: Policy, name: Str, file: [u8], chunk_size: Size = 1 << 16) -> 
 }
 
 test "a workbook whose macros follow a large sheet is refused, though it's renamed" {
-  file = workbook() + entry("xl/vbaProject.bin")
+  file = workbook([entry("xl/vbaProject.bin")])
   (status, words) = decide(family(64 * mib, :block), "a.xls", file)
   expect status == :refused
     and words.starts_with("This file looks like an Office file with macros.")
@@ -67,19 +67,20 @@ test "a large workbook passes if it fits in the limit, and otherwise gets the ru
 }
 
 test "a workbook whose main part follows a large sheet isn't taken for an archive" {
-  file = entry("docProps/app.xml") + sheet() + entry("xl/workbook.xml")
+  file = zip_of([entry("docProps/app.xml"), sheet(), entry("xl/workbook.xml")])
   expect decide(family(64 * mib, :block), "a.xlsx", file)
     == (:passing, "This file looks like an Excel workbook. The rules allow documents.")
 }
 
 test "an app whose manifest follows a large picture is refused, though archives are allowed" {
   manifest = each("META-INF/MANIFEST.MF", "AndroidManifest.xml", "AppxManifest.xml")
-  file = entry("title.png", 2 * mib) + entry(manifest)
+  file = zip_of([entry("title.png", 2 * mib), entry(manifest)])
   expect decide(family(each(mib, 64 * mib), :block, :allow), "game.zip", file).0 == :refused
 }
 
 test "an archive passes if it just fits in the limit, and waits if it's a byte longer" {
-  file = (entry("a.png", mib) + entry("b.png", mib))[..2_097_152]
+  rest = 2_097_152 - zip_of([entry("a.png", mib), entry("b.png")]).size
+  file = zip_of([entry("a.png", mib), entry("b.png", rest)])
   expect decide(family(2_097_152, :ask, :allow), "photos.zip", file).0 == :passing
 
   (status, words) = decide(family(2_097_151, :ask, :allow), "photos.zip", file)
@@ -92,13 +93,13 @@ test "a larger limit doesn't hold back a file that isn't a ZIP file" {
 }
 
 test "a workbook that's longer than the limit is recognized by a main part anywhere within it" {
-  file = entry("docProps/app.xml") + sheet() + entry("xl/workbook.xml") + sheet()
+  file = zip_of([entry("docProps/app.xml"), sheet(), entry("xl/workbook.xml"), sheet()])
   expect decide(family(3 * mib, :allow, :block), "a.xlsx", file)
     == (:passing, "This file looks like an Excel workbook. The rules allow documents.")
 }
 
 test "a ZIP file that waits because only its unseen part could give it a type says so" {
-  file = entry("docProps/app.xml") + sheet() + entry("word/document.xml")
+  file = zip_of([entry("docProps/app.xml"), sheet(), entry("word/document.xml")])
   words = "This file's type wasn't recognized. It may be a Word document, {too_far}"
   expect decide(family(mib, :allow, :allow), each("a", "a.docx"), file)
     == (:paused, "{words} Approval is needed for unknown types.")
@@ -131,20 +132,22 @@ data Zip { start: Start, ends: List<(Str, Int)>, bytes: List<u8> }
 // The names and the file often end right at the limit, or a byte to one side.
 fn draw_zip(edit rng: Rng, names: [Str], limit: Int) -> Zip {
   start = pick(edit rng, Start.all)
-  var zip = Zip { start, ends: [], bytes: entry(start.first_entry) }
+  var items: List<Item> = [entry(start.first_entry)], ends = List<(Str, Int)>()
   for name in names {
-    pad(edit rng, edit zip.bytes, limit - entry(name).size)
-    zip.bytes.append(entry(name))
-    zip.ends.push((name, zip.bytes.size))
+    pad(edit rng, edit items, entries_end(items), limit - entry(name).written().size)
+    items.push(entry(name))
+    ends.push((name, entries_end(items)))
   }
 
-  pad(edit rng, edit zip.bytes, limit)
-  zip
+  pad(edit rng, edit items, zip_of(items).size, limit)
+  Zip { start, ends, bytes: zip_of(items) }
 }
 
-fn pad(edit rng: Rng, edit bytes: List<u8>, edge: Int) {
-  size = pick(edit rng, [0, 0, rng.below(edge), edge - 1, edge, edge + 1, rng.below(2 * edge)])
-  if size > bytes.size { bytes.grow_to(size, 0xaa) }
+fn entries_end(items: [Item]) -> Int { items.sum(listed => listed.written().size) }
+
+fn pad(edit rng: Rng, edit items: List<Item>, size: Int, edge: Int) {
+  wanted = pick(edit rng, [0, 0, rng.below(edge), edge - 1, edge, edge + 1, rng.below(2 * edge)])
+  if wanted > size { items[items.size - 1].padding.grow_by(wanted - size, 0xaa) }
 }
 
 // The categories that the gate has to count, if it sees this much. The unseen part could hold any
