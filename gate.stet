@@ -3,6 +3,8 @@
 
 must not panic
 
+import ./src/catalog { FileType }
+import ./src/contents { contents_of, is_zip, look_inside, may_become_zip }
 import ./src/explanation { explain }
 import ./src/name { Name, is_named_as }
 import ./src/policy { Action, Policy }
@@ -42,8 +44,9 @@ pub type Download {
   claim if @state is :passing { @released == @pushed }
   claim @held == if @state is :checking | :paused { @pushed } else { [] }
   claim if @state is :checking | :paused { not @is_answered }
-  // **Bounded.** The chunk that takes it past the limit also decides it.
-  claim if @state is :checking { @held.size <= @policy.look_limit }
+  // **Bounded.** The chunk that takes it past the limit also decides it. Under a limit of 0 to 2,
+  // that may wait for the four bytes that show a ZIP file.
+  claim if @state is :checking { @held.size <= @policy.look_limit or may_become_zip(@held) }
   claim @name.is_short(@policy.types)
   claim @needed <= Int(@policy.look_limit) + 1
   claim every longer: [u8] {
@@ -58,7 +61,7 @@ pub type Download {
     every file_type in @policy.types {
       if @state is :paused
           and is_start_of(@pushed, @has_ended, file)
-          and (has_type(file, file_type) or is_named_as(@claimed_name, file_type))
+          and involves(@policy, @claimed_name, file, file_type)
           and @policy.action_for(file_type) is :ask {
         @reason.contains(file_type.category)
       }
@@ -76,7 +79,8 @@ pub type Download {
   // in.
   claim every file: [u8] {
     if is_start_of(@pushed, @has_ended, file) and @state is not :checking {
-      decision(@state, @is_answered) == ruling(@policy, @name, visible_part(@policy, file))
+      decision(@state, @is_answered)
+        == ruling(@policy, @name, visible_part(@policy, file), contents_of(@policy, file))
     }
   }
   // Proved for each call, though the header lists any `every method` claim as not proved. README.md
@@ -99,15 +103,25 @@ spec fn is_start_of(pushed: [u8], has_ended: Bool, file: [u8]) -> Bool {
     and if has_ended { pushed.size == file.size }
 }
 
+spec fn involves(policy: Policy, claimed_name: [u8], file: [u8], file_type: FileType) -> Bool {
+  contents = contents_of(policy, file)
+  has_type(file, file_type)
+    or is_named_as(claimed_name, file_type)
+    or contents.clues.has(file_type.category)
+    or contents.obstacle is not none
+}
+
 spec fn obeys(state: Status, is_answered: Bool, policy: Policy, name: Name, file: [u8]) -> Bool {
+  contents = contents_of(policy, file)
   match state {
     :checking => true
-    :passing =>
-      not is_blocked(policy, name, file) and (is_answered or is_allowed(policy, name, file))
-    :paused => not is_blocked(policy, name, file)
-      and not (can_tell(policy, file) and is_allowed(policy, name, file))
+    :passing => not is_blocked(policy, name, file, contents)
+      and (is_answered or is_allowed(policy, name, file, contents))
+    :paused => not is_blocked(policy, name, file, contents)
+      and not (can_tell(policy, file) and is_allowed(policy, name, file, contents))
     :refused => if can_tell(policy, file) {
-      not is_allowed(policy, name, file) and (is_answered or is_blocked(policy, name, file))
+      not is_allowed(policy, name, file, contents)
+        and (is_answered or is_blocked(policy, name, file, contents))
     }
   }
 }
@@ -119,7 +133,9 @@ spec fn can_tell(policy: Policy, file: [u8]) -> Bool {
 
 // Whether this start of a file calls for a decision, even if more is to come.
 spec fn is_enough(policy: Policy, start: [u8]) -> Bool {
-  start.size > policy.look_limit or is_settled(policy, Sample { bytes: start, is_whole: false })
+  if may_become_zip(start) { return false }
+  start.size > policy.look_limit
+    or (not is_zip(start) and is_settled(policy, Sample { bytes: start, is_whole: false }))
 }
 
 // What the gate decided, before any answer from the parent.
@@ -171,9 +187,10 @@ export fn Download.push(edit self, chunk: [u8]) -> List<u8> fails Rejection {
   claim if old @state is not :checking { @state == old @state and @reason == old @reason }
 
   // **Bounded.** It never holds more than the limit, plus one chunk.
-  claim if succeeds { @held.size <= @policy.look_limit + chunk.size }
+  claim if succeeds { @held.size <= max(@policy.look_limit, 3) + chunk.size }
 
-  // **Prompt.** It's decided as soon as every signature is answered, or the limit is passed.
+  // **Prompt.** It's decided as soon as the limit is passed, or every signature is answered and it
+  // isn't a ZIP file.
   claim if succeeds and old @state is :checking {
     (@state is :checking) == not is_enough(@policy, @pushed)
   }
@@ -248,11 +265,23 @@ inline fn Download.examine(edit self, chunk: [u8]) -> List<u8> {
   @pushed = proof_only(@pushed + chunk)
   hold(edit @held, chunk, @policy.look_limit)
   if @held.size < @needed and not @has_ended { return [] }
+  if may_become_zip(@held) and not @has_ended { return [] }
+
+  limit = Int(@policy.look_limit)
+  is_at_limit = @held.size > limit
+  if is_zip(@held) and not is_at_limit {
+    // Its directory is at its end.
+    if not @has_ended {
+      @needed = limit + 1
+      return []
+    }
+
+    // Inner ZIP files may need all the memory that the file leaves of the limit.
+    @held.shrink_to_fit()
+  }
 
   // Bytes past the limit are ignored even if they're here, or the size of a chunk could change the
   // decision.
-  limit = Int(@policy.look_limit)
-  is_at_limit = @held.size > limit
   sample = Sample {
     bytes: @held.first_items(limit),
     is_whole: @has_ended and not is_at_limit,
@@ -265,18 +294,20 @@ inline fn Download.examine(edit self, chunk: [u8]) -> List<u8> {
     return []
   }
 
-  verdict = judge(@policy, @name, sample)
+  contents = look_inside(@policy, @held)
+  verdict = judge(@policy, @name, sample, contents)
   prove every file: [u8] {
     if is_start_of(@pushed, @has_ended, file) {
-      verdict.action == ruling(@policy, @name, visible_part(@policy, file))
+      verdict.action
+        == ruling(@policy, @name, visible_part(@policy, file), contents_of(@policy, file))
     }
   } by {
     if @held.size <= limit {
-      ruling_is_final(@policy, @name, sample, visible_part(@policy, file))
+      ruling_is_final(@policy, @name, sample, visible_part(@policy, file), contents)
     }
   }
 
-  @reason = explain(verdict, @policy, @name)
+  @reason = explain(verdict, @policy, @name, contents)
   match verdict.action {
     :allow => {
       @state = :passing
@@ -311,10 +342,11 @@ pub proof fn nothing_unwanted_gets_out(download: Download, file: [u8]) {
   spec types = download.policy.types
 
   // No byte of a blocked type ever gets out, nor of one that needs approval until it's given. That
-  // goes for a type that the file has, and for one that the computer would open it as.
+  // goes for a type that the file has, for one that the computer would open it as, and for one
+  // that's found in it or can't be ruled out there.
   claim every file_type in types {
     every rule in download.policy.rules {
-      if (has_type(file, file_type) or is_named_as(download.claimed_name, file_type))
+      if involves(download.policy, download.claimed_name, file, file_type)
           and rule.category == file_type.category.bytes {
         match rule.action {
           :block => download.released.is_empty()

@@ -32,11 +32,28 @@ type Search { found: Contents = Contents {}, bytes_left: u32, entries_left: Size
 
 pub fn is_zip(file: [u8]) -> Bool { file.starts_with(zip.magic) }
 
-// Takes a whole file, or more of its start than the look limit.
+// Whether this start of a file is too short to show if it's a ZIP file.
+pub fn may_become_zip(start: [u8]) -> Bool {
+  start.size < zip.magic.size and zip.magic.bytes.starts_with(start)
+}
+
+// What's in a file of any length. For a ZIP file that fits, that's whatever the search finds.
+pub spec fn contents_of(policy: Policy, file: [u8]) -> Contents {
+  if not file.starts_with("PK\u{3}\u{4}") { return Contents {} }
+  if file.size > policy.look_limit { return Contents { obstacle: :too_large } }
+  search_in(policy, file)
+}
+
+// Of a ZIP file, this needs all of it, or more than the look limit.
 pub fn look_inside(policy: Policy, file: [u8]) -> Contents {
+  claim identical(result, contents_of(policy, file))
+
+  if is_zip(file) { search_in(policy, file) } else { Contents {} }
+}
+
+fn search_in(policy: Policy, file: [u8]) -> Contents {
   claim terminates
 
-  if not is_zip(file) { return Contents {} }
   bytes_left = u32.of(policy.look_limit - file.size) else return Contents { obstacle: :too_large }
   var search = Search { bytes_left }
   search.open(policy, file)

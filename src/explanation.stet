@@ -3,13 +3,17 @@
 
 must not panic
 
+import ./contents { Clue, Contents }
 import ./name { Name }
 import ./policy { Policy }
 import ./verdict { Finding, Verdict }
+import ./zip { Obstacle }
 
-pub fn explain(verdict: Verdict, policy: Policy, name: Name) -> Text {
+const too_far = "but the part that would tell is too far in to check"
+
+pub fn explain(verdict: Verdict, policy: Policy, name: Name, contents: Contents) -> Text {
   claim not result.is_empty()
-  claim every cause in verdict.causes { result.contains(cause.file_type.category) }
+  claim every category in verdict.categories { result.contains(category) }
 
   var text: Text = match verdict.likeliest {
     some(likeliest) => "This file looks like {likeliest.file_type.description}."
@@ -18,11 +22,20 @@ pub fn explain(verdict: Verdict, policy: Policy, name: Name) -> Text {
 
   for cause in verdict.causes {
     if verdict.likeliest is some(likeliest) and cause.shares_category(likeliest) { continue }
-    if other_type(cause, name) is some(sentence) { text.add(" {sentence}") }
+    if other_type(cause, name, contents) is some(sentence) { text.add(" {sentence}") }
   }
 
-  if verdict.guess is some(guess) and other_type(guess, name) is some(sentence) {
+  if verdict.guess is some(guess) and other_type(guess, name, contents) is some(sentence) {
     text.add(" {sentence}")
+  }
+
+  for category in verdict.categories {
+    if verdict.causes.any(cause => cause.file_type.category == category) { continue }
+    if contents.clues.get(category) is some(clue) { text.add(" It contains {entry_with(clue)}.") }
+  }
+
+  if verdict.action is not :allow and contents.obstacle is some(obstacle) {
+    text.add(" What's in it couldn't all be checked, because {reason_for(obstacle)}.")
   }
 
   if disguise(verdict, policy, name) is some(sentence) { text.add(" {sentence}") }
@@ -36,24 +49,41 @@ pub fn explain(verdict: Verdict, policy: Policy, name: Name) -> Text {
 }
 
 fn categories_in(verdict: Verdict) -> Text {
-  if verdict.causes.is_empty() {
+  if verdict.categories.is_empty() {
     return verdict.likeliest?.file_type.category else "unknown types"
   }
 
-  verdict.causes.map(cause => cause.file_type.category).join(" and ")
+  verdict.categories.join(" and ")
 }
 
 // Says why a rule was applied that isn't the likeliest type's.
-fn other_type(cause: Finding, name: Name) -> Text? {
+fn other_type(cause: Finding, name: Name, contents: Contents) -> Text? {
   description = cause.file_type.description
   match cause.evidence {
     :matched(_) => "It also looks like {description}."
-    :possible => "It may be {description}, but the part that would tell is too far in to check."
+    :possible if contents.obstacle is not none => none
+    :possible => "It may be {description}, {too_far}."
     :named => {
       extension = try name.extension_for(cause.file_type)
       "Its name ends in .{extension}, so the computer may open it as {description}."
     }
   }
+}
+
+fn entry_with(clue: Clue) -> Text {
+  match clue.sign {
+    :matched(_) => clue.description
+    :possible => "a file that may be {clue.description}, {too_far}"
+    :named(extension) =>
+      "a file whose name ends in .{extension}, so the computer may open that as {clue.description}"
+  }
+}
+
+table reason_for(obstacle: Obstacle) -> Str {
+  :locked     => "it's locked with a password"
+  :unfamiliar => "it's packed in an unfamiliar way"
+  :damaged    => "it's damaged"
+  :too_large  => "it's too large"
 }
 
 // Points out a name that suggests a type which hasn't been mentioned.

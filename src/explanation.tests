@@ -5,7 +5,7 @@ import ./verdict { judge }
 fn words_for(claimed: Str, bytes: [u8], is_whole: Bool = true) -> Text {
   policy = small_policy()
   name = Name.new(claimed, policy.types)
-  explain(judge(policy, name, Sample { bytes, is_whole }), policy, name)
+  explain(judge(policy, name, Sample { bytes, is_whole }, Contents {}), policy, name, Contents {})
 }
 
 test "an explanation gives the type and its rule" {
@@ -43,8 +43,8 @@ test "a type that can't be ruled out is a better reason than the name" {
 test "each category that needs approval is named once, with its strongest evidence" {
   policy = Policy.new(small_table, [], 16)
   name = Name.new("a.song", policy.types)
-  verdict = judge(policy, name, Sample { bytes: "PM~$....", is_whole: false })
-  expect explain(verdict, policy, name)
+  verdict = judge(policy, name, Sample { bytes: "PM~$....", is_whole: false }, Contents {})
+  expect explain(verdict, policy, name, Contents {})
     == "This file looks like a picture. It also looks like a script."
       + " It may be a program, but the part that would tell is too far in to check."
       + " Its name ends in .song, so the computer may open it as a song."

@@ -3,6 +3,7 @@
 must not panic
 
 import ./catalog { FileType }
+import ./contents { Contents }
 import ./name { Name }
 import ./policy { Action, Policy }
 import ./signature { Sample, stays_settled }
@@ -13,14 +14,16 @@ pub type Evidence = matched(Int) | possible | named
 
 pub data Finding { file_type: read FileType, action: Action, evidence: Evidence }
 
-// `likeliest` is the heaviest match. `causes` has the strongest finding in each category that
-// stopped the file, strongest first. It's empty if the file is allowed, or if the parent is asked
-// only because nothing matched. In that last case, `guess` has a type that couldn't be ruled out.
+// `likeliest` is the heaviest match. `categories` has each one that stopped the file, and is empty
+// if the file is allowed, or if the parent is asked only because nothing matched. `causes` has the
+// file's own strongest finding in each of those that has one, strongest first. If there's no such
+// category, `guess` has a type that couldn't be ruled out.
 pub data Verdict {
   action: Action,
   likeliest: Finding?,
   causes: List<Finding>,
   guess: Finding? = none,
+  categories: List<Text> = [],
 }
 
 // What the parent's rules say about a whole file. These know nothing of samples or weights.
@@ -28,45 +31,61 @@ pub spec fn has_type(file: [u8], file_type: FileType) -> Bool {
   any signature in file_type.signatures { signature.matches(file) }
 }
 
-pub spec fn is_blocked(policy: Policy, name: Name, file: [u8]) -> Bool {
+spec fn applies(file_type: FileType, name: Name, file: [u8], contents: Contents) -> Bool {
+  has_type(file, file_type) or name.suggests(file_type) or contents.bring_in(file_type)
+}
+
+pub spec fn is_blocked(policy: Policy, name: Name, file: [u8], contents: Contents) -> Bool {
   any file_type in policy.types {
-    (has_type(file, file_type) or name.suggests(file_type))
-      and policy.action_for(file_type) is :block
+    applies(file_type, name, file, contents) and policy.action_for(file_type) is :block
   }
 }
 
-pub spec fn is_allowed(policy: Policy, name: Name, file: [u8]) -> Bool {
+pub spec fn is_allowed(policy: Policy, name: Name, file: [u8], contents: Contents) -> Bool {
   any file_type in policy.types { has_type(file, file_type) } and every file_type in policy.types {
-    if has_type(file, file_type) or name.suggests(file_type) {
-      policy.action_for(file_type) is :allow
-    }
+    if applies(file_type, name, file, contents) { policy.action_for(file_type) is :allow }
   }
 }
 
 // The action is never more lenient than the rules are for this file.
-pub spec fn is_safe(action: Action, policy: Policy, name: Name, file: [u8]) -> Bool {
-  (if is_blocked(policy, name, file) { action is :block })
-    and (if action is :allow { is_allowed(policy, name, file) })
+pub spec fn is_safe(
+  action: Action,
+  policy: Policy,
+  name: Name,
+  file: [u8],
+  contents: Contents,
+) -> Bool {
+  (if is_blocked(policy, name, file, contents) { action is :block })
+    and (if action is :allow { is_allowed(policy, name, file, contents) })
 }
 
 // The action is never stricter than the rules are for this file.
-pub spec fn is_fair(action: Action, policy: Policy, name: Name, file: [u8]) -> Bool {
-  (if action is :block { is_blocked(policy, name, file) })
-    and (if is_allowed(policy, name, file) { action is :allow })
+pub spec fn is_fair(
+  action: Action,
+  policy: Policy,
+  name: Name,
+  file: [u8],
+  contents: Contents,
+) -> Bool {
+  (if action is :block { is_blocked(policy, name, file, contents) })
+    and (if is_allowed(policy, name, file, contents) { action is :allow })
 }
 
 // What the rules say about a sample, even one that leaves some signatures open. An open signature
 // counts against the file, and never for it.
-pub spec fn ruling(policy: Policy, name: Name, sample: Sample) -> Action {
+pub spec fn ruling(policy: Policy, name: Name, sample: Sample, contents: Contents) -> Action {
   if any file_type in policy.types {
-    may_have(file_type, name, sample) and policy.action_for(file_type) is :block
+    (may_have(file_type, name, sample) or contents.bring_in(file_type))
+      and policy.action_for(file_type) is :block
   } {
     return :block
   }
 
   is_known = any file_type in policy.types { surely_has(file_type, sample) }
   is_harmless = every file_type in policy.types {
-    if may_have(file_type, name, sample) { policy.action_for(file_type) is :allow }
+    if may_have(file_type, name, sample) or contents.bring_in(file_type) {
+      policy.action_for(file_type) is :allow
+    }
   }
 
   if is_known and is_harmless { :allow } else { :ask }
@@ -111,16 +130,17 @@ pub fn size_needed(policy: Policy, sample: Sample) -> Int? {
   needed
 }
 
-// Applies the strictest rule of all the types that the file has, may have or is named as.
-pub fn judge(policy: Policy, name: Name, sample: Sample) -> Verdict {
-  claim result.action == ruling(policy, name, sample)
+// Applies the strictest rule of all the types that the file has, may have or is named as, and that
+// its contents bring in.
+pub fn judge(policy: Policy, name: Name, sample: Sample, contents: Contents) -> Verdict {
+  claim result.action == ruling(policy, name, sample, contents)
   claim every file: [u8] {
-    if sample.is_of(file) { is_safe(result.action, policy, name, file) }
+    if sample.is_of(file) { is_safe(result.action, policy, name, file, contents) }
   }
 
   claim every file: [u8] {
     if sample.is_of(file) and is_settled(policy, sample) {
-      is_fair(result.action, policy, name, file)
+      is_fair(result.action, policy, name, file, contents)
     }
   }
 
@@ -128,9 +148,9 @@ pub fn judge(policy: Policy, name: Name, sample: Sample) -> Verdict {
     every file_type in policy.types {
       if result.action is not :allow
           and sample.is_of(file)
-          and (has_type(file, file_type) or name.suggests(file_type))
+          and applies(file_type, name, file, contents)
           and policy.action_for(file_type) == result.action {
-        any cause in result.causes { cause.file_type.category == file_type.category }
+        result.categories.has(file_type.category)
       }
     }
   }
@@ -147,16 +167,76 @@ pub fn judge(policy: Policy, name: Name, sample: Sample) -> Verdict {
 
   findings = findings_for(policy, name, sample)
   likeliest = findings.first_where(finding => finding.evidence is :matched(_))
+  (blocked, asked) = (brought_in(:block, policy, contents), brought_in(:ask, policy, contents))
 
   // Only a match can let a file pass.
-  if likeliest is not none and findings.all(finding => finding.action is :allow) {
+  if likeliest is not none
+      and findings.all(finding => finding.action is :allow)
+      and blocked.is_empty()
+      and asked.is_empty() {
     return Verdict { action: :allow, likeliest, causes: [] }
   }
 
-  action: Action = if findings.any(finding => finding.action is :block) { :block } else { :ask }
-  possible = findings.first_where(finding => finding.evidence is :possible)
+  has_block = findings.any(finding => finding.action is :block) or not blocked.is_empty()
+  action: Action = if has_block { :block } else { :ask }
   causes = causes_of(action, findings)
-  Verdict { action, likeliest, causes, guess: if causes.is_empty() { possible } else { none } }
+  var categories = own_categories(causes, policy, name, contents)
+  add_missing(edit categories, if has_block { blocked } else { asked })
+
+  possible = findings.first_where(finding => finding.evidence is :possible)
+  guess = if categories.is_empty() { possible } else { none }
+  Verdict { action, likeliest, causes, guess, categories }
+}
+
+// Returns the category of each type that the contents bring in and whose rule is this action, in
+// the table's order.
+fn brought_in(action: Action, policy: Policy, contents: Contents) -> List<Text> {
+  claim every file_type in policy.types {
+    if contents.bring_in(file_type) and policy.action_for(file_type) == action {
+      result.has(file_type.category)
+    }
+  }
+
+  claim result.is_empty() or any file_type in policy.types {
+    contents.bring_in(file_type) and policy.action_for(file_type) == action
+  }
+
+  var categories = List<Text>()
+  for file_type in policy.types {
+    if contents.bring_in(file_type) and policy.action_for(file_type) == action {
+      categories.push_unique(file_type.category)
+    }
+  }
+
+  categories
+}
+
+// Returns the categories to list first. If the contents can't be checked, any type is possible, so
+// that isn't enough.
+fn own_categories(causes: [Finding], policy: Policy, name: Name, contents: Contents) -> List<Text> {
+  claim every cause in causes {
+    if contents.obstacle is none { result.has(cause.file_type.category) }
+  }
+
+  own = causes.filter(
+    cause => contents.obstacle is none or not cause.is_only_possible(policy, name)
+  )
+  own.map(cause => cause.file_type.category)
+}
+
+// A possible type outweighs a named one, so the name may bring in its category too.
+fn Finding.is_only_possible(self, policy: Policy, name: Name) -> Bool {
+  @evidence is :possible
+    and not policy.types.any(
+      other => other.category == @file_type.category and name.suggests(other)
+    )
+}
+
+fn add_missing(edit categories: List<Text>, more: [Text]) {
+  claim every category in old categories { categories.has(category) }
+  claim every category in more { categories.has(category) }
+
+  for category in more { categories.push_unique(category) }
 }
 
 spec fn are_findings(
@@ -238,11 +318,18 @@ pub fn Finding.shares_category(self, other: Finding) -> Bool {
 }
 
 // Once every signature is answered, more of the file can't change the ruling.
-pub proof fn ruling_is_final(policy: Policy, name: Name, sample: Sample, longer: Sample) {
+pub proof fn ruling_is_final(
+  policy: Policy,
+  name: Name,
+  sample: Sample,
+  longer: Sample,
+  contents: Contents,
+) {
   require sample.leads_to(longer)
   require is_settled(policy, sample)
 
-  claim is_settled(policy, longer) and ruling(policy, name, longer) == ruling(policy, name, sample)
+  claim is_settled(policy, longer)
+    and ruling(policy, name, longer, contents) == ruling(policy, name, sample, contents)
 
   prove every file_type in policy.types {
     is_answered(file_type, longer)

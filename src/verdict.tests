@@ -2,7 +2,7 @@ import ./helpers { small_policy }
 
 fn action_on(name: Str, bytes: [u8], is_whole: Bool = true) -> Action {
   policy = small_policy()
-  judge(policy, Name.new(name, policy.types), Sample { bytes, is_whole }).action
+  judge(policy, Name.new(name, policy.types), Sample { bytes, is_whole }, Contents {}).action
 }
 
 test "a type's rule applies whatever the file is called" {
@@ -36,7 +36,8 @@ test "a type that can't be ruled out counts against a file, and never for it" {
 test "the likeliest type is the one with the heaviest matching signature" {
   policy = small_policy()
   (file, expected) = each(("PS", "a picture"), ("PSong", "a song"), ("PM\u{3}X", "a picture"))
-  verdict = judge(policy, Name.new("a", policy.types), Sample { bytes: file, is_whole: true })
+  verdict =
+    judge(policy, Name.new("a", policy.types), Sample { bytes: file, is_whole: true }, Contents {})
   expect verdict.likeliest is some(finding) and finding.file_type.description == expected
 }
 

@@ -7,12 +7,12 @@ import ../src/policy { Action, Policy }
 import ../src/zip_writer { Form, Item, item, stored, zip_of }
 import ./drawing { pick }
 
-const table_text: [u8] = embed "../signatures.txt"
+pub const table_text: [u8] = embed "../signatures.txt"
 const mib = 1 << 20
-const too_far = "but the part that would tell is too far in to check."
+const too_large = "What's in it couldn't all be checked, because it's too large."
 
 // Allows pictures, music and documents.
-fn family(limit: u32, programs: Action, archives: Action? = none) -> Policy {
+pub fn family(limit: u32, programs: Action, archives: Action? = none) -> Policy {
   var rules = ["pictures", "music", "documents"].map(category => rule(category, :allow))
   rules.push(rule("programs", programs))
   if archives is some(action) { rules.push(rule("archives", action)) }
@@ -31,7 +31,7 @@ fn workbook(last_parts: [Item] = []) -> List<u8> {
 }
 
 // Returns the decision and its explanation, and expects just a passing file to come out, unchanged.
-fn decide(policy: Policy, name: Str, file: [u8], chunk_size: Size = 1 << 16) -> (Status, Text) {
+pub fn decide(policy: Policy, name: Str, file: [u8], chunk_size: Size = 1 << 16) -> (Status, Text) {
   var download = Download.new(policy, name), written = List<u8>()
   for chunk in file.chunks(chunk_size) {
     if download.status() is :paused | :refused { break }
@@ -50,20 +50,22 @@ test "a workbook whose macros follow a large sheet is refused, though it's renam
     and words.starts_with("This file looks like an Office file with macros.")
 
   (unseen_status, unseen_words) = decide(family(mib, :block), "a.xls", file)
-  expect unseen_status == :refused and unseen_words.contains(too_far)
+  expect unseen_status == :refused and unseen_words.contains(too_large)
 }
 
-test "a large workbook passes if it fits in the limit, and otherwise gets the rule for programs" {
-  (limit, programs, expected) = each(
-    (64 * mib, Action.block, Status.passing),
-    (mib, :block, :refused),
-    (mib, :ask, :paused),
-    (mib, :allow, :passing),
+test "a large workbook passes if it fits in the limit, and otherwise gets every category's rule" {
+  (limit, programs, archives, expected) = each(
+    (64 * mib, Action.block, Action.ask, Status.passing),
+    (mib, :block, :ask, :refused),
+    (mib, :ask, :ask, :paused),
+    (mib, :allow, :ask, :paused),
+    (mib, :allow, :block, :refused),
+    (mib, :allow, :allow, :passing),
   )
 
-  (status, words) = decide(family(u32(limit), programs), "a.xlsx", workbook())
+  (status, words) = decide(family(u32(limit), programs, archives), "a.xlsx", workbook())
   expect status == expected and words.starts_with("This file looks like an Excel workbook.")
-  expect words.contains(too_far) == (expected is not :passing)
+  expect words.contains(too_large) == (expected is not :passing)
 }
 
 test "a workbook whose main part follows a large sheet isn't taken for an archive" {
@@ -84,7 +86,7 @@ test "an archive passes if it just fits in the limit, and waits if it's a byte l
   expect decide(family(2_097_152, :ask, :allow), "photos.zip", file).0 == :passing
 
   (status, words) = decide(family(2_097_151, :ask, :allow), "photos.zip", file)
-  expect status == :paused and words.ends_with("{too_far} Approval is needed for programs.")
+  expect status == :paused and words.ends_with("{too_large} Approval is needed for programs.")
 }
 
 test "a larger limit doesn't hold back a file that isn't a ZIP file" {
@@ -94,13 +96,13 @@ test "a larger limit doesn't hold back a file that isn't a ZIP file" {
 
 test "a workbook that's longer than the limit is recognized by a main part anywhere within it" {
   file = zip_of([entry("docProps/app.xml"), sheet(), entry("xl/workbook.xml"), sheet()])
-  expect decide(family(3 * mib, :allow, :block), "a.xlsx", file)
+  expect decide(family(3 * mib, :allow, :allow), "a.xlsx", file)
     == (:passing, "This file looks like an Excel workbook. The rules allow documents.")
 }
 
 test "a ZIP file that waits because only its unseen part could give it a type says so" {
   file = zip_of([entry("docProps/app.xml"), sheet(), entry("word/document.xml")])
-  words = "This file's type wasn't recognized. It may be a Word document, {too_far}"
+  words = "This file's type wasn't recognized. {too_large}"
   expect decide(family(mib, :allow, :allow), each("a", "a.docx"), file)
     == (:paused, "{words} Approval is needed for unknown types.")
 }
@@ -159,8 +161,10 @@ fn Zip.categories(self, limit: Int) -> List<Str> {
 
   var categories = List<Str>()
   if is_long or seen.any(name => program_parts.has(name)) { categories.push("programs") }
+  if is_long or @start is :other { categories.push("pictures") }
+  if is_long { categories.push("music") }
   if is_long or is_document { categories.push("documents") }
-  if @start is :other or not is_document { categories.push("archives") }
+  if is_long or @start is :other or not is_document { categories.push("archives") }
 
   // Only the unseen part could tell a document from an archive.
   if is_long and @start is :office and seen.is_empty() { categories.push("unknown types") }
@@ -175,7 +179,7 @@ test "a ZIP file gets the strictest rule of all that it is, or that its unseen p
   zip = draw_zip(edit rng, rng.sample(document_parts[..] + program_parts, rng.below(4)), limit)
 
   var actions = Map<Text, Action>()
-  for category in ["documents", "archives", "programs"] {
+  for category in ["pictures", "music", "documents", "archives", "programs"] {
     actions[category] = pick(edit rng, [Action.allow, :allow, :allow, :ask, :block])
   }
 
@@ -185,11 +189,8 @@ test "a ZIP file gets the strictest rule of all that it is, or that its unseen p
   expect status
     == if applied.has(:block) { :refused } else if applied.has(:ask) { :paused } else { :passing }
 
-  // The length is never blamed if it all fits, and always is if nothing else could be the reason.
-  if zip.bytes.size <= limit { expect not words.contains(too_far) }
-  if zip.bytes.size > limit and zip.start is :office and zip.ends.all(((_, end)) => end > limit) {
-    expect words.contains(too_far)
-  }
+  expect words.contains(too_large) == (zip.bytes.size > limit and status is not :passing)
+  expect not words.contains("It may be")
 }
 
 test "no name, padding or limit gets a packaged program past a block" (seed: u64) {

@@ -150,9 +150,9 @@ class Fetch(unittest.TestCase):
 
     def test_a_zip_file_past_the_look_limit_may_be_a_program(self):
         contents = zip_of("word/document.xml").ljust(LOOK_LIMIT + 1, b"\0")
-        words = "but the part that would tell is too far in to check."
+        words = "What's in it couldn't all be checked, because it's too large."
         self.expect(contents, "refused.docx", STRICT, "y\n", False, words + " The rules block programs.")
-        self.expect(contents, "approved.docx", FAMILY, "y\n", True, words + " Approval is needed for programs.")
+        self.expect(contents, "approved.docx", FAMILY, "y\n", True, words + " Approval is needed for archives and programs.")
 
     def test_a_file_of_two_types_gets_the_stricter_rule(self):
         self.expect(tar_of("GIF89a"), "a.gif", FAMILY, "", False, "It also looks like a tar archive.")

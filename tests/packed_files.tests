@@ -1,0 +1,161 @@
+// Tries the gate on ZIP files, and on what's packed in them.
+
+import random
+import ../gate { Status }
+import ../src/helpers { rule }
+import ../src/policy { Policy }
+import ../src/zip_writer { Form, Item, each_form, item, zip_of }
+import ./known_types { at, file_of, hex }
+import ./long_zips { decide, family, table_text }
+
+const limit = 64 << 20
+const archive = "This file looks like a ZIP archive."
+const document = "This file looks like a Word document."
+const has_program = "It contains a Windows program."
+const unchecked = "What's in it couldn't all be checked, because"
+
+fn asking(look_limit: u32 = limit) -> Policy { family(look_limit, :ask) }
+fn strict(look_limit: u32 = limit) -> Policy { family(look_limit, :block, :allow) }
+
+fn passed() -> (Status, Text) { (:passing, "{archive} The rules allow archives.") }
+fn refused(why: Str) -> (Status, Text) { (:refused, "{archive} {why} The rules block programs.") }
+fn too_large() -> (Status, Text) { refused("{unchecked} it's too large.") }
+
+fn program() -> List<u8> {
+  file_of([at(0, "MZ"), at(60, hex("80000000")), at(128, "PE\0\0"), at(200_000, "")])
+}
+
+fn jpeg() -> List<u8> {
+  var rng = random.new(1)
+  hex("ffd8ff") + rng.bytes(299_997)
+}
+
+fn essay(added: [Item] = []) -> List<u8> {
+  parts: List<Item> = [item("[Content_Types].xml", "<Types/>"), item("word/document.xml", "<w/>")]
+  zip_of(parts + [item("word/media/image1.jpg", jpeg())] + added)
+}
+
+test "a program in an archive is found, whatever it's called and however it's packed" {
+  form = each_form()
+  file = zip_of([item("readme.txt", "Have fun!", form), item("cat.jpg", program(), form)])
+  expect decide(asking(), "game.zip", file)
+    == (:paused, "{archive} {has_program} Approval is needed for archives and programs.")
+  expect decide(strict(), "game.zip", file) == refused(has_program)
+}
+
+test "a script is found by its name, of which only the extension is quoted" {
+  expect decide(strict(), "fun.zip", zip_of([item("tools/RUN.BAT", "@echo off")])) == refused(
+    "It contains a file whose name ends in .bat,"
+      + " so the computer may open that as a Windows script."
+  )
+}
+
+test "a document passes, unless a program is added to it" {
+  expect decide(asking(), "essay.docx", essay())
+    == (:passing, "{document} The rules allow documents.")
+  expect decide(asking(), "essay.docx", essay([item("game.exe", program())]))
+    == (:paused, "{document} {has_program} Approval is needed for programs.")
+}
+
+test "folders, empty files, plain text and documents don't stop an archive" {
+  items = [item("node.js/"), item("empty"), item("notes.txt", "Hi"), item("essay.docx", essay())]
+  expect decide(strict(), "homework.zip", zip_of(items, "For Monday")) == passed()
+}
+
+fn nested(entry: Item) -> List<u8> {
+  zip_of([item("b.zip", zip_of([item("c.zip", zip_of([entry]))]))])
+}
+
+test "ZIP files are opened three deep" {
+  picture = item("cat.jpg", jpeg())
+  expect decide(strict(), "a.zip", nested(picture)) == passed()
+  expect decide(strict(), "a.zip", nested(item("cat.jpg", program()))) == refused(has_program)
+  expect decide(strict(), "a.zip", nested(item("d.zip", zip_of([picture])))) == too_large()
+}
+
+test "a ZIP file that can't be checked may hold any type, and the parent is told why" {
+  picture = item("cat.jpg", jpeg())
+  (file, reason) = each(
+    (zip_of([Item { ..picture, is_encrypted: true }]), "it's locked with a password"),
+    (zip_of([item("cat.jpg", "BZh9", Form { method: 12 })]), "it's packed in an unfamiliar way"),
+    (picture.written(), "it's damaged"),
+  )
+
+  expect decide(asking(), "photos.zip", file)
+    == (:paused, "{archive} {unchecked} {reason}. Approval is needed for archives and programs.")
+  expect decide(strict(), "photos.zip", file) == refused("{unchecked} {reason}.")
+  expect decide(family(limit, :allow, :allow), "photos.zip", file) == passed()
+}
+
+test "20,000 entries are checked, and one more is too many" {
+  empty = item("")
+  items = List.filled_by(20_001, index => Item { ..empty, name: "{index}.txt" })
+  expect decide(strict(), "many.zip", zip_of(items[..20_000])) == passed()
+  expect decide(strict(), "many.zip", zip_of(items)) == too_large()
+}
+
+test "the download and the ZIP files in it share the look limit" {
+  inner = essay()
+  file = zip_of([item("essay.docx", inner)])
+  expect decide(strict(u32(file.size + inner.size)), "pack.zip", file) == passed()
+  expect decide(strict(u32(file.size + inner.size - 1)), "pack.zip", file) == too_large()
+  expect decide(asking(100_000), "essay.docx", inner)
+    == (
+      :paused,
+      "{document} {unchecked} it's too large. Approval is needed for archives and programs.",
+    )
+}
+
+test "the download's own categories come first, and the others follow in the table's order" {
+  policy = Policy.new(table_text, [], 100_000)
+  items: List<Item> = [
+    item("a", program()),
+    item("b", "%PDF-"),
+    item("c", "GIF89a"),
+    item("d", "fLaC"),
+  ]
+  expect decide(policy, "a.mp3", zip_of(items + [item("e.tar"), item("f.sh")])).1
+    == "{archive} Its name ends in .mp3, so the computer may open it as MP3 music."
+      + " It contains a GIF picture. It contains a PDF document. {has_program}"
+      + " Approval is needed for archives and music and pictures and documents and programs."
+  expect decide(policy, "a", essay()).1
+    .ends_with("for documents and pictures and music and archives and programs.")
+  expect decide(policy, each("a.jar", "a.exe"), essay()).1
+    .ends_with("for documents and programs and pictures and music and archives.")
+}
+
+test "what was found is told along with what couldn't be checked, if it's why the file is stopped" {
+  file = zip_of([Item { ..item("a.tar"), is_encrypted: true }, item("b", program())])
+  expect decide(family(limit, :block), "a.zip", file)
+    == refused("{has_program} {unchecked} it's locked with a password.")
+}
+
+// Its signatures are all answered by a ZIP file's first byte.
+fn one_byte_policy(look_limit: u32) -> Policy {
+  text = """
+    type pictures "a picture"
+      signature 1 at 0 "P"
+    type programs "a program"
+      signature 1 at 0 "M" and at 0 onward "X"
+    """
+  Policy.new(text, [rule("pictures", :allow), rule("programs", :block)], look_limit)
+}
+
+test "a ZIP file is opened even if the table doesn't know it" {
+  (bytes, found) = each(
+    (copy "MX", "a program"),
+    (
+      "M".repeat(1001),
+      "a file that may be a program, but the part that would tell is too far in to check",
+    ),
+  )
+
+  expect decide(one_byte_policy(1000), "a", zip_of([item("a", bytes)]), each(1, 3, 1000))
+    == (:refused, "This file looks like a picture. It contains {found}. The rules block programs.")
+}
+
+test "a look limit that's shorter than a ZIP file's first four bytes doesn't hide one" {
+  (policy, chunk_size) = (one_byte_policy(u32(each(1..=4))), Size(each(1..=5)))
+  expect decide(policy, "a", zip_of([item("a", "MX")]), chunk_size).0 == :refused
+  expect decide(policy, "a", each("PK\u{3}", "PK\u{3}....."), chunk_size).0 == :passing
+}
