@@ -269,15 +269,11 @@ inline fn Download.examine(edit self, chunk: [u8]) -> List<u8> {
 
   limit = Int(@policy.look_limit)
   is_at_limit = @held.size > limit
-  if is_zip(@held) and not is_at_limit {
-    // Its directory is at its end.
-    if not @has_ended {
-      @needed = limit + 1
-      return []
-    }
 
-    // Inner ZIP files may need all the memory that the file leaves of the limit.
-    @held.shrink_to_fit()
+  // A ZIP file's directory is at its end.
+  if is_zip(@held) and not is_at_limit and not @has_ended {
+    @needed = limit + 1
+    return []
   }
 
   // Bytes past the limit are ignored even if they're here, or the size of a chunk could change the
@@ -324,13 +320,22 @@ inline fn Download.examine(edit self, chunk: [u8]) -> List<u8> {
   []
 }
 
-// The list's room doubles as usual, but it has none to spare past the limit.
+const zip_room_step = 1 << 20
+
+// The list's room doubles as usual, but it has none to spare past the limit. A long ZIP file's
+// grows in steps, since the ZIP files in it may need the rest of the limit, and shrinking would
+// copy it.
 inline fn hold(edit held: List<u8>, chunk: [u8], limit: u32) {
   claim held == old held + chunk
 
   if chunk.is_empty() { return }
-  next_power_of_two: Int = 1 << u32(min(held.size, limit)).bit_width()
-  held.reserve_exact(max(min(next_power_of_two, limit) - held.size, chunk.size))
+  room: Int = if held.size >= zip_room_step and is_zip(held) {
+    (held.size + 1).round_up(zip_room_step)
+  } else {
+    1 << u32(min(held.size, limit)).bit_width()
+  }
+
+  held.reserve_exact(max(min(room, limit) - held.size, chunk.size))
   held.extend(chunk)
 }
 

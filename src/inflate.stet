@@ -29,6 +29,7 @@ type CodeLength = u8 where it <= 15
 type Code { counts: [u16; 16] = [0; 16], symbols: [u16; 288] = [0; 288] }
 type Codes { literals: Code = Code {}, distances: Code = Code {} }
 
+const max_spare = 1 << 19
 const longest_repeat = 258
 const length_order: [u8; 19] = [16, 17, 18, 0, 8, 7, 9, 6, 10, 5, 11, 4, 12, 3, 13, 2, 14, 1, 15]
 
@@ -53,9 +54,9 @@ pub fn Inflater.fill(edit self, size: Size) fails Corrupt {
   while @output.size < size and not @has_ended() {
     decreases (@input.remaining(), if @block is :ended { 0 } else { 1 })
 
-    // The room doubles as usual, but not past what was asked for.
+    // The room doubles at first, but it never has much to spare, or passes what was asked for.
     if @output.size >= room {
-      room = min(2 * @output.size + 4096, size)
+      room = min(@output.size + min(@output.size + 4096, max_spare), size)
       @output.reserve_exact(room + longest_repeat - @output.size)
     }
 
@@ -65,8 +66,6 @@ pub fn Inflater.fill(edit self, size: Size) fails Corrupt {
       :end_of_block => {}
     }
   }
-
-  @output.shrink_to_fit()
 }
 
 // Returns how many of these bytes the DEFLATE data at their start takes up. It unpacks nothing.

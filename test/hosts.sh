@@ -16,3 +16,5 @@ timeout 120 dist/api_test
 
 compile memory_test
 timeout 120 dist/memory_test
+
+FETCH=dist/fetch MEMORY_TEST=dist/memory_test python3 -B hosts/c/zip_test.py

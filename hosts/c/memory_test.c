@@ -1,4 +1,5 @@
 // Measures the memory that a download takes, by giving the library an allocator that counts it.
+// Given a file, it just prints the most that the file takes with a look limit of 64 MiB.
 #include "gate.h"
 
 #include <assert.h>
@@ -107,9 +108,34 @@ static size_t measure_whole(size_t size, uint32_t look_limit) {
   return peak - before;
 }
 
-int main(void) {
+static size_t measure_file(const char *path) {
+  static uint8_t chunk[CHUNK];
+  FILE *file = fopen(path, "rb");
+  assert(file);
+  gate_Policy policy = policy_with(64 * LIMIT);
+  size_t before = peak = in_use;
+  gate_Download download;
+  gate_Download_new(&policy, text("a"), &download);
+
+  for (size_t size; (size = fread(chunk, 1, CHUNK, file)) > 0;) {
+    assert(gate_Download_push(&download, (gate_Bytes){chunk, size}).kind == gate_U8ListOrRejection_ok);
+  }
+
+  assert(gate_Download_finish(&download).kind == gate_U8ListOrRejection_ok);
+  gate_drop_Download(&download);
+  assert(in_use == before);
+  gate_drop_Policy(&policy);
+  fclose(file);
+  return peak - before;
+}
+
+int main(int argc, char **argv) {
   static const gate_Allocator counting = {allocate, allocate_zeros, resize, release};
   gate_use_allocator(&counting);
+  if (argc == 2) {
+    printf("%zu\n", measure_file(argv[1]));
+    return 0;
+  }
 
   gate_Policy policy = policy_with(LIMIT);
   assert(measure(&policy, "a", "GIF89a", CHUNK, gate_Status_passing) <= CHUNK + SMALL);

@@ -1,0 +1,163 @@
+"""Runs the built library on ZIP files that Python wrote, and on the worst ones that fit in 64 MiB.
+
+FETCH and MEMORY_TEST are the paths of the built programs."""
+import io
+import itertools
+import os
+import pathlib
+import random
+import struct
+import subprocess
+import tempfile
+import unittest
+import zipfile
+import zlib
+
+MIB = 1 << 20
+LOOK_LIMIT = 64 * MIB
+CHUNK = 1 << 16
+STRICT = ["pictures=allow", "music=allow", "documents=allow", "archives=allow", "programs=block"]
+PROGRAM = pathlib.Path(os.environ["FETCH"]).read_bytes()
+
+PASSED = "The rules allow archives.\nSaved.\n"
+FOUND = "It contains a Linux program. The rules block programs.\nNot saved.\n"
+UNCHECKED = "What's in it couldn't all be checked, because it's {}. The rules block programs.\nNot saved.\n"
+TOO_LARGE = UNCHECKED.format("too large")
+DAMAGED = UNCHECKED.format("damaged")
+
+# A last block that stores an entry's first bytes, so that the gate has to find the stream's end too.
+LAST_BLOCK = b"\1\4\0\xfb\xffPK\3\4"
+
+
+class Pipe(io.BytesIO):
+    """Makes zipfile write each entry's sizes after its data."""
+
+    def seek(self, *_):
+        raise OSError
+
+
+def zip_of(entries, method=zipfile.ZIP_DEFLATED, output=io.BytesIO, is_zip64=False):
+    file = output()
+    with zipfile.ZipFile(file, "w", method) as archive:
+        archive.comment = b"A comment"
+        for name, contents in entries.items():
+            with archive.open(name, "w", force_zip64=is_zip64) as entry:
+                entry.write(contents)
+    return file.getvalue()
+
+
+def zip_of_streams(streams):
+    """Makes an entry of each DEFLATE stream, and states that it unpacks to nothing."""
+    file, directory = bytearray(), bytearray()
+    for stream in streams:
+        fields = struct.pack("<5H3I2H", 20, 0, 8, 0, 0, 0, len(stream), 0, 1, 0)
+        directory += b"PK\1\2\x14\0" + fields + struct.pack("<10xI", len(file)) + b"a"
+        file += b"PK\3\4" + fields + b"a" + stream
+    end = struct.pack("<4x2H2I2x", len(streams), len(streams), len(directory), len(file))
+    return bytes(file + directory + b"PK\5\6" + end)
+
+
+def deflate(contents, level=9, strategy=zlib.Z_DEFAULT_STRATEGY, ending=zlib.Z_FINISH):
+    packer = zlib.compressobj(level, wbits=-15, strategy=strategy)
+    return packer.compress(contents) + packer.flush(ending)
+
+
+def then_a_gib_of_zeros(start):
+    return deflate(start, ending=zlib.Z_FULL_FLUSH) + deflate(bytes(MIB), ending=zlib.Z_FULL_FLUSH) * 1024 + deflate(b"")
+
+
+def filled_with(stream):
+    return zip_of_streams([stream] * min(20_000, (LOOK_LIMIT - 22) // (len(stream) + 78)))
+
+
+def blocks_of(bits):
+    """Repeats a block, whose bits are given in the order that they're read, almost to the limit."""
+    bits = bits.replace(" ", "")
+    eight = int((bits * 8)[::-1], 2).to_bytes(len(bits), "little")
+    return eight * ((LOOK_LIMIT - 200) // len(eight)) + b"\0\1\0\xfe\xff." + LAST_BLOCK
+
+
+class Zips(unittest.TestCase):
+    def setUp(self):
+        folder = tempfile.TemporaryDirectory()
+        self.addCleanup(folder.cleanup)
+        self.source = pathlib.Path(folder.name, "source")
+        self.saved = pathlib.Path(folder.name, "a.zip")
+        self.rng = random.Random(1)
+
+    def expect(self, contents, words):
+        self.source.write_bytes(contents)
+        self.saved.unlink(missing_ok=True)
+        command = [os.environ["FETCH"], "signatures.txt", self.source, self.saved, *STRICT]
+        run = subprocess.run(command, input="y\n", capture_output=True, text=True, timeout=60)
+        self.assertEqual((run.stdout, run.stderr), ("This file looks like a ZIP archive. " + words, ""))
+        self.assertTrue(self.saved.read_bytes() == contents if words == PASSED else not self.saved.exists())
+
+    def test_each_way_of_writing_a_zip_file_is_read(self):
+        methods = [zipfile.ZIP_STORED, zipfile.ZIP_DEFLATED]
+        for form in itertools.product(methods, [io.BytesIO, Pipe], [False, True]):
+            with self.subTest(form=form):
+                harmless = {"node.js/": b"", "é.txt": b"Hello", "a.zip": zip_of({"b": b"GIF89a"}, *form)}
+                self.expect(zip_of(harmless, *form), PASSED)
+                self.expect(zip_of({**harmless, "c": zip_of({"cat.jpg": PROGRAM}, *form)}, *form), FOUND)
+        self.expect(zip_of({"a": b"GIF89a"}, zipfile.ZIP_BZIP2), UNCHECKED.format("packed in an unfamiliar way"))
+
+    def test_a_stream_is_damaged_just_when_zlib_says_so(self):
+        for _ in range(500):
+            text = bytes(self.rng.choices(b"aaaaabbbcdefgh", k=self.rng.randrange(200)))
+            stream = bytearray(deflate(text, self.rng.randrange(10), self.rng.randrange(5)))
+            stream[self.rng.randrange(len(stream))] ^= 1 << self.rng.randrange(8)
+            try:
+                zlib.decompress(stream, -15)
+                words = PASSED
+            except zlib.error:
+                words = DAMAGED
+            with self.subTest(stream=stream.hex()):
+                self.expect(zip_of_streams([stream]), words)
+
+    def test_a_gib_of_zeros_passes_unless_it_begins_like_a_zip_file(self):
+        self.expect(zip_of_streams([then_a_gib_of_zeros(b"")]), PASSED)
+        self.expect(filled_with(then_a_gib_of_zeros(b"")), PASSED)
+        self.expect(zip_of_streams([deflate(b"PK\3\4" + bytes(33 * MIB))] * 1000), TOO_LARGE)
+        self.expect(zip_of_streams([deflate(b"PK\3\4" + bytes(31 * MIB))[:-1]] * 1000), DAMAGED)
+
+    def test_the_most_bytes_and_symbols_to_unpack_do_not_stall_it(self):
+        self.expect(filled_with(deflate(bytes(70_000))), PASSED)
+        letters = bytes(self.rng.choices(b"aab", k=65_536))
+        self.expect(filled_with(deflate(letters, 9, zlib.Z_HUFFMAN_ONLY, zlib.Z_FULL_FLUSH) + LAST_BLOCK), PASSED)
+
+    def test_the_most_empty_blocks_do_not_stall_it(self):
+        self.expect(zip_of_streams([blocks_of("0 10 0000000")]), PASSED)
+
+    def test_the_most_huffman_codes_do_not_stall_it(self):
+        # Symbol 0 has no code, and symbols 1 to 256 have 8 bits each.
+        header = "0 01 00000 00000 1000 100 000 000 010 010"
+        self.expect(zip_of_streams([blocks_of(f"{header} 10 11 {'011' * 42} 000 10 11111111")]), PASSED)
+
+    def test_the_most_end_records_do_not_stall_it(self):
+        self.expect(b"PK\3\4" + b"PK\5\6" * (LOOK_LIMIT // 4 - 1), DAMAGED)
+
+    def test_looking_inside_keeps_to_the_memory_bound(self):
+        def beside(padding, inner):
+            return zip_of({"padding": padding, "inner": inner}, zipfile.ZIP_STORED)
+
+        def holding(size, stream):
+            return zip_of_streams([deflate(bytes(size), level=0), stream])
+
+        many = zip_of({str(number): b"" for number in range(19_990)})
+        cases = [
+            (holding(33 * MIB, deflate(beside(bytes(27 * MIB), many))), PASSED),
+            (holding(17 * MIB, deflate(holding(17 * MIB, deflate(beside(bytes(29 * MIB), b""))))), PASSED),
+            (holding(33 * MIB, then_a_gib_of_zeros(b"PK\3\4")), TOO_LARGE),
+            (holding(0, deflate(holding(17 * MIB, then_a_gib_of_zeros(b"PK\3\4")))), TOO_LARGE),
+            (zip_of_streams([deflate(b"")] * 19_999 + [then_a_gib_of_zeros(b"PK\3\4")]), TOO_LARGE),
+        ]
+        for index, (contents, words) in enumerate(cases):
+            with self.subTest(index=index):
+                self.expect(contents, words)
+                peak = int(subprocess.check_output([os.environ["MEMORY_TEST"], self.source], timeout=60))
+                self.assertTrue(60 * MIB < peak <= LOOK_LIMIT + CHUNK + 4 * MIB, peak)
+
+
+if __name__ == "__main__":
+    unittest.main()
