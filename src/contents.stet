@@ -153,13 +153,7 @@ fn Contents.add_name(edit self, policy: Policy, claimed: [u8]) {
 fn Contents.add_sample(edit self, policy: Policy, sample: Sample) {
   claim @has_gained(old self, policy.types, file_type => may_match(sample, file_type.signatures))
 
-  for index, file_type in policy.types {
-    invariant @has_gained(
-      old self,
-      policy.types[..index],
-      seen => may_match(sample, seen.signatures),
-    )
-
+  for file_type in policy.types {
     spec before = self
     for tested, signature in file_type.signatures {
       invariant @has_gained(

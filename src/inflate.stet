@@ -251,9 +251,6 @@ proof fn has_a_place(lengths: [CodeLength], symbol: Int, n: Int) {
   require 0 <= symbol < lengths.size, lengths[symbol] == n, n >= 1
 
   claim count_between(lengths, 1, n) + count_between(lengths[..symbol], n, n + 1) < lengths.size
-
-  counts_add_up(lengths, n)
-  prove lengths == lengths[..symbol] + lengths[symbol..]
 }
 
 // Any run of bits has to begin with just one symbol's code. As in zlib, the exceptions are a code

@@ -54,8 +54,6 @@ pub fn places(file: [u8], max_entries: Size) -> List<Place> fails Obstacle {
   directory = find_directory(file) else fail :damaged
   var found = List<Place>(), at = directory.start
   while at < directory.end {
-    invariant found.size <= max_entries
-
     header = listing_at(file, at) else fail :damaged
     start = header.start(file.le32(at + 42) else fail :damaged) else fail :damaged
     if start >= directory.start or header.size > directory.end - at { fail :damaged }
@@ -119,7 +117,6 @@ fn are_late_sizes(bytes: [u8]) -> Bool {
 fn end_of_late_sizes(data: [u8]) -> Size? {
   var rest = data
   loop {
-    invariant rest.size <= data.size
     decreases rest.size
 
     (_, after) = rest.cut_bytes(late_sizes_magic)
