@@ -1,6 +1,6 @@
 # Notes
 ## Open questions about the spec
-None.
+- **What should the parent hear about an entry whose type can't be ruled out within its 65,536 bytes?** The type counts against the download, as it would for a download, but the ticket has no words for it. For now it's "It contains a file that may be a program, but the part that would tell is too far in to check." This can't happen with signatures.txt, but a table with a fixed offset past 65,536 brings that type in for every longer entry.
 
 ## Rules that must always hold
 1. No byte is released before the decision, and none of a refused file ever is.
@@ -32,3 +32,7 @@ None.
 - A name is read without regard to ASCII case, up to any zero byte, and without the trailing dots, spaces or `::$DATA` that Windows drops. An extension that several types list brings in all of their rules.
 - An explanation never quotes the name, apart from an extension that's in the table. It stays the same after the parent answers.
 - In signatures.txt, a ZIP file whose first entry isn't part of a document is an archive, even if there's a document in it.
+- Of the entries in one category, the explanation names the heaviest match, or else a name. The first in the file wins a tie. A name counts even if its entry can't be unpacked, and so does an entry's Unicode name.
+- A ZIP file's checksums and unpacked sizes aren't checked. Padding between entries and bytes after the end aren't damage, but padding after a stored entry is also judged as part of it, since a tool could unpack it so.
+- A ZIP file is damaged if its end record is wrong about the directory's place, size or count. That includes one with a second ZIP file after it or in its comment, since tools would open the second.
+- A ZIP file with no entries begins with `PK` 05 06, so it isn't opened, and waits as an unknown type.

@@ -30,11 +30,29 @@ Include out/gate.h, which documents each call.
 Write what the calls return and nothing else, and free each list with `gate_drop_U8List`. Look at the status after each push and after finishing. While it's `paused`, stop reading the network, since a push is rejected and takes none of its bytes. Free the handles with `gate_drop_Download` and `gate_drop_Policy`. Use and store actions by name, since their numbers can differ between versions. Threads may share a policy, but only one at a time may use a download.
 
 ### Choosing a look limit
-With signatures.txt, the limit matters most for ZIP files, which include Office documents and e-books. Their entries may be in any order, so each is held until it ends or passes the limit.
-- **A ZIP file that fits** is judged by all of it.
-- **A longer one** has the types that were found within the limit, and may be any other that the rest could make it, which always includes a program and a document. It's refused if such a type is blocked, and waits if one needs approval. The explanation says that the part that would tell is too far in to check.
+The limit matters most for ZIP files, which include Office documents and e-books. Their directory comes last, so each is held until it ends or passes the limit.
+- **A ZIP file that fits,** together with the ZIP files in it, is judged by all of it and by its entries.
+- **A longer one** has the types that were found within the limit, and may hold any other. It passes only if every category is allowed, and it still waits if it matches no type for sure.
 - **A larger limit gains** fewer honest files that are stopped for their length. With 1 MiB and programs blocked, a 2 MiB workbook is refused. fetch uses 64 MiB, so that ordinary large documents pass.
-- **It costs** memory and delay. Each ZIP file that's downloading may take up to the limit plus one chunk, and none of it is written until it's decided. The call that decides it searches all that's held. A Windows program's header may be waited for that far too. Other files are decided after about 32 KiB whatever the limit, and a small download takes no more memory.
+- **It costs** memory and delay. Each ZIP file that's downloading may take up to the limit plus one chunk, and 4 MiB more while it's looked inside. None of it is written until it's decided, and the call that decides it does all the searching and unpacking. With 64 MiB, that took about 5 seconds for the worst file that we could make. A Windows program's header may be waited for as far as the limit too. Other files are decided after about 32 KiB whatever the limit, and a small download takes no more memory unless there's a large ZIP file in it.
+
+## Inside a ZIP file
+With any table, the gate looks inside each download that begins with `PK` 03 04.
+- An entry gets its types as a download does, from its name and the bytes that really unpack. Its look limit is 65,536, or the policy's if that's smaller. A signature that can't be answered within that counts against the file.
+- Those types' rules join the download's own, and the strictest applies. An entry of no known type has no effect.
+- An entry that's a ZIP file is judged by all of it, and opened too. Other archives, such as 7z, aren't opened.
+- The explanation has a sentence, such as "It contains a Windows program.", for each category that stops the file and that only entries bring in. It quotes no more of an entry's name than an extension that's in the table.
+
+**A document's pictures, scripts and embedded objects get their own rules.** If pictures are blocked, so is a Word document with a photo in it. With signatures.txt, an e-book with a `.js` file gets the rule for programs, and so does a document with an embedded object in the old Office format.
+
+A ZIP file that can't all be checked may hold any type in the table, and all of them count against it. If that stops it, the explanation gives one of these reasons, which apply to inner ZIP files too.
+
+| Reason | When |
+|-|-|
+| it's locked with a password | An entry is encrypted. |
+| it's packed in an unfamiliar way | An entry is neither stored nor deflated. |
+| it's damaged | The directory is missing, leaves out an entry, or disagrees with an entry's header about its name or method. Or entries overlap, or the bytes that are needed won't unpack. |
+| it's too large | The download's length and the unpacked lengths of all its inner ZIP files total more than the look limit. Or there are over 20,000 entries in all, or ZIP files are nested over three deep, counting the download. |
 
 ## The table
 signatures.txt is a table of common types to start from.
@@ -53,7 +71,7 @@ type archives "a ZIP archive" .zip
 - An `onward` search is made only when the file ends or passes the look limit, so the file is held until then unless another of the signature's checks fails. If the file goes on and the bytes weren't found, the search can't be answered, and the signature's type counts against the file.
 - An offset is a number, or is read from the file by `byte`, `le16`, `be16`, `le32` or `be32`, and may be added to and nested, as in `le16(le32(0x3c)+4)+2`.
 
-The gate is only as good as its table, and it sees no further than the look limit. It doesn't unpack anything, so it won't find a program that's appended to a picture, or added to a Word document. signatures.txt knows a ZIP file by its first bytes, and a program in that form by an entry's usual name, spelled exactly. NOTES.md lists the other limits.
+The gate is only as good as its table, and it sees no further than the look limit. It only unpacks ZIP files, so it won't find a program that's in a 7z file, or appended to a picture. signatures.txt knows a ZIP file by its first bytes, and a program in that form by an entry's usual name, spelled exactly. NOTES.md lists the other limits.
 
 ## What's proved
 For any table, any rules, any name, and any way of splitting a file into chunks:
@@ -61,19 +79,20 @@ For any table, any rules, any name, and any way of splitting a file into chunks:
 - No byte is released unless the download is passing, and a refusal is final. A paused download stays paused until the parent answers.
 - What a passing download has released is exactly what was pushed.
 - No byte of a file that matches a blocked type is released, whatever its name, its other matches, the look limit or the parent's answer. The same goes for a file whose name has a blocked type's extension.
+- Nor is a byte of a ZIP file released if a blocked type was found in it, or if it couldn't all be checked and any type is blocked. One that's longer than the look limit can never all be checked. Finding and unpacking the entries of one that fits is only tested.
 - A rule whose action is zero is a rule to ask, so its category is never allowed.
-- A file passes without the parent only if it matches some type, and all the types that it matches or is named as are allowed.
-- If every signature can be answered within the look limit, a file that the rules allow is never paused or refused, and the gate only refuses a file that the rules block. If one can't, its type counts against the file, and never for it.
+- A file passes without the parent only if it matches some type itself, and all the types that it matches, is named as or was found to contain are allowed. If it couldn't all be checked, every type has to be.
+- If every signature can be answered within the look limit, a file that the rules allow is never paused or refused, and the gate only refuses a file that the rules block, counting a ZIP file's contents as above. If one can't, its type counts against the file, and never for it.
 - How a file is split never changes the decision, even for a file that can't be settled within the look limit.
-- A download is decided or paused by the first push after which every signature is answered or the look limit is passed, or else by `finish`. An `onward` search only counts as answered at the limit or the end. The download then has an explanation, which never changes.
-- A paused download's explanation has the name of each category that needs approval, among all the types that the file matches or is named as.
-- A download holds no more of a file than the look limit while it's checking, and that plus one chunk while it's paused, when it takes nothing more. Of a name, it keeps no more than the table's longest extension and a dot.
-- No call panics, and reading a table always ends.
+- A download is decided or paused by the first push after which every signature is answered or the look limit is passed, or else by `finish`. An `onward` search only counts as answered at the limit or the end, and a ZIP file waits for one of those too. No file is decided before it's known whether it's a ZIP file. The download then has an explanation, which never changes.
+- A paused download's explanation has the name of each category that needs approval, among all the types that the file matches, is named as or was found to contain, or among all the table's if it couldn't all be checked.
+- A download holds no more of a file than the look limit while it's checking, and that plus one chunk while it's paused, when it takes nothing more. A limit under 3 counts as 3 here. Of a name, it keeps no more than the table's longest extension and a dot.
+- No call panics, and reading a table or looking inside a ZIP file always ends.
 
 ### Where the proofs stop
 - A file has a type only if it matches the table's signatures. If those miss a program, renaming it can get it through.
 - They take some definitions as given: what a table's text means (src/table_format.stet), when a signature matches or can be answered (src/signature.stet), and which extension a name is saved with (src/name.stet). Those are written apart from the code that they check, and tests try them on examples. Nothing here can show that a computer treats names that way.
-- The bound counts the file's bytes. That the memory which holds them keeps to it too is only tested. Each download also has its own copy of the policy.
+- The bound counts the file's bytes. That the memory which holds them keeps to it too is only tested, and so is the memory for unpacking. The buffers grow by `realloc`, so an allocator that copies large blocks takes more memory and time. Each download also has its own copy of the policy.
 - They're about the Stet source, and not the compiler or the C side. What C passes in is checked at run time, and a bad value, such as an action that isn't one of the three, ends the process. So does a lack of memory. Nothing checks C's other duties in the header.
 
 out/gate.h lists the claims too, and calls three that begin with `every method` or `every pub method` "not proved". Stet says that of any such claim, since a function in gate.stet that isn't a method could go around it. These three are proved for `push`, `finish`, `approve` and `deny`, which are the only calls that change a download. That a refusal is final also follows from those calls' own claims, which the header lists as proved. A header from `stet build`, which runs no proofs, calls every claim "not proved".
@@ -82,7 +101,8 @@ out/gate.h lists the claims too, and calls three that begin with `every method` 
 - Which texts are refused as tables, and with what message and line number. Generated tables are written out and read back, to show that a good one is accepted.
 - The choice of the likeliest type, and the rest of an explanation's words, including that chunk sizes don't change them.
 - signatures.txt. tests/known_types.tests lists each type again, with its category, its extensions and a sample for each signature, so change the two together. That catches a slip in either, but not a format that both have wrong. That no padding gets a packaged program past a block rests on this table, so it's tested too, on generated ZIP files on both sides of the limit.
-- That the time stays in proportion to the bytes pushed. Tests push long files a byte at a time.
+- What's found in a ZIP file: reading its directory, unpacking, the limits and the four reasons. That packing a file never gets it past its rule rests on those. It's tested on generated ZIP files, against a model that knows what went into them. hosts/c/zip_test.py adds files that Python wrote, and compares which streams are damaged with zlib.
+- That the time stays in proportion to the bytes pushed, or for a ZIP file to the limits. Tests push long files a byte at a time, and hosts/c/zip_test.py tries the worst ZIP files for a 64 MiB limit.
 - The C caller, a zeroed rule as C passes it, use from several threads, and the memory that a download really takes. test/hosts.sh runs those from C, partly on files that other programs wrote.
 
 The tests also compare the whole gate with a plain model, on generated tables, files and chunk sizes.

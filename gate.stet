@@ -209,7 +209,7 @@ export fn Download.push(edit self, chunk: [u8]) -> List<u8> fails Rejection {
 }
 
 // Says that the whole file has been pushed, and returns the bytes that may be written now. A short
-// file may only be decided here. If the transfer broke off, just drop the download.
+// file, or a ZIP file, may only be decided here. If the transfer broke off, just drop the download.
 export fn Download.finish(edit self) -> List<u8> fails Rejection {
   claim fails == old @has_ended
   claim if fails { identical(self, old self) }

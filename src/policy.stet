@@ -36,7 +36,7 @@ pub type Policy {
 }
 
 // Makes a policy from the text of a table and the parent's rules. A file's type is decided from at
-// most its first `look_limit` bytes.
+// most its first `look_limit` bytes. A ZIP file shares that limit with the ZIP files in it.
 export fn Policy.new(table_text: [u8], rules: [Rule], look_limit: u32) -> Policy fails BadPolicy {
   claim if succeeds { result.rules == rules and result.look_limit == look_limit }
 
