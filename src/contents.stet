@@ -11,7 +11,6 @@ import ./zip { Obstacle, Place }
 
 const entry_look_limit = 65_536
 const max_entries = 20_000
-const max_nesting = 3
 
 // Why a type's rule applies to an entry. A match has its weight, and a name its extension.
 pub type Sign = matched(Int) | named(Text) | possible
@@ -34,6 +33,8 @@ pub fn is_zip(file: [u8]) -> Bool { file.starts_with(zip.magic) }
 
 // Whether this start of a file is too short to show if it's a ZIP file.
 pub fn may_become_zip(start: [u8]) -> Bool {
+  claim result == (start == "" or start == "P" or start == "PK" or start == "PK\u{3}")
+
   start.size < zip.magic.size and zip.magic.bytes.starts_with(start)
 }
 
@@ -52,35 +53,39 @@ pub fn look_inside(policy: Policy, file: [u8]) -> Contents {
 }
 
 fn search_in(policy: Policy, file: [u8]) -> Contents {
+  claim never panics
   claim terminates
 
   bytes_left = u32.of(policy.look_limit - file.size) else return Contents { obstacle: :too_large }
   var search = Search { bytes_left }
-  search.open(policy, file)
+
+  // The three levels are written out, since a C caller has to leave 1 MiB of stack for any
+  // recursion.
+  search.open(policy, file, (first, inner) => {
+    first.open(policy, inner, (second, innermost) => {
+      second.open(policy, innermost, (third, _) => third.found.add_obstacle(:too_large))
+    })
+  })
+
   search.found
 }
 
-fn Search.open(edit self, policy: Policy, file: [u8]) {
-  @check_entries(policy, file) catch failure {
-    @found.add_obstacle(match failure {
-      Obstacle(obstacle) => obstacle
-      TooDeep(_) => :too_large
-    })
-  }
-}
-
 // An entry that can't be checked doesn't stop the search, so the parent hears about the others.
-fn Search.check_entries(edit self, policy: Policy, file: [u8]) fails Obstacle | TooDeep {
-  max_depth max_nesting
-
-  places = zip.places(file, @entries_left)
+fn Search.open(edit self, policy: Policy, file: [u8], open_inner: fn(edit Search, [u8])) {
+  places = zip.places(file, @entries_left) catch obstacle { return @found.add_obstacle(obstacle) }
   @entries_left -= places.size
   for place in places {
-    @check(policy, file, place) catch obstacle { @found.add_obstacle(obstacle) }
+    @check(policy, file, place, open_inner) catch obstacle { @found.add_obstacle(obstacle) }
   }
 }
 
-fn Search.check(edit self, policy: Policy, file: [u8], place: Place) fails Obstacle {
+fn Search.check(
+  edit self,
+  policy: Policy,
+  file: [u8],
+  place: Place,
+  open_inner: fn(edit Search, [u8]),
+) fails Obstacle {
   entry = zip.entry_at(file, place) else fail :damaged
   @found.add_name(policy, entry.name)
   if entry.unicode_name is some(name) { @found.add_name(policy, name) }
@@ -88,19 +93,20 @@ fn Search.check(edit self, policy: Policy, file: [u8], place: Place) fails Obsta
   match entry.packing {
     :encrypted => fail :locked
     :other => fail :unfamiliar
-    :deflated => @check_bytes(policy, @unpack(policy, entry.data))
+    :deflated => @check_bytes(policy, @unpack(policy, entry.data), open_inner)
     :stored => {
-      @check_bytes(policy, entry.data)
+      @check_bytes(policy, entry.data, open_inner)
 
       // Only the stated sizes say where stored data ends, and a tool may go by a larger one.
       if entry.padded.size > entry.data.size and not is_zip(entry.data) {
-        @check_bytes(policy, entry.padded)
+        @check_bytes(policy, entry.padded, open_inner)
       }
     }
   }
 }
 
-fn Search.check_bytes(edit self, policy: Policy, bytes: [u8]) fails Obstacle {
+fn Search.check_bytes(edit self, policy: Policy, bytes: [u8], open_inner: fn(edit Search, [u8]))
+    fails Obstacle {
   if not is_zip(bytes) {
     limit = look_limit(policy)
     is_whole = bytes.size <= limit
@@ -110,7 +116,7 @@ fn Search.check_bytes(edit self, policy: Policy, bytes: [u8]) fails Obstacle {
 
   @spend(bytes.size)
   @found.add_sample(policy, Sample { bytes, is_whole: true })
-  @open(policy, bytes)
+  open_inner(edit self, bytes)
 }
 
 fn look_limit(policy: Policy) -> u32 { min(policy.look_limit, entry_look_limit) }
