@@ -1,10 +1,10 @@
 # Notes
 ## Open questions about the spec
-- **What should the parent hear about an entry whose type can't be ruled out within its 65,536 bytes?** The type counts against the download, as it would for a download, but the ticket has no words for it. For now it's "It contains a file that may be a program, but the part that would tell is too far in to check." This can't happen with signatures.txt, but a table with a fixed offset past 65,536 brings that type in for every longer entry.
+None.
 
 ## Rules that must always hold
 1. No byte is released before the decision, and none of a refused file ever is.
-2. An allowed file comes out unchanged.
+2. An allowed file comes out unchanged, with no byte lost or repeated, even if it's renamed.
 3. Renaming a file never makes a blocked type acceptable.
 4. If several types match, the strictest rule applies.
 5. An unknown type waits for approval.
@@ -15,6 +15,9 @@
 10. A rule or a table line is never silently read as more lenient than it was written.
 11. Packing a file of a blocked type in ZIP files never gets it saved, whatever its name, the order, the padding or the depth. One whose type needs approval is never saved until the parent has been told its category and has approved.
 12. Entries only make a decision stricter. A ZIP file that can't all be checked may hold any type in the table, and all of them count against it.
+13. No rename gets a file saved under a blocked type's extension, or under one that needs approval unless the parent was told its category and has approved.
+14. An explanation that has been given keeps its words, and a parent is never asked twice.
+15. However long the names and however many the renames, a download keeps no more than it does for one name, and a rename takes no longer for a large file than for a small one.
 
 ## Other rules
 - The gate looks inside each download that begins with `PK` 03 04, and README.md gives the rules and limits for that. It opens no other archive, and doesn't look for appended files. So a Java program that's appended to a picture passes, and allowing archives allows any program in a 7z file. A ZIP file with anything in front of it counts as appended, so it's judged by what's in front. An entry of no known type has no effect, so an OpenDocument file with Basic macros passes.
@@ -22,6 +25,8 @@
 - An extension that isn't in the table has no effect, so a script that begins with `GIF89a` passes as `cat.tcl`.
 - In signatures.txt, old Office files (.doc and .xls) count as programs, since their start is the same as a Windows installer's.
 - A name only makes a decision stricter. A picture named `cat.bat` gets the rule for programs, since the computer would run it as one.
+- A download that's still checking takes any new name, and only its last one counts.
+- A rename never changes a decision. So a paused or passing download turns down a name that brings in a blocked type, or a category that needs approval and that the parent wasn't asked about. It takes any other. Approving an unknown type approves no category, and a download that was paused only for its name stays paused under a harmless one.
 - Weights only choose which type the explanation names. They never outvote a rule.
 - A type that can't be ruled out within the look limit counts against the file, and never for it. That includes one whose stored offset always lies past the limit, such as `byte(0)+2000000` with a limit of 1 MiB. A `within` search is answered at the end of its range, whatever comes later.
 - The parent can't overrule a refusal. They answer only for a paused download, and change the rules for anything else.
@@ -33,6 +38,7 @@
 - An explanation never quotes the name, apart from an extension that's in the table. It stays the same after the parent answers.
 - In signatures.txt, a ZIP file whose first entry isn't part of a document is an archive, even if there's a document in it.
 - Of the entries in one category, the explanation names the heaviest match, or else a name. The first in the file wins a tie. A name counts even if its entry can't be unpacked, and so does an entry's Unicode name.
+- An entry whose type can't be ruled out within its 65,536 bytes is explained as in "It contains a file that may be a program, but the part that would tell is too far in to check."
 - A ZIP file's checksums and unpacked sizes aren't checked. Padding between entries and bytes after the end aren't damage, but padding after a stored entry is also judged as part of it, since a tool could unpack it so.
 - A ZIP file is damaged if its end record is wrong about the directory's place, size or count. That includes one with a second ZIP file after it or in its comment, since tools would open the second.
 - A ZIP file with no entries begins with `PK` 05 06, so it isn't opened, and waits as an unknown type.
