@@ -11,7 +11,7 @@ pub data Form { method: u16 = deflated, is_zip64: Bool = false, has_late_sizes: 
 
 // An entry as it's written. `data` is already packed, and `padding` follows it.
 pub data Item {
-  name: Text,
+  name: List<u8>,
   form: Form,
   data: List<u8>,
   checksum: u32,
@@ -24,7 +24,7 @@ pub data Item {
   padding: List<u8> = [],
 }
 
-pub fn item(name: Str, bytes: [u8] = [], form: Form = Form {}) -> Item {
+pub fn item(name: [u8], bytes: [u8] = [], form: Form = Form {}) -> Item {
   data = if form.method == deflated { deflate(bytes) } else { copy bytes }
   Item {
     name,

@@ -47,7 +47,7 @@ fn draw_item(edit rng: Rng, edit packed: Packed, types: [KnownType], depth: Int)
   var entry = item("a", bytes, draw_form(edit rng))
   if rng.below(4) == 0 {
     named = pick(edit rng, types)
-    entry.name = "folder/a.{pick(edit rng, named.extensions)}"
+    entry.name = concat(["folder/a.", pick(edit rng, named.extensions)])
     packed.categories.add(named.category)
   }
 

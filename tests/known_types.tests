@@ -29,10 +29,7 @@ pub fn file_of(marks: [Mark]) -> List<u8> {
   file
 }
 
-pub fn zip_with(entry: Str, offset: Size = 30) -> List<Mark> {
-  [at(0, hex("504b0304")), at(offset, entry)]
-}
-
+fn zip_with(entry: Str) -> List<Mark> { [at(0, hex("504b0304")), at(30, entry)] }
 fn starts(patterns: [List<u8>]) -> List<List<Mark>> { patterns.map(bytes => [at(0, bytes)]) }
 fn text(chars: Str) -> List<u8> { copy chars.bytes }
 

@@ -89,7 +89,7 @@ test "a ZIP file that can't be checked may hold any type, and the parent is told
 
 test "20,000 entries are checked, and one more is too many" {
   empty = item("")
-  items = List.filled_by(20_001, index => Item { ..empty, name: "{index}.txt" })
+  items = List.filled_by(20_001, index => Item { ..empty, name: "{index}.txt".into_bytes() })
   expect decide(strict(), "many.zip", zip_of(items[..20_000])) == passed()
   expect decide(strict(), "many.zip", zip_of(items)) == too_large()
 }

@@ -1,14 +1,13 @@
-// Tries the table that comes with the library on the starts of common files.
+// Tries the table that comes with the library on the starts of common files, and on whole ZIP
+// files.
 
 import ../gate { Download, Status }
-import ../src/contents { Contents, is_zip }
-import ../src/explanation { explain }
 import ../src/helpers { rule }
-import ../src/name { Name }
-import ../src/policy { Action, Policy }
+import ../src/policy { Policy }
 import ../src/signature { Sample }
-import ../src/verdict { judge }
-import ./known_types { at, file_of, hex, known_types, zip_with }
+import ../src/zip_writer { Form, Item, item, stored, zip_of }
+import ./known_types { at, file_of, hex, known_types }
+import ./long_zips
 
 const table_text: [u8] = embed "../signatures.txt"
 const categories = ["pictures", "music", "documents", "archives", "programs"]
@@ -28,43 +27,35 @@ fn blocking(blocked: Str) -> Policy {
 
 data Decision { status: Status, words: Text }
 
-// The ZIP files here are only the marks that the table looks for. The gate would find them damaged,
-// and count every type whatever the table said, so they're judged without looking inside.
-fn decide(policy: Policy, claimed: Str, file: [u8]) -> Decision {
-  if is_zip(file) {
-    name = Name.new(claimed, policy.types)
-    is_whole = file.size <= policy.look_limit
-    sample = Sample {
-      bytes: file.first_items(policy.look_limit),
-      is_whole,
-      is_at_limit: not is_whole,
-    }
+fn decide(policy: Policy, name: Str, file: [u8]) -> Decision {
+  (status, words) = long_zips.decide(policy, name, file)
 
-    verdict = judge(policy, name, sample, Contents {})
-    return Decision {
-      status: status_after(verdict.action),
-      words: explain(verdict, policy, name, Contents {}),
-    }
-  }
-
-  var download = Download.new(policy, claimed)
-  _ = download.push(file)
-  _ = download.finish()
-  Decision { status: download.status(), words: download.explanation() }
-}
-
-table status_after(action: Action) -> Status {
-  :allow => :passing
-  :ask   => :paused
-  :block => :refused
+  // Every type counts against a damaged ZIP file, which would hide a slip in the table.
+  expect not words.contains("it's damaged")
+  Decision { status, words }
 }
 
 fn words_for(name: Str, file: [u8]) -> Text { decide(family(), name, file).words }
 
 fn zeros(count: Size) -> List<u8> { List.filled(count, u8(0)) }
 
-fn zip_of(names: [Str]) -> List<u8> {
-  names.flat_map(name => concat(["PK", hex("0304"), zeros(26), name, zeros(100)]))
+fn entry(name: [u8], bytes: [u8] = []) -> Item { item(name, bytes, Form { method: stored }) }
+
+fn zip_named(names: [Str]) -> List<u8> { zip_of(names.map(name => entry(name, zeros(100)))) }
+
+// Makes a ZIP type's sample into a whole ZIP file, whose first entry puts the same bytes at offset
+// 30. Other samples are left as they are.
+fn whole(sample: [u8]) -> List<u8> {
+  if not sample.starts_with("PK\u{3}\u{4}") { return sample }
+  first = sample.slice(30, sample.size) else "notes.txt".bytes
+  if first.strip_prefix("mimetype") is some(data) { return zip_of([entry("mimetype", data)]) }
+  zip_of([entry(first)])
+}
+
+// A ZIP file of this size that begins as a document does, and whose last bytes are this comment.
+fn zip_ending_in(comment: Str, size: Size) -> List<u8> {
+  unpadded = zip_of([entry("_rels/.rels")], comment)
+  zip_of([entry("_rels/.rels", zeros(size - unpadded.size))], comment)
 }
 
 fn is_allowed_as(file: [u8], description: Str, category: Str) -> Bool {
@@ -111,10 +102,10 @@ test "a Windows program is found through its header's offset, and outweighs its 
 
 test "ZIP files are told apart by their entries" {
   word = "word/document.xml"
-  expect is_allowed_as(zip_of(["[Content_Types].xml", word]), "a Word document", "documents")
-  expect waits_as(zip_of(["notes.txt"]), "a ZIP archive", "archives")
-  expect waits_as(zip_of(["META-INF/MANIFEST.MF"]), "a Java program", "programs")
-  expect words_for("a", zip_of([word, "word/vbaProject.bin"]))
+  expect is_allowed_as(zip_named(["[Content_Types].xml", word]), "a Word document", "documents")
+  expect waits_as(zip_named(["notes.txt"]), "a ZIP archive", "archives")
+  expect waits_as(zip_named(["META-INF/MANIFEST.MF"]), "a Java program", "programs")
+  expect words_for("a", zip_named([word, "word/vbaProject.bin"]))
     == "This file looks like an Office file with macros. Approval is needed for programs."
 }
 
@@ -159,7 +150,7 @@ test "each sample is recognized, and gets its category's rule" {
   for known in known_types() {
     is_allowed = known.category is "pictures" | "music" | "documents"
     for marks in known.samples {
-      decision = decide(policy, "a", file_of(marks))
+      decision = decide(policy, "a", whole(file_of(marks)))
       expect decision.words == usual_words(file_of(marks), known.description, known.category)
       expect decision.status == if is_allowed { :passing } else { :paused }
     }
@@ -174,7 +165,7 @@ test "a sample isn't recognized once any of its bytes is changed" {
         for offset in mark.offset..mark.offset + mark.bytes.size {
           var file = file_of(marks)
           file[offset] ^= 0x80
-          expect not decide(policy, "a", file).words.contains(known.description)
+          expect not decide(policy, "a", whole(file)).words.contains(known.description)
         }
       }
     }
@@ -187,7 +178,7 @@ test "a blocked category's samples are refused, whatever they're called" {
   for known in known_types().filter(known => known.category == category) {
     for marks in known.samples {
       for name in ["a", "a.jpg", "a.mp3", "a.pdf", "a.zip", "a.exe"] {
-        expect decide(policy, name, file_of(marks)).status == :refused
+        expect decide(policy, name, whole(file_of(marks))).status == :refused
       }
     }
   }
@@ -206,7 +197,7 @@ test "each extension brings in its own category's rule, and no other" {
 }
 
 test "a ZIP file's entry is found anywhere from its first name to the look limit" {
-  (entry, description, category) = each(
+  (name, description, category) = each(
     ("word/document.xml", "a Word document", "documents"),
     ("xl/workbook.xml", "an Excel workbook", "documents"),
     ("ppt/presentation.xml", "a PowerPoint presentation", "documents"),
@@ -216,20 +207,24 @@ test "a ZIP file's entry is found anywhere from its first name to the look limit
     ("vbaProject.bin", "an Office file with macros", "programs"),
   )
 
-  file = file_of(zip_with("_rels/") + [at((1 << 20) - entry.size, entry)])
+  file = zip_ending_in(name, 1 << 20)
   expect words_for("a", file) == usual_words(file, description, category)
   expect words_for("a", concat([file, "."])).starts_with("This file looks like {description}.")
-  expect waits_as(file_of(zip_with(entry, 29)), "a ZIP archive", "archives")
 
-  cut_off = file_of(zip_with("_rels/") + [at((1 << 20) + 1 - entry.size, entry)])
-  expect words_for("a", cut_off).starts_with("This file's type wasn't recognized. It may be")
+  // Offset 29 is the high byte of the extra field's length.
+  early = zip_of([Item { ..entry(name[1..]), extra: zeros(256 * Int(name[0])) }])
+  expect early[29..].starts_with(name) and waits_as(early, "a ZIP archive", "archives")
+
+  expect words_for("a", zip_ending_in(name, (1 << 20) + 1))
+    == "This file's type wasn't recognized. What's in it couldn't all be checked, because it's too"
+      + " large. Approval is needed for archives and programs."
 }
 
 test "an Office document may begin with any of its parts, but not with a name that's a byte away" {
   first = each("[Content_Types].xml", "_rels/", "docProps/", "customXml/", "word/", "xl/", "ppt/")
-  expect is_allowed_as(zip_of([first, "word/document.xml"]), "a Word document", "documents")
+  expect is_allowed_as(zip_named([first, "word/document.xml"]), "a Word document", "documents")
   expect waits_as(
-    zip_of([first[..first.size - 1], "word/document.xml"]),
+    zip_named([first[..first.size - 1], "word/document.xml"]),
     "a ZIP archive",
     "archives",
   )
@@ -238,25 +233,26 @@ test "an Office document may begin with any of its parts, but not with a name th
 test "a ZIP file that's a byte away from being a document is an archive" {
   for known in known_types().filter(known => known.category == "documents") {
     for file in known.samples.map(file_of).filter(file => file.starts_with("PK")) {
-      expect waits_as(file[..file.size - 1], "a ZIP archive", "archives")
+      expect waits_as(whole(file[..file.size - 1]), "a ZIP archive", "archives")
     }
   }
 }
 
 test "an ordinary ZIP archive gets the rule for archives, whichever type of file is packed in it" {
   policy = blocking("archives")
-  earlier = zip_of(["notes.txt", "folder/"].first_items(each(0..=2)))
+  earlier = ["notes.txt", "folder/"].first_items(each(0..=2)).map(name => entry(name))
   for known in known_types() {
     for marks in known.samples {
       name = "a.{known.extensions[0]}"
-      archive = earlier + file_of(zip_with(name)) + file_of(marks)
-      expect decide(policy, name, archive).status == :refused
+      archive = zip_of(earlier + [entry(name, whole(file_of(marks)))])
+      decision = decide(policy, name, archive)
+      expect decision.status == :refused and decision.words.contains("looks like a ZIP archive")
     }
   }
 }
 
 test "a workbook's macros are found after a large sheet" {
-  file = file_of(zip_with("xl/workbook.xml") + [at(100_000, "xl/vbaProject.bin")])
+  file = zip_of([entry("xl/workbook.xml", zeros(100_000)), entry("xl/vbaProject.bin")])
   expect decide(blocking("programs"), each("a.xlsm", "a.xls"), file).status == :refused
 }
 
@@ -266,7 +262,7 @@ test "a Java class isn't taken for a Mac program, though they begin alike" {
 }
 
 test "a signed Android app isn't taken for a Java program" {
-  file = zip_of(["META-INF/MANIFEST.MF", "AndroidManifest.xml"])
+  file = zip_named(["META-INF/MANIFEST.MF", "AndroidManifest.xml"])
   expect waits_as(file, "an Android app", "programs")
 }
 
