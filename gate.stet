@@ -17,8 +17,15 @@ import ./src/verdict {
 // `paused` until the parent answers.
 pub type Status = checking | paused | passing | refused
 
-// Why a call was turned down. It has then changed nothing, and taken none of its bytes.
-pub type Rejection = is_paused | is_refused | has_ended | is_not_paused
+// Why a call was turned down. It has then changed nothing, and taken none of its bytes. The last
+// two are for a new name that would get a decided download past a rule.
+pub type Rejection =
+  | is_paused
+  | is_refused
+  | has_ended
+  | is_not_paused
+  | name_is_blocked
+  | name_needs_approval
 
 // One file on its way through the gate. Write out what each call returns, in order, and nothing
 // else.
@@ -31,6 +38,8 @@ pub type Download {
   needed: Int = 0,
   has_ended: Bool = false,
   reason: Text = "",
+  // The categories that the explanation asks the parent to approve.
+  asked_about: List<Text> = [],
   // The name as it was given, every byte that was taken, every byte that was returned, and whether
   // the parent has answered.
   claimed_name: ProofOnly<List<u8>>,
@@ -253,6 +262,32 @@ export fn Download.deny(edit self) fails Rejection {
   @held = []
 }
 
+// Gives the download the name that it will now be saved under, at any point. It releases nothing,
+// and never changes a decision or its words. So once the download is paused or passing, the name
+// can't bring in a blocked type, or a category that needs approval and that the parent wasn't asked
+// about. If the call is turned down, keep the old name.
+export fn Download.rename(edit self, claimed_name: [u8]) fails Rejection {
+  if @state is :refused { fail :is_refused }
+
+  name = Name.new(claimed_name, @policy.types)
+  if @state is not :checking {
+    if @adds_rule(name, :block) { fail :name_is_blocked }
+    if @adds_rule(name, :ask) { fail :name_needs_approval }
+  }
+
+  @name = name
+  @claimed_name = proof_only(claimed_name)
+}
+
+// Whether the name brings in this action, for a category that the parent wasn't asked about.
+fn Download.adds_rule(self, name: Name, action: Action) -> Bool {
+  @policy.types.any(
+    file_type => name.suggests(file_type)
+      and @policy.action_for(file_type) == action
+      and not @asked_about.has(file_type.category)
+  )
+}
+
 // Holds a chunk, decides if enough has arrived, and returns what that releases. It's inline because
 // most small chunks get no further than its first test.
 inline fn Download.examine(edit self, chunk: [u8]) -> List<u8> {
@@ -310,7 +345,10 @@ inline fn Download.examine(edit self, chunk: [u8]) -> List<u8> {
       @released = proof_only(@held)
       return replace(edit @held, [])
     }
-    :ask => @state = :paused
+    :ask => {
+      @state = :paused
+      @asked_about = verdict.categories
+    }
     :block => {
       @state = :refused
       @held = []

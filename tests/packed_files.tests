@@ -21,11 +21,11 @@ fn passed() -> (Status, Text) { (:passing, "{archive} The rules allow archives."
 fn refused(why: Str) -> (Status, Text) { (:refused, "{archive} {why} The rules block programs.") }
 fn too_large() -> (Status, Text) { refused("{unchecked} it's too large.") }
 
-fn program() -> List<u8> {
+pub fn program() -> List<u8> {
   file_of([at(0, "MZ"), at(60, hex("80000000")), at(128, "PE\0\0"), at(200_000, "")])
 }
 
-fn jpeg() -> List<u8> {
+pub fn jpeg() -> List<u8> {
   var rng = random.new(1)
   hex("ffd8ff") + rng.bytes(299_997)
 }
