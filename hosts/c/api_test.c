@@ -98,6 +98,36 @@ static void test_pausing(void) {
   gate_drop_Download(&download);
 }
 
+static void test_renaming(void) {
+  const uint8_t *file = (const uint8_t *)"GIF89a and so on";
+  gate_Download download = start();
+  assert(gate_Download_rename(&download, text("cat.exe")).kind == gate_NothingOrRejection_ok);
+  assert(gate_Download_rename(&download, (gate_Bytes){NULL, 0}).kind == gate_NothingOrRejection_ok);
+  assert(receive(gate_Download_push(&download, text("GIF89a")), file, 0) == 6);
+
+  gate_NothingOrRejection late = gate_Download_rename(&download, text("cat.exe"));
+  assert(late.kind == gate_NothingOrRejection_failed && late.failed == gate_Rejection_name_is_blocked);
+  assert(receive(gate_Download_push(&download, text(" and so on")), file, 6) == 16);
+  gate_drop_Download(&download);
+}
+
+// This would take hours if a rename copied or searched what's held, or made the next push do so.
+static void test_a_rename_after_every_byte(void) {
+  static uint8_t file[LIMIT];
+  memset(file, 'M', sizeof file);
+  memcpy(file, "GIFPK", 5);
+
+  gate_Download download = start();
+  size_t written = 0;
+  for (size_t at = 0; at < sizeof file; at++) {
+    written = receive(gate_Download_push(&download, (gate_Bytes){file + at, 1}), file, written);
+    assert(gate_Download_rename(&download, text(at % 2 ? "a" : "a.gif")).kind == gate_NothingOrRejection_ok);
+  }
+
+  assert(written == sizeof file);
+  gate_drop_Download(&download);
+}
+
 // Expects this file to wait for approval under these rules, with an explanation that ends so.
 static void expect_question(gate_Bytes table_text, gate_RuleSlice rules, const char *file, const char *ending) {
   gate_PolicyOrBadPolicy made = gate_Policy_new(table_text, rules, LIMIT);
@@ -161,6 +191,8 @@ int main(void) {
   }
 
   test_pausing();
+  test_renaming();
+  test_a_rename_after_every_byte();
   test_a_rule_with_no_action();
   test_threads_that_share_a_policy();
   gate_drop_Policy(&policy);

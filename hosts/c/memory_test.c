@@ -108,6 +108,29 @@ static size_t measure_whole(size_t size, uint32_t look_limit) {
   return peak - before;
 }
 
+// A download keeps no more after many renames, or a very long name, than with its first name.
+static void test_renames(const gate_Policy *policy, const char *long_name, const char *start, gate_Status status) {
+  size_t before = in_use;
+  gate_Download download;
+  gate_Download_new(policy, text("a.gif"), &download);
+  gate_U8ListOrRejection released = gate_Download_push(&download, text(start));
+  assert(released.kind == gate_U8ListOrRejection_ok && gate_Download_status(&download) == status);
+  gate_drop_U8List(&released.ok);
+
+  size_t with_one_name = peak = in_use;
+  for (int i = 0; i < 100000; i++) {
+    gate_NothingOrRejection blocked = gate_Download_rename(&download, text(i < 3 ? long_name : "a.exe"));
+    assert((blocked.kind == gate_NothingOrRejection_ok) == (status == gate_Status_checking));
+    assert(in_use <= with_one_name);
+    assert(gate_Download_rename(&download, text("another name.gif")).kind == gate_NothingOrRejection_ok);
+    assert(in_use <= with_one_name);
+  }
+
+  assert(peak <= with_one_name + SMALL);
+  gate_drop_Download(&download);
+  assert(in_use == before);
+}
+
 static size_t measure_file(const char *path) {
   static uint8_t chunk[CHUNK];
   FILE *file = fopen(path, "rb");
@@ -157,6 +180,9 @@ int main(int argc, char **argv) {
   memset(long_name, 'a', sizeof long_name);
   strcpy(long_name + sizeof long_name - sizeof ".exe", ".exe");
   assert(measure(&policy, long_name, "GIF89a", CHUNK, gate_Status_refused) <= CHUNK + SMALL);
+  test_renames(&policy, long_name, "GIFPK", gate_Status_checking);
+  test_renames(&policy, long_name, "GIF89a", gate_Status_passing);
+  test_renames(&policy, long_name, "unknown", gate_Status_paused);
 
   gate_drop_Policy(&policy);
   assert(in_use == 0);
