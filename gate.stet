@@ -40,9 +40,10 @@ pub type Download {
   reason: Text = "",
   // The categories that the explanation asks the parent to approve.
   asked_about: List<Text> = [],
-  // The name as it was given, every byte that was taken, every byte that was returned, and whether
-  // the parent has answered.
+  // The latest name as it was given, the last one that it had while checking, every byte that was
+  // taken, every byte that was returned, and whether the parent has answered.
   claimed_name: ProofOnly<List<u8>>,
+  judged_name: ProofOnly<Name>,
   pushed: ProofOnly<List<u8>> = proof_only([]),
   released: ProofOnly<List<u8>> = proof_only([]),
   is_answered: ProofOnly<Bool> = proof_only(false),
@@ -68,38 +69,55 @@ pub type Download {
   // **Informed.** A parent who's asked is told each category that they would be approving.
   claim every file: [u8] {
     every file_type in @policy.types {
-      if @state is :paused
+      if (@state is :paused or @is_answered)
           and is_start_of(@pushed, @has_ended, file)
-          and involves(@policy, @claimed_name, file, file_type)
+          and (involves(@policy, @claimed_name, file, file_type)
+            or @judged_name.suggests(file_type))
           and @policy.action_for(file_type) is :ask {
-        @reason.contains(file_type.category)
+        @asked_about.has(file_type.category)
       }
     }
   }
+  claim every category in @asked_about { @reason.contains(category) }
+  claim @state is :paused or @is_answered or @asked_about.is_empty()
   // **The name.** It suggests just the types whose extension it would be saved with.
   claim every file_type in @policy.types {
     @name.suggests(file_type) == is_named_as(@claimed_name, file_type)
   }
+  claim if @state is :checking { identical(@judged_name, @name) }
+  // **Renamed.** Its latest name is allowed, or is of a category that the parent was asked about.
+  claim every file_type in @policy.types {
+    if @state is :paused | :passing and is_named_as(@claimed_name, file_type) {
+      match @policy.action_for(file_type) {
+        :block => false
+        :ask => @asked_about.has(file_type.category)
+        :allow => true
+      }
+    }
+  }
   // **The rules.** The decision is right, however the file goes on.
   claim every file: [u8] {
-    if is_start_of(@pushed, @has_ended, file) { obeys(@state, @is_answered, @policy, @name, file) }
+    if is_start_of(@pushed, @has_ended, file) {
+      obeys(@state, @is_answered, @policy, @judged_name, file)
+    }
   }
   // **However it's split.** The decision depends on the file, and not on the chunks that it came
   // in.
   claim every file: [u8] {
     if is_start_of(@pushed, @has_ended, file) and @state is not :checking {
       decision(@state, @is_answered)
-        == ruling(@policy, @name, visible_part(@policy, file), contents_of(@policy, file))
+        == ruling(@policy, @judged_name, visible_part(@policy, file), contents_of(@policy, file))
     }
   }
   // Proved for each call, though the header lists any `every method` claim as not proved. README.md
   // says why.
-  claim every method {
-    identical(@policy, old @policy)
-      and identical(@name, old @name)
+  claim every method { identical(@policy, old @policy) }
+  claim every pub method except [rename] {
+    identical(@name, old @name)
+      and identical(@judged_name, old @judged_name)
       and @claimed_name == old @claimed_name
   }
-  // **Final.** Proved for each call. See also the claims on `push`, `finish`, `approve` and `deny`.
+  // **Final.** Proved for each call. See also each call's own claims.
   claim every method {
     if old @state is :passing | :refused { @state == old @state }
   }
@@ -162,9 +180,10 @@ spec fn visible_part(policy: Policy, file: [u8]) -> Sample {
 export fn Download.new(policy: Policy, claimed_name: [u8]) -> Download {
   claim result.state is :checking and result.pushed.is_empty() and not result.has_ended
   claim identical(result.policy, policy) and result.claimed_name == claimed_name
+  claim identical(result.judged_name, result.name)
 
   name = Name.new(claimed_name, policy.types)
-  Download { policy, name, claimed_name: proof_only(claimed_name) }
+  Download { policy, judged_name: proof_only(name), name, claimed_name: proof_only(claimed_name) }
 }
 
 export fn Download.status(self) -> Status {
@@ -267,25 +286,60 @@ export fn Download.deny(edit self) fails Rejection {
 // can't bring in a blocked type, or a category that needs approval and that the parent wasn't asked
 // about. If the call is turned down, keep the old name.
 export fn Download.rename(edit self, claimed_name: [u8]) fails Rejection {
+  spec policy = old @policy
+  spec is_blocked_name = any file_type in policy.types {
+    is_named_as(claimed_name, file_type) and policy.action_for(file_type) is :block
+  }
+
+  spec is_new_question = any file_type in policy.types {
+    is_named_as(claimed_name, file_type)
+      and policy.action_for(file_type) is :ask
+      and not (old @asked_about).has(file_type.category)
+  }
+
+  // **Never needlessly.** It's turned down for just these reasons.
+  claim match old @state {
+    :checking => succeeds
+    :refused => fails :is_refused
+    _ if is_blocked_name => fails :name_is_blocked
+    _ if is_new_question => fails :name_needs_approval
+    else => succeeds
+  }
+
+  claim if fails { identical(self, old self) } else { @claimed_name == claimed_name }
+
+  // **Only the name.** The bytes, the decision and its words stay as they were.
+  claim identical(self, Download {
+    ..old self,
+    name: @name,
+    claimed_name: @claimed_name,
+    judged_name: @judged_name,
+  })
+
+  claim if old @state is not :checking { identical(@judged_name, old @judged_name) }
+
   if @state is :refused { fail :is_refused }
 
   name = Name.new(claimed_name, @policy.types)
-  if @state is not :checking {
-    if @adds_rule(name, :block) { fail :name_is_blocked }
-    if @adds_rule(name, :ask) { fail :name_needs_approval }
+  if @state is :checking {
+    @judged_name = proof_only(name)
+  } else {
+    if @policy.types.any(named => name.suggests(named) and @policy.action_for(named) is :block) {
+      fail :name_is_blocked
+    }
+
+    if @policy.types.any(named => name.suggests(named) and @would_ask_anew(named)) {
+      fail :name_needs_approval
+    }
   }
 
   @name = name
   @claimed_name = proof_only(claimed_name)
 }
 
-// Whether the name brings in this action, for a category that the parent wasn't asked about.
-fn Download.adds_rule(self, name: Name, action: Action) -> Bool {
-  @policy.types.any(
-    file_type => name.suggests(file_type)
-      and @policy.action_for(file_type) == action
-      and not @asked_about.has(file_type.category)
-  )
+// Whether this type needs an approval that the parent wasn't asked for.
+fn Download.would_ask_anew(self, file_type: FileType) -> Bool {
+  @policy.action_for(file_type) is :ask and not @asked_about.has(file_type.category)
 }
 
 // Holds a chunk, decides if enough has arrived, and returns what that releases. It's inline because
@@ -385,7 +439,7 @@ pub proof fn nothing_unwanted_gets_out(download: Download, file: [u8]) {
   spec types = download.policy.types
 
   // No byte of a blocked type ever gets out, nor of one that needs approval until it's given. That
-  // goes for a type that the file has, for one that the computer would open it as, and for one
+  // goes for a type that the file has, for one that its latest name would open it as, and for one
   // that's found in it or can't be ruled out there.
   claim every file_type in types {
     every rule in download.policy.rules {
@@ -407,9 +461,14 @@ pub proof fn nothing_unwanted_gets_out(download: Download, file: [u8]) {
 }
 
 // Two downloads of one file get the same decision, whatever chunks each was pushed in, and however
-// much of the file each had when it was decided.
+// much of the file each had when it was decided. Only the types that each was then named as matter,
+// and not its earlier or later names.
 pub proof fn splitting_changes_nothing(a: Download, b: Download, file: [u8]) {
-  require identical(a.policy, b.policy), a.claimed_name == b.claimed_name
+  require identical(a.policy, b.policy)
+  require every file_type in a.policy.types {
+    a.judged_name.suggests(file_type) == b.judged_name.suggests(file_type)
+  }
+
   require is_start_of(a.pushed, a.has_ended, file), is_start_of(b.pushed, b.has_ended, file)
   require a.state is not :checking, b.state is not :checking
 
