@@ -5,7 +5,7 @@ must not panic
 
 import ./src/catalog { FileType }
 import ./src/contents { contents_of, is_zip, look_inside, may_become_zip }
-import ./src/explanation { explain }
+import ./src/explanation { asks_for, explain }
 import ./src/name { Name, is_named_as }
 import ./src/policy { Action, Policy }
 import ./src/signature { Sample }
@@ -79,6 +79,7 @@ pub type Download {
     }
   }
   claim every category in @asked_about { @reason.contains(category) }
+  claim @asked_about.is_empty() or asks_for(@reason, @asked_about)
   claim @state is :paused or @is_answered or @asked_about.is_empty()
   // **The name.** It suggests just the types whose extension it would be saved with.
   claim every file_type in @policy.types {

@@ -11,9 +11,17 @@ import ./zip { Obstacle }
 
 const too_far = "but the part that would tell is too far in to check"
 
+// Whether the words end by asking for just these categories.
+pub spec fn asks_for(words: [u8], categories: [Text]) -> Bool {
+  words.ends_with("Approval is needed for ".bytes + categories.join(" and ").bytes + ['.'])
+}
+
 pub fn explain(verdict: Verdict, policy: Policy, name: Name, contents: Contents) -> Text {
   claim not result.is_empty()
   claim every category in verdict.categories { result.contains(category) }
+  claim if verdict.action is :ask and not verdict.categories.is_empty() {
+    asks_for(result, verdict.categories)
+  }
 
   var text: Text = match verdict.likeliest {
     some(likeliest) => "This file looks like {likeliest.file_type.description}."
