@@ -23,11 +23,23 @@ Include out/gate.h, which documents each call.
 | `gate_Download_new(&policy, name, &download)` | Starts a file, with the name that it would be saved under. Decode and tidy the name first, since the gate doesn't resolve `%2E` or a path such as `a.bat\.`. |
 | `gate_Download_push(&download, chunk)` | Takes the next bytes, and returns those that may be written now. |
 | `gate_Download_finish(&download)` | Says that the file is complete, and returns any bytes that this releases. |
+| `gate_Download_rename(&download, name)` | Gives the name that it will now be saved under, or is turned down with a reason. |
 | `gate_Download_status(&download)` | Gives `checking`, `passing`, `paused` or `refused`. |
 | `gate_Download_explanation(&download)` | Gives the words for the parent. They have no zero byte after them. |
 | `gate_Download_approve(&download)`, `gate_Download_deny(&download)` | Answers for a paused download. Approving returns the bytes that were held. |
 
 Write what the calls return and nothing else, and free each list with `gate_drop_U8List`. Look at the status after each push and after finishing. While it's `paused`, stop reading the network, since a push is rejected and takes none of its bytes. Free the handles with `gate_drop_Download` and `gate_drop_Policy`. Use and store actions by name, since their numbers can differ between versions. Threads may share a policy, but only one at a time may use a download.
+
+### Renaming a download
+Call `rename` at any point, even after finishing, and as often as you like. The name is read as a starting name is, so decode and tidy it first. The call releases no bytes, needs none pushed again, and never changes a status or an explanation. Only use the new name once the call has succeeded. If it's turned down, nothing has changed, so keep the name that you had and carry on.
+
+| The download is | The rename |
+|-|-|
+| `checking` | Is always taken. The file is judged and explained as if it had always had the new name. |
+| `paused` or `passing` | Is turned down as `name_is_blocked` if the name has a blocked type's extension. Otherwise it's turned down as `name_needs_approval` if the extension's category needs approval, and the explanation didn't ask the parent about that category. Any other name is taken. |
+| `refused` | Is turned down as `is_refused`. |
+
+So if programs need approval, an approved `setup.exe` can become `chess.exe`. But a photo that has passed can't become `cat.bat`, and nor can a file that was approved only as an unknown type. To have the parent asked about such a name, start a new download with it.
 
 ### Choosing a look limit
 The limit matters most for ZIP files, which include Office documents and e-books. Their directory comes last, so each is held until it ends or passes the limit.
@@ -74,18 +86,19 @@ type archives "a ZIP archive" .zip
 The gate is only as good as its table, and it sees no further than the look limit. It only unpacks ZIP files, so it won't find a program that's in a 7z file, or appended to a picture. signatures.txt knows a ZIP file by its first bytes, and a program in that form by an entry's usual name, spelled exactly. NOTES.md lists the other limits.
 
 ## What's proved
-For any table, any rules, any name, and any way of splitting a file into chunks:
+For any table, any rules, any names and renames, and any way of splitting a file into chunks:
 - A policy's types are just what its table's text says, with nothing lost, added or moved, whichever line ends it has. A table that can be read is only refused for a rule's unknown category, or for too small a look limit.
 - No byte is released unless the download is passing, and a refusal is final. A paused download stays paused until the parent answers.
 - What a passing download has released is exactly what was pushed.
-- No byte of a file that matches a blocked type is released, whatever its name, its other matches, the look limit or the parent's answer. The same goes for a file whose name has a blocked type's extension.
+- No byte of a file that matches a blocked type is released, whatever its name, its other matches, the look limit or the parent's answer. The same goes for a file whose name has a blocked type's extension when it's decided, and a paused or passing one never takes such a name.
 - Nor is a byte of a ZIP file released if a blocked type was found in it, or if it couldn't all be checked and any type is blocked. One that's longer than the look limit can never all be checked. Finding and unpacking the entries of one that fits is only tested.
 - A rule whose action is zero is a rule to ask, so its category is never allowed.
 - A file passes without the parent only if it matches some type itself, and all the types that it matches, is named as or was found to contain are allowed. If it couldn't all be checked, every type has to be.
-- If every signature can be answered within the look limit, a file that the rules allow is never paused or refused, and the gate only refuses a file that the rules block, counting a ZIP file's contents as above. If one can't, its type counts against the file, and never for it.
-- How a file is split never changes the decision, even for a file that can't be settled within the look limit.
+- If every signature can be answered within the look limit, a file that the rules allow is never paused or refused, and the gate only refuses a file that the rules block, counting the name that it had when it was decided, and a ZIP file's contents as above. If one can't, its type counts against the file, and never for it.
+- How a file is split never changes the decision, even for a file that can't be settled within the look limit. Nor does any name but the one that it had when it was decided.
+- A rename is turned down in just the cases that "Renaming a download" lists, and has then changed nothing. One that's taken changes only the name.
 - A download is decided or paused by the first push after which every signature is answered or the look limit is passed, or else by `finish`. An `onward` search only counts as answered at the limit or the end, and a ZIP file waits for one of those too. No file is decided before it's known whether it's a ZIP file. The download then has an explanation, which never changes.
-- A paused download's explanation has the name of each category that needs approval, among all the types that the file matches, is named as or was found to contain, or among all the table's if it couldn't all be checked.
+- A paused download's explanation has the name of each category that needs approval, among all the types that the file matches, is named as or was found to contain, or among all the table's if it couldn't all be checked. That stays true through every rename, before and after the parent answers.
 - A download holds no more of a file than the look limit while it's checking, and that plus one chunk while it's paused, when it takes nothing more. A limit under 3 counts as 3 here. Of a name, it keeps no more than the table's longest extension and a dot.
 - No call panics, and reading a table or looking inside a ZIP file always ends.
 
@@ -95,14 +108,15 @@ For any table, any rules, any name, and any way of splitting a file into chunks:
 - The bound counts the file's bytes. That the memory which holds them keeps to it too is only tested, and so is the memory for unpacking. The buffers grow by `realloc`, so an allocator that copies large blocks takes more memory and time. Each download also has its own copy of the policy.
 - They're about the Stet source, and not the compiler or the C side. What C passes in is checked at run time, and a bad value, such as an action that isn't one of the three, ends the process. So does a lack of memory. Nothing checks C's other duties in the header.
 
-out/gate.h lists the claims too, and calls three that begin with `every method` or `every pub method` "not proved". Stet says that of any such claim, since a function in gate.stet that isn't a method could go around it. These three are proved for `push`, `finish`, `approve` and `deny`, which are the only calls that change a download. That a refusal is final also follows from those calls' own claims, which the header lists as proved. A header from `stet build`, which runs no proofs, calls every claim "not proved".
+out/gate.h lists the claims too, and calls four that begin with `every method` or `every pub method` "not proved". Stet says that of any such claim, since a function in gate.stet that isn't a method could go around it. These four are proved for `push`, `finish`, `approve`, `deny` and `rename`, apart from any that a claim lists after `except`. Those are the only calls that change a download. That a refusal is final also follows from those calls' own claims, which the header lists as proved. A header from `stet build`, which runs no proofs, calls every claim "not proved".
 
 ## What's only tested
 - Which texts are refused as tables, and with what message and line number. Generated tables are written out and read back, to show that a good one is accepted.
-- The choice of the likeliest type, and the rest of an explanation's words, including that chunk sizes don't change them.
-- signatures.txt. tests/known_types.tests lists each type again, with its category, its extensions and a sample for each signature, so change the two together. That catches a slip in either, but not a format that both have wrong. That no padding gets a packaged program past a block rests on this table, so it's tested too, on generated ZIP files on both sides of the limit.
+- The choice of the likeliest type, and the rest of an explanation's words, including that chunk sizes and earlier names don't change them.
+- signatures.txt. tests/known_types.tests lists each type again, with its category, its extensions and a sample for each signature, so change the two together. Each sample goes through a real download, a ZIP type's as a whole ZIP file. That catches a slip in either, but not a format that both have wrong. That no padding gets a packaged program past a block rests on this table, so it's tested too, on generated ZIP files on both sides of the limit.
 - What's found in a ZIP file: reading its directory, unpacking, the limits and the four reasons. That packing a file never gets it past its rule rests on those. It's tested on generated ZIP files, against a model that knows what went into them. hosts/c/zip_test.py adds files that Python wrote, and compares which streams are damaged with zlib.
 - That the time stays in proportion to the bytes pushed, or for a ZIP file to the limits. Tests push long files a byte at a time, and hosts/c/zip_test.py tries the worst ZIP files for a 64 MiB limit.
+- That a rename takes no longer for a large file, and that renames leave no memory behind. The C tests rename a long file after every byte, and count the memory after each of many renames.
 - The C caller, a zeroed rule as C passes it, use from several threads, and the memory that a download really takes. test/hosts.sh runs those from C, partly on files that other programs wrote.
 
-The tests also compare the whole gate with a plain model, on generated tables, files and chunk sizes.
+The tests also compare the whole gate with a plain model, on generated tables, files, chunk sizes and renames.
