@@ -86,27 +86,39 @@ type archives "a ZIP archive" .zip
 The gate is only as good as its table, and it sees no further than the look limit. It only unpacks ZIP files, so it won't find a program that's in a 7z file, or appended to a picture. signatures.txt knows a ZIP file by its first bytes, and a program in that form by an entry's usual name, spelled exactly. NOTES.md lists the other limits.
 
 ## What's proved
-For any table, any rules, any names and renames, and any way of splitting a file into chunks:
-- A policy's types are just what its table's text says, with nothing lost, added or moved, whichever line ends it has. A table that can be read is only refused for a rule's unknown category, or for too small a look limit.
-- No byte is released unless the download is passing, and a refusal is final. A paused download stays paused until the parent answers.
+These hold for any table, any rules, any names and renames, and any way of splitting a file into chunks. Here a file's *types* are those that its bytes match, those that its name suggests when it's decided, and those that the gate finds inside it. A ZIP file counts as every type in the table if it's longer than the look limit, or if the gate finds another reason why it can't all be checked.
+
+**The bytes**
+- No byte is released unless the download is passing. A refusal is final, and a paused download stays paused until the parent answers.
 - What a passing download has released is exactly what was pushed.
-- No byte of a file that matches a blocked type is released, whatever its name, its other matches, the look limit or the parent's answer. The same goes for a file whose name has a blocked type's extension when it's decided, and a paused or passing one never takes such a name.
-- Nor is a byte of a ZIP file released if a blocked type was found in it, or if it couldn't all be checked and any type is blocked. One that's longer than the look limit can never all be checked. Finding and unpacking the entries of one that fits is only tested.
-- A rule whose action is zero is a rule to ask, so its category is never allowed.
-- A file passes without the parent only if it matches some type itself, and all the types that it matches, is named as or was found to contain are allowed. If it couldn't all be checked, every type has to be.
-- If every signature can be answered within the look limit, a file that the rules allow is never paused or refused, and the gate only refuses a file that the rules block, counting the name that it had when it was decided, and a ZIP file's contents as above. If one can't, its type counts against the file, and never for it.
-- How a file is split never changes the decision, even for a file that can't be settled within the look limit. Nor does any name but the one that it had when it was decided.
+
+**The decision**
+- If any of a file's types is blocked, no byte of it is released, whatever its other types, the look limit or the parent's answer.
+- A file passes without the parent only if its own bytes match some type, and all of its types are allowed.
+- A signature that can't be answered within the look limit counts against the file, and never for it. If all of them can be answered, the gate only refuses a file that has a blocked type, and never pauses one that matches some type and has only allowed ones.
+- How a file is split never changes the decision, and the only name that counts is the one that it had when it was decided.
+- A download is decided or paused as soon as every signature is answered, the look limit is passed or the file ends. A ZIP file or an `onward` search waits for the limit or the end. No file is decided before it's known whether it's a ZIP file.
+- A decided or paused download has an explanation, which never changes. If the parent is asked, it names the category of each of the file's types that needs approval.
+
+**Renaming**
 - A rename is turned down in just the cases that "Renaming a download" lists, and has then changed nothing. One that's taken changes only the name.
-- A download is decided or paused by the first push after which every signature is answered or the look limit is passed, or else by `finish`. An `onward` search only counts as answered at the limit or the end, and a ZIP file waits for one of those too. No file is decided before it's known whether it's a ZIP file. The download then has an explanation, which never changes.
-- A paused download's explanation has the name of each category that needs approval, among all the types that the file matches, is named as or was found to contain, or among all the table's if it couldn't all be checked. That stays true through every rename, before and after the parent answers.
-- A download holds no more of a file than the look limit while it's checking, and that plus one chunk while it's paused, when it takes nothing more. A limit under 3 counts as 3 here. Of a name, it keeps no more than the table's longest extension and a dot.
+- A paused or passing download never has a name with a blocked type's extension. If its extension needs approval, the explanation asked the parent about that category.
+
+**The policy**
+- A policy's types are just what its table's text says, with nothing lost, added or moved, whichever line ends it has. A table that can be read is only refused for a rule's unknown category, or for too small a look limit.
+- A rule whose action is zero is a rule to ask, so its category is never allowed.
+
+**Limits**
+- A download holds no more of a file than the look limit while it's checking. While it's paused it holds at most one chunk more, and takes nothing further. A limit under 3 counts as 3 here.
+- Of a name, it keeps no more than the table's longest extension and a dot.
 - No call panics, and reading a table or looking inside a ZIP file always ends.
 
 ### Where the proofs stop
-- A file has a type only if it matches the table's signatures. If those miss a program, renaming it can get it through.
-- They take some definitions as given: what a table's text means (src/table_format.stet), when a signature matches or can be answered (src/signature.stet), and which extension a name is saved with (src/name.stet). Those are written apart from the code that they check, and tests try them on examples. Nothing here can show that a computer treats names that way.
-- The bound counts the file's bytes. That the memory which holds them keeps to it too is only tested, and so is the memory for unpacking. The buffers grow by `realloc`, so an allocator that copies large blocks takes more memory and time. Each download also has its own copy of the policy.
-- They're about the Stet source, and not the compiler or the C side. What C passes in is checked at run time, and a bad value, such as an action that isn't one of the three, ends the process. So does a lack of memory. Nothing checks C's other duties in the header.
+- **It isn't proved that packing a file in a ZIP file never gets it past its rule.** The proofs show that what the gate finds inside is obeyed. That it finds every entry, notices damage and accepts a sound ZIP file is only tested, and REVIEWS.md has ZIP files that get a blocked program through. Only a file that begins with `PK` 03 04 counts as a ZIP file, which leaves out one that `zip -s` wrote.
+- The gate only knows the signatures and extensions in the table. If the signatures miss a program, renaming it can get it through.
+- The proofs take some definitions as given: what a table's text means (src/table_format.stet), when a signature matches or can be answered (src/signature.stet), and which extension a name is saved with (src/name.stet). Those are written apart from the code that they check, and tests try them on examples. A computer or an unpacking tool may treat a name differently, as `unzip` does when it saves `run.bat;1` as `run.bat`.
+- The limit on what's held counts the file's bytes. That the memory which holds them keeps to it too is only tested, and so is the memory for unpacking. The buffers grow by `realloc`, so an allocator that copies large blocks takes more memory and time. Each download also has its own copy of the policy.
+- The proofs are about the Stet source, and not the compiler or the C side. What C passes in is checked at run time, and a bad value, such as an action that isn't one of the three, ends the process. So does a lack of memory. Nothing checks C's other duties in the header.
 
 out/gate.h lists the claims too, and calls four that begin with `every method` or `every pub method` "not proved". Stet says that of any such claim, since a function in gate.stet that isn't a method could go around it. These four are proved for `push`, `finish`, `approve`, `deny` and `rename`, apart from any that a claim lists after `except`. Those are the only calls that change a download. That a refusal is final also follows from those calls' own claims, which the header lists as proved. A header from `stet build`, which runs no proofs, calls every claim "not proved".
 
