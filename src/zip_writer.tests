@@ -7,6 +7,9 @@ import ./helpers { deflate }
 pub const stored = 0
 pub const deflated = 8
 
+// What `zip -s` writes in front of the first entry.
+pub const split_marker = "PK\u{7}\u{8}"
+
 pub data Form { method: u16 = deflated, is_zip64: Bool = false, has_late_sizes: Bool = false }
 
 // An entry as it's written. `data` is already packed, and `padding` follows it.
@@ -48,8 +51,8 @@ pub fn unicode_name(name: Str) -> List<u8> {
   concat([numbers(2, [0x7075, 5 + name.size]), [1, 0, 0, 0, 0], name])
 }
 
-pub fn zip_of(items: [Item], comment: [u8] = []) -> List<u8> {
-  var file = List<u8>(), directory = List<u8>()
+pub fn zip_of(items: [Item], comment: [u8] = [], front: [u8] = []) -> List<u8> {
+  var file = copy front, directory = List<u8>()
   for entry in items {
     if entry.is_listed { directory.append(entry.listing(file.size)) }
     file.append(entry.written())

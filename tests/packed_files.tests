@@ -4,7 +4,7 @@ import random
 import ../gate { Status }
 import ../src/helpers { rule }
 import ../src/policy { Policy }
-import ../src/zip_writer { Form, Item, each_form, item, zip_of }
+import ../src/zip_writer { Form, Item, each_form, item, split_marker, zip_of }
 import ./known_types { at, file_of, hex }
 import ./long_zips { decide, family, table_text }
 
@@ -12,6 +12,7 @@ const limit = 64 << 20
 const archive = "This file looks like a ZIP archive."
 const document = "This file looks like a Word document."
 const has_program = "It contains a Windows program."
+const has_game = "It contains a Linux program."
 const unchecked = "What's in it couldn't all be checked, because"
 
 fn asking(look_limit: u32 = limit) -> Policy { family(look_limit, :ask) }
@@ -20,6 +21,9 @@ fn strict(look_limit: u32 = limit) -> Policy { family(look_limit, :block, :allow
 fn passed() -> (Status, Text) { (:passing, "{archive} The rules allow archives.") }
 fn refused(why: Str) -> (Status, Text) { (:refused, "{archive} {why} The rules block programs.") }
 fn too_large() -> (Status, Text) { refused("{unchecked} it's too large.") }
+fn damaged() -> (Status, Text) { refused("{unchecked} it's damaged.") }
+
+fn game() -> Item { item("game", "\u{7f}ELF") }
 
 pub fn program() -> List<u8> {
   file_of([at(0, "MZ"), at(60, hex("80000000")), at(128, "PE\0\0"), at(200_000, "")])
@@ -158,4 +162,28 @@ test "a look limit that's shorter than a ZIP file's first four bytes doesn't hid
   (policy, chunk_size) = (one_byte_policy(u32(each(1..=4))), Size(each(1..=5)))
   expect decide(policy, "a", zip_of([item("a", "MX")]), chunk_size).0 == :refused
   expect decide(policy, "a", each("PK\u{3}", "PK\u{3}....."), chunk_size).0 == :passing
+}
+
+test "a program that `zip -s` packed is found, in a download or in an entry" {
+  file = zip_of([game()], front: split_marker)
+  expect decide(strict(), "game.zip", file, each(1, 3, 1000)) == refused(has_game)
+  expect decide(strict(), "a.zip", zip_of([item("in.zip", file)])) == refused(has_game)
+  expect decide(asking(), "essay.docx", essay([item("word/in", file)]))
+    == (
+      :paused,
+      "{document} It contains a ZIP archive. {has_game} Approval is needed for archives and programs.",
+    )
+}
+
+test "what `zip -s` wrote in one piece passes, and the first of several parts is damaged" {
+  file = zip_of([item("cat.jpg", jpeg(), each_form())], front: split_marker)
+  expect decide(strict(), "photos.zip", file) == passed()
+  expect decide(strict(), "photos.z01", file[..65_536]) == damaged()
+  expect decide(strict(100_000), "photos.zip", file) == too_large()
+}
+
+test "a ZIP file with anything else in front isn't opened" {
+  file = zip_of([game()], front: each("x", "PK00", "PK\u{7}"))
+  expect decide(strict(), "a", file)
+    == (:paused, "This file's type wasn't recognized. Approval is needed for unknown types.")
 }
