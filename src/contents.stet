@@ -33,14 +33,18 @@ pub fn is_zip(file: [u8]) -> Bool { file.starts_with(zip.magic) }
 
 // Whether this start of a file is too short to show if it's a ZIP file.
 pub fn may_become_zip(start: [u8]) -> Bool {
-  claim result == (start == "" or start == "P" or start == "PK" or start == "PK\u{3}")
+  claim result
+    == (start == "" or start == "P" or start == "PK" or start == "PK\u{3}" or start == "PK\u{7}")
 
   start.size < zip.magic.size and zip.magic.bytes.starts_with(start)
 }
 
 // What's in a file of any length. For a ZIP file that fits, that's whatever the search finds.
 pub spec fn contents_of(policy: Policy, file: [u8]) -> Contents {
-  if not file.starts_with("PK\u{3}\u{4}") { return Contents {} }
+  if not (file.starts_with("PK\u{3}\u{4}") or file.starts_with("PK\u{7}\u{8}")) {
+    return Contents {}
+  }
+
   if file.size > policy.look_limit { return Contents { obstacle: :too_large } }
   search_in(policy, file)
 }

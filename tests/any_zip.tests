@@ -5,7 +5,7 @@ import random { Rng }
 import ../gate { Status }
 import ../src/helpers { rule }
 import ../src/policy { Action, Policy }
-import ../src/zip_writer { Form, Item, deflated, item, stored, zip_of }
+import ../src/zip_writer { Form, Item, deflated, item, split_marker, stored, zip_of }
 import ./drawing { pick }
 import ./known_types { KnownType, file_of, known_types }
 import ./long_zips { decide, table_text }
@@ -27,7 +27,7 @@ fn draw_zip(edit rng: Rng, edit packed: Packed, types: [KnownType], depth: Int) 
   packed.categories.add("archives")
   if depth > 3 { packed.reasons.add("it's too large") }
   items = List.filled_by(1 + rng.below(3), _ => draw_item(edit rng, edit packed, types, depth))
-  file = zip_of(items, pick(edit rng, ["", "a comment"]))
+  file = zip_of(items, pick(edit rng, ["", "a comment"]), pick(edit rng, ["", split_marker]))
   packed.size += file.size
   file
 }
@@ -124,7 +124,7 @@ test "no name, order, padding or depth gets a packed file past its rule" (seed: 
     )
     items.push(Item { ..item(name, file, draw_form(edit rng)), padding: rng.bytes(rng.below(30)) })
     rng.shuffle(edit items)
-    file = zip_of(items)
+    file = zip_of(items, front: pick(edit rng, ["", split_marker]))
   }
 
   (action, expected) = pick(edit rng, [(Action.block, Status.refused), (:ask, :paused)])

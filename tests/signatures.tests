@@ -5,7 +5,7 @@ import ../gate { Download, Status }
 import ../src/helpers { rule }
 import ../src/policy { Policy }
 import ../src/signature { Sample }
-import ../src/zip_writer { Form, Item, item, stored, zip_of }
+import ../src/zip_writer { Form, Item, item, split_marker, stored, zip_of }
 import ./known_types { at, file_of, hex, known_types }
 import ./long_zips
 
@@ -47,9 +47,11 @@ fn zip_named(names: [Str]) -> List<u8> { zip_of(names.map(name => entry(name, ze
 // 30. Other samples are left as they are.
 fn whole(sample: [u8]) -> List<u8> {
   if not sample.starts_with("PK\u{3}\u{4}") { return sample }
-  first = sample.slice(30, sample.size) else "notes.txt".bytes
-  if first.strip_prefix("mimetype") is some(data) { return zip_of([entry("mimetype", data)]) }
-  zip_of([entry(first)])
+  zip_of([entry_showing(sample.slice(30, sample.size) else "notes.txt".bytes)])
+}
+
+fn entry_showing(bytes: [u8]) -> Item {
+  if bytes.strip_prefix("mimetype") is some(data) { entry("mimetype", data) } else { entry(bytes) }
 }
 
 // A ZIP file of this size that begins as a document does, and whose last bytes are this comment.
@@ -273,4 +275,23 @@ test "a decision waits for about 32 KiB, or for a ZIP file to end or pass the lo
   expect download.status() == :checking
   _ = download.push(".")
   expect download.status() != :checking
+}
+
+// The entries come from the table, so this covers a ZIP type that's added later.
+test "`zip -s` changes no decision or words, whichever two entries a ZIP file has" {
+  policy = family()
+  var shown = Set.of([copy "notes.txt".bytes])
+  for file_type in policy.types {
+    for signature in file_type.signatures.filter(it => it.checks[0].pattern.starts_with("PK")) {
+      shown.extend(signature.checks[1..].map(check => check.pattern))
+    }
+  }
+
+  for first in shown {
+    for second in shown {
+      items = [entry_showing(first), entry_showing(second)]
+      expect decide(policy, "a", zip_of(items, front: split_marker))
+        == decide(policy, "a", zip_of(items))
+    }
+  }
 }
