@@ -20,7 +20,7 @@ None.
 15. However long the names and however many the renames, a download keeps no more than it does for one name, and a rename takes no longer for a large file than for a small one.
 
 ## Other rules
-- The gate looks inside each download that begins with `PK` 03 04, and README.md gives the rules and limits for that. It opens no other archive, and doesn't look for appended files. So a Java program that's appended to a picture passes, and allowing archives allows any program in a 7z file. A ZIP file with anything in front of it counts as appended, so it's judged by what's in front. An entry of no known type has no effect, so an OpenDocument file with Basic macros passes.
+- The gate looks inside each download that begins with `PK` 03 04 or `PK` 07 08, and README.md gives the rules and limits for that. It opens no other archive, and doesn't look for appended files. So a Java program that's appended to a picture passes, and allowing archives allows any program in a 7z file. A ZIP file with anything else in front of it counts as appended, so it's judged by what's in front. An entry of no known type has no effect, so an OpenDocument file with Basic macros passes.
 - A long ZIP file that matches no type for sure waits, even if every category is allowed.
 - An extension that isn't in the table has no effect, so a script that begins with `GIF89a` passes as `cat.tcl`.
 - In signatures.txt, old Office files (.doc and .xls) count as programs, since their start is the same as a Windows installer's.

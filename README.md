@@ -49,7 +49,7 @@ The limit matters most for ZIP files, which include Office documents and e-books
 - **It costs** memory and delay. Each ZIP file that's downloading may take up to the limit plus one chunk, and 4 MiB more while it's looked inside. None of it is written until it's decided, and the call that decides it does all the searching and unpacking. With 64 MiB, that took about 5 seconds for the worst file that we could make. A Windows program's header may be waited for as far as the limit too. Other files are decided after about 32 KiB whatever the limit, and a small download takes no more memory unless there's a large ZIP file in it.
 
 ## Inside a ZIP file
-With any table, the gate looks inside each download that begins with `PK` 03 04.
+With any table, the gate looks inside each download that begins with `PK` 03 04, or with `PK` 07 08 as `zip -s` writes it. **A ZIP file with anything else in front stays unopened,** as a download or as an entry, though `unzip` may open it. It's judged by what's in front.
 - An entry gets its types as a download does, from its name and the bytes that really unpack. Its look limit is 65,536, or the policy's if that's smaller. A signature that can't be answered within that counts against the file.
 - Those types' rules join the download's own, and the strictest applies. An entry of no known type has no effect.
 - An entry that's a ZIP file is judged by all of it, and opened too. Other archives, such as 7z, aren't opened.
@@ -63,7 +63,7 @@ A ZIP file that can't all be checked may hold any type in the table, and all of 
 |-|-|
 | it's locked with a password | An entry is encrypted. |
 | it's packed in an unfamiliar way | An entry is neither stored nor deflated. |
-| it's damaged | The directory is missing, leaves out an entry, or disagrees with an entry's header about its name or method. Or entries overlap, or the bytes that are needed won't unpack. |
+| it's damaged | The directory is missing, as in the first part of a split archive, leaves out an entry, or disagrees with an entry's header about its name or method. Or entries overlap, or the bytes that are needed won't unpack. |
 | it's too large | The download's length and the unpacked lengths of all its inner ZIP files total more than the look limit. Or there are over 20,000 entries in all, or ZIP files are nested over three deep, counting the download. |
 
 ## The table
@@ -114,7 +114,7 @@ These hold for any table, any rules, any names and renames, and any way of split
 - No call panics, and reading a table or looking inside a ZIP file always ends.
 
 ### Where the proofs stop
-- **It isn't proved that packing a file in a ZIP file never gets it past its rule.** The proofs show that what the gate finds inside is obeyed. That it finds every entry, notices damage and accepts a sound ZIP file is only tested, and REVIEWS.md has ZIP files that get a blocked program through. Only a file that begins with `PK` 03 04 counts as a ZIP file, which leaves out one that `zip -s` wrote.
+- **It isn't proved that packing a file in a ZIP file never gets it past its rule.** The proofs show that what the gate finds inside is obeyed. That it finds every entry, notices damage and accepts a sound ZIP file is only tested, and REVIEWS.md has ZIP files that get a blocked program through.
 - The gate only knows the signatures and extensions in the table. If the signatures miss a program, renaming it can get it through.
 - The proofs take some definitions as given: what a table's text means (src/table_format.stet), when a signature matches or can be answered (src/signature.stet), and which extension a name is saved with (src/name.stet). Those are written apart from the code that they check, and tests try them on examples. A computer or an unpacking tool may treat a name differently, as `unzip` does when it saves `run.bat;1` as `run.bat`.
 - The limit on what's held counts the file's bytes. That the memory which holds them keeps to it too is only tested, and so is the memory for unpacking. The buffers grow by `realloc`, so an allocator that copies large blocks takes more memory and time. Each download also has its own copy of the policy.

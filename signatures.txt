@@ -1,5 +1,6 @@
 # A table of common file types to start from. README.md describes the format.
 # A ZIP file's entries may be in any order, so the searches for them go on to its end.
+# Each ZIP signature has a twin for `zip -s`, which puts "PK" 0708 in front of the first entry.
 
 type pictures "a JPEG picture" .jpg .jpeg
   signature 60 at 0 ffd8ff
@@ -42,14 +43,19 @@ type documents "an RTF document" .rtf
   signature 70 at 0 "{\rtf1"
 type documents "a Word document" .docx
   signature 30 at 0 "PK" 0304 and at 30 onward "word/document.xml"
+  signature 30 at 0 "PK" 0708 and at 34 onward "word/document.xml"
 type documents "an Excel workbook" .xlsx
   signature 30 at 0 "PK" 0304 and at 30 onward "xl/workbook.xml"
+  signature 30 at 0 "PK" 0708 and at 34 onward "xl/workbook.xml"
 type documents "a PowerPoint presentation" .pptx
   signature 30 at 0 "PK" 0304 and at 30 onward "ppt/presentation.xml"
+  signature 30 at 0 "PK" 0708 and at 34 onward "ppt/presentation.xml"
 type documents "an OpenDocument file" .odt .ods .odp
   signature 90 at 0 "PK" 0304 and at 30 "mimetypeapplication/vnd.oasis.opendocument."
+  signature 90 at 0 "PK" 0708 and at 34 "mimetypeapplication/vnd.oasis.opendocument."
 type documents "an e-book" .epub
   signature 90 at 0 "PK" 0304 and at 30 "mimetypeapplication/epub+zip"
+  signature 90 at 0 "PK" 0708 and at 34 "mimetypeapplication/epub+zip"
 
 # The documents above are ZIP files too. They're left out here, or the rule for archives would apply
 # to them all.
@@ -60,6 +66,12 @@ type archives "a ZIP archive" .zip
     and not at 30 onward "ppt/presentation.xml"
     and not at 30 "mimetypeapplication/vnd.oasis.opendocument."
     and not at 30 "mimetypeapplication/epub+zip"
+  signature 40 at 0 "PK" 0708
+    and not at 34 onward "word/document.xml"
+    and not at 34 onward "xl/workbook.xml"
+    and not at 34 onward "ppt/presentation.xml"
+    and not at 34 "mimetypeapplication/vnd.oasis.opendocument."
+    and not at 34 "mimetypeapplication/epub+zip"
   # A document's entry names also show through an archive that it's packed in. So a ZIP file whose
   # first entry isn't part of a document is an archive, and this outweighs any document found in it.
   signature 40 at 0 "PK" 0304
@@ -67,6 +79,11 @@ type archives "a ZIP archive" .zip
     and not at 30 "customXml/" and not at 30 "word/" and not at 30 "xl/" and not at 30 "ppt/"
     and not at 30 "mimetypeapplication/vnd.oasis.opendocument."
     and not at 30 "mimetypeapplication/epub+zip"
+  signature 40 at 0 "PK" 0708
+    and not at 34 "[Content_Types].xml" and not at 34 "_rels/" and not at 34 "docProps/"
+    and not at 34 "customXml/" and not at 34 "word/" and not at 34 "xl/" and not at 34 "ppt/"
+    and not at 34 "mimetypeapplication/vnd.oasis.opendocument."
+    and not at 34 "mimetypeapplication/epub+zip"
 type archives "a compressed archive" .gz .tgz .xz .7z .rar
   signature 60 at 0 1f8b08
   signature 80 at 0 fd "7zXZ" 00
@@ -96,13 +113,17 @@ type programs "a Mac program or installer" .dmg .pkg
   signature 50 at 0 cafebabe 00000004
 type programs "a Java program" .jar .class
   signature 60 at 0 "PK" 0304 and at 30 onward "META-INF/MANIFEST.MF"
+  signature 60 at 0 "PK" 0708 and at 34 onward "META-INF/MANIFEST.MF"
   signature 40 at 0 cafebabe
 type programs "an Android app" .apk
   signature 70 at 0 "PK" 0304 and at 30 onward "AndroidManifest.xml"
+  signature 70 at 0 "PK" 0708 and at 34 onward "AndroidManifest.xml"
 type programs "a Windows app package" .msix .appx .application .msixbundle .appxbundle
   signature 70 at 0 "PK" 0304 and at 30 onward "AppxManifest.xml"
+  signature 70 at 0 "PK" 0708 and at 34 onward "AppxManifest.xml"
 type programs "an Office file with macros" .docm .xlsm .pptm .dotm .xltm .xlam .potm .ppsm .ppam
   signature 80 at 0 "PK" 0304 and at 30 onward "vbaProject.bin"
+  signature 80 at 0 "PK" 0708 and at 34 onward "vbaProject.bin"
 # These two share a container, and its start doesn't tell them apart.
 type programs "a Windows installer or an old Office file" .msi .msp
   signature 80 at 0 d0cf11e0a1b11ae1

@@ -29,14 +29,17 @@ pub fn Contents.bring_in(self, file_type: FileType) -> Bool {
 // What has been found so far, and what's left of the limits that all the ZIP files share.
 type Search { found: Contents = Contents {}, bytes_left: u32, entries_left: Size = max_entries }
 
-pub fn is_zip(file: [u8]) -> Bool { file.starts_with(zip.magic) }
+pub fn is_zip(file: [u8]) -> Bool {
+  file.starts_with(zip.magic) or file.starts_with(zip.split_magic)
+}
 
 // Whether this start of a file is too short to show if it's a ZIP file.
 pub fn may_become_zip(start: [u8]) -> Bool {
   claim result
     == (start == "" or start == "P" or start == "PK" or start == "PK\u{3}" or start == "PK\u{7}")
 
-  start.size < zip.magic.size and zip.magic.bytes.starts_with(start)
+  start.size < zip.magic.size
+    and (zip.magic.bytes.starts_with(start) or zip.split_magic.bytes.starts_with(start))
 }
 
 // What's in a file of any length. For a ZIP file that fits, that's whatever the search finds.

@@ -75,6 +75,10 @@ test "a stored entry can't hide behind an understated size" {
   expect sign_of(inside([entry]), "programs") == :matched(5)
 }
 
+test "an empty entry's late sizes and padding aren't taken for a ZIP file" {
+  expect inside([Item { ..item("a", "", each_form()), padding: [0] }]) == Contents {}
+}
+
 fn cut_short(take entry: Item) -> Item {
   entry.data.pop()
   entry.packed_size -= 1

@@ -30,8 +30,11 @@ data Header {
 
 data Directory { start: Size, end: Size, count: u64 }
 
-// Each entry's header begins with this, and so does the file.
+// Each entry's header begins with this.
 pub const magic = "PK\u{3}\u{4}"
+
+// `zip -s` puts this before the first entry, even if it doesn't have to split the file.
+pub const split_magic = "PK\u{7}\u{8}"
 
 const listing_magic = "PK\u{1}\u{2}"
 const end_magic = "PK\u{5}\u{6}"
@@ -63,7 +66,8 @@ pub fn places(file: [u8], max_entries: Size) -> List<Place> fails Obstacle {
   }
 
   found.sort_by(place => place.start)
-  if found.size != directory.count or found.first()?.start != some(0) { fail :damaged }
+  first_start = if file.starts_with(split_magic) { split_magic.size } else { 0 }
+  if found.size != directory.count or found.first()?.start != some(first_start) { fail :damaged }
   for index in 1..found.size { found[index - 1].end = found[index].start }
   found
 }
@@ -79,10 +83,10 @@ pub fn entry_at(file: [u8], place: Place) -> Entry? {
   data = try body.slice(0, try listed.data_size())
   packing = packing_of(local.flags | listed.flags, listed.method)
   has_late_sizes = (local.flags & late_sizes_flag) != 0
-  padded = if has_late_sizes and are_late_sizes(body[data.size..]) { data } else { body }
+  has_padding = not (has_late_sizes and are_late_sizes(body[data.size..]))
 
   // An unlisted entry may follow the data, or be covered by a size that's overstated.
-  if padded[data.size..].contains(magic) { return none }
+  if has_padding and body[data.size..].contains(magic) { return none }
   local_end = if has_late_sizes { end_of_late_sizes(data) } else { local.data_size() }
   if local_end is some(end) and has_at(body, end, magic) { return none }
   if packing is :deflated and has_entry_after_stream(data) { return none }
@@ -96,6 +100,9 @@ pub fn entry_at(file: [u8], place: Place) -> Entry? {
     }
   }
 
+  // An empty entry's late sizes aren't the start of a file that `zip -s` wrote.
+  is_empty = has_late_sizes and data.is_empty() and body.starts_with(late_sizes_magic)
+  padded = if has_padding and not is_empty { body } else { data }
   Entry { name: listed.name, unicode_name, packing, data, padded }
 }
 

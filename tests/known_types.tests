@@ -33,12 +33,18 @@ fn zip_with(entry: Str) -> List<Mark> { [at(0, hex("504b0304")), at(30, entry)] 
 fn starts(patterns: [List<u8>]) -> List<List<Mark>> { patterns.map(bytes => [at(0, bytes)]) }
 fn text(chars: Str) -> List<u8> { copy chars.bytes }
 
+// A ZIP file's sample as `zip -s` writes it.
+fn split_twin(marks: [Mark]) -> List<Mark>? {
+  if marks[0].bytes != hex("504b0304") { return none }
+  [at(0, hex("504b0708"))] + marks[1..].map(mark => Mark { ..mark, offset: mark.offset + 4 })
+}
+
 fn known(category: Str, description: Str, extensions: Str, samples: [List<Mark>]) -> KnownType {
   KnownType {
     category,
     description,
     extensions: extensions.words().map(word => copy word),
-    samples,
+    samples: samples + samples.filter_map(split_twin),
   }
 }
 

@@ -43,11 +43,13 @@ fn entry(name: [u8], bytes: [u8] = []) -> Item { item(name, bytes, Form { method
 
 fn zip_named(names: [Str]) -> List<u8> { zip_of(names.map(name => entry(name, zeros(100)))) }
 
-// Makes a ZIP type's sample into a whole ZIP file, whose first entry puts the same bytes at offset
-// 30. Other samples are left as they are.
+// Makes a ZIP type's sample into a whole ZIP file, whose first entry puts the same bytes at the
+// same offset. Other samples are left as they are.
 fn whole(sample: [u8]) -> List<u8> {
-  if not sample.starts_with("PK\u{3}\u{4}") { return sample }
-  zip_of([entry_showing(sample.slice(30, sample.size) else "notes.txt".bytes)])
+  front = if sample.starts_with(split_marker) { split_marker } else { "" }
+  if front.is_empty() and not sample.starts_with("PK\u{3}\u{4}") { return sample }
+  first = sample.slice(front.size + 30, sample.size) else "notes.txt".bytes
+  zip_of([entry_showing(first)], front: front)
 }
 
 fn entry_showing(bytes: [u8]) -> Item {
