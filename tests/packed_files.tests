@@ -23,6 +23,12 @@ fn refused(why: Str) -> (Status, Text) { (:refused, "{archive} {why} The rules b
 fn too_large() -> (Status, Text) { refused("{unchecked} it's too large.") }
 fn damaged() -> (Status, Text) { refused("{unchecked} it's damaged.") }
 
+fn has_script() -> (Status, Text) {
+  refused(
+    "It contains a file whose name ends in .bat, so the computer may open that as a Windows script."
+  )
+}
+
 fn game() -> Item { item("game", "\u{7f}ELF") }
 
 pub fn program() -> List<u8> {
@@ -48,10 +54,30 @@ test "a program in an archive is found, whatever it's called and however it's pa
 }
 
 test "a script is found by its name, of which only the extension is quoted" {
-  expect decide(strict(), "fun.zip", zip_of([item("tools/RUN.BAT", "@echo off")])) == refused(
-    "It contains a file whose name ends in .bat,"
-      + " so the computer may open that as a Windows script."
-  )
+  expect decide(strict(), "fun.zip", zip_of([item("tools/RUN.BAT", "@echo off")])) == has_script()
+}
+
+test "a script is found by the name that unpacking would tidy it to" {
+  names = [
+    "run.bat;1",
+    "run.bat;",
+    "run.b\u{1}at",
+    "run.bat\u{7f}",
+    "RUN.B\u{1}AT.;12",
+    "run.bat/.",
+    "run.bat/./..",
+    `run.bat\.`,
+  ]
+
+  for name in names.map(name => copy name.bytes) + [concat(["run.b", [255], "at"])] {
+    expect decide(strict(), "a.zip", zip_of([item(name, "@echo off")])) == has_script()
+    expect decide(strict(), "a.zip", zip_of([item(concat([name, "/"]))])) == passed()
+  }
+}
+
+test "tidying finds no script in a harmless name, or in a download's own" {
+  name = each("notes.txt;1", "run.bat;x", "run.bat/a.txt")
+  expect decide(strict(), "run.bat;1", zip_of([item(name, "@echo off")])) == passed()
 }
 
 test "a document passes, unless a program is added to it" {
