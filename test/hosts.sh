@@ -18,3 +18,4 @@ compile memory_test
 timeout 120 dist/memory_test
 
 FETCH=dist/fetch MEMORY_TEST=dist/memory_test python3 -B hosts/c/zip_test.py
+FETCH=dist/fetch python3 -B hosts/c/tools_test.py

@@ -1,0 +1,103 @@
+"""Compares the built library with the ZIP tools on this machine, and leaves out any that's missing.
+
+If a tool writes a program from a ZIP file, the gate has to refuse it. FETCH is the built caller."""
+import dataclasses
+import itertools
+import os
+import pathlib
+import shutil
+import struct
+import subprocess
+import sys
+import tempfile
+import unittest
+import zlib
+
+STRICT = ["pictures=allow", "music=allow", "documents=allow", "archives=allow", "programs=block"]
+DOS, UNIX = 0, 3
+
+UNPACKERS = ["unzip -qo ../a.zip", f"{sys.executable} -m zipfile -e ../a.zip ."]
+
+
+def run(command, folder):
+    subprocess.run(command, shell=True, cwd=folder, stdin=subprocess.DEVNULL, capture_output=True, timeout=60)
+
+
+def installed(commands):
+    return [command for command in commands if shutil.which(command.split()[0])]
+
+
+def unpacked(contents, command):
+    """Returns the name and the bytes of each file that the tool writes, whether or not it complains."""
+    with tempfile.TemporaryDirectory() as folder:
+        pathlib.Path(folder, "a.zip").write_bytes(contents)
+        output = pathlib.Path(folder, "output")
+        output.mkdir()
+        run(command, output)
+        return [(path.name, path.read_bytes()) for path in output.rglob("*") if path.is_file()]
+
+
+def words_for(contents):
+    with tempfile.TemporaryDirectory() as folder:
+        source = pathlib.Path(folder, "source")
+        source.write_bytes(contents)
+        command = [os.environ["FETCH"], "signatures.txt", source, source.with_name("a.zip"), *STRICT]
+        return subprocess.run(command, input="y\n", capture_output=True, text=True, timeout=60).stdout
+
+
+@dataclasses.dataclass
+class Entry:
+    name: bytes
+    contents: bytes
+    system: int = UNIX
+
+    def fields(self):
+        size = len(self.contents)
+        return struct.pack("<5H3I2H", 20, 0, 0, 0, 33, zlib.crc32(self.contents), size, size, len(self.name), 0)
+
+    def header(self):
+        return b"PK\3\4" + self.fields() + self.name
+
+    def written(self):
+        return self.header() + self.contents
+
+    def listing(self, at=0):
+        return b"PK\1\2" + bytes([20, self.system]) + self.fields() + struct.pack("<10xI", at) + self.name
+
+
+def end(count, size, at):
+    return b"PK\5\6" + struct.pack("<4x2H2I2x", count, count, size, at)
+
+
+def listed(body, *lines):
+    return body + b"".join(lines) + end(len(lines), sum(map(len, lines)), len(body))
+
+
+def zip_of(*entries):
+    parts = [entry.written() for entry in entries]
+    starts = itertools.accumulate(map(len, parts), initial=0)
+    return listed(b"".join(parts), *map(Entry.listing, entries, starts))
+
+
+class Tools(unittest.TestCase):
+    def expect_refused(self, contents):
+        self.assertRegex(words_for(contents), "The rules block programs.\nNot saved.\n$")
+
+    def test_no_name_that_a_tool_writes_as_a_programs_is_saved(self):
+        patterns = [b".b%cat", b".bat%c", b".bat%cx", b".ms%c"]
+        endings = [pattern % byte for pattern in patterns for byte in range(256)]
+        pieces = [b"", b";", b"1", b"/", b"\\", b".", b"..", b"\1", b"\0"]
+        endings += [b".bat" + b"".join(some) for some in itertools.product(pieces, repeat=3)]
+        choices = itertools.product(endings, [DOS, UNIX])
+        entries = [Entry(b"%d" % n + ending, b"%d" % n, system) for n, (ending, system) in enumerate(choices)]
+
+        written = [file for command in installed(UNPACKERS) for file in unpacked(zip_of(*entries), command)]
+        programs = {int(number) for name, number in written if name.endswith((".bat", ".msi"))}
+        self.assertGreater(len(programs), 100)
+        for number in programs:
+            with self.subTest(name=entries[number].name):
+                self.expect_refused(zip_of(entries[number]))
+
+
+if __name__ == "__main__":
+    unittest.main()
