@@ -35,6 +35,7 @@ None.
 - Plain text and empty files have no signature, so they wait as unknown types.
 - A decision waits until every signature is answered, the file ends or the look limit is passed. With signatures.txt that's about 32 KiB, or as far as a Windows program's header. With any table, a ZIP file waits for its end or the limit.
 - A name is read without regard to ASCII case, up to any zero byte, and without the trailing dots, spaces or `::$DATA` that Windows drops. An extension that several types list brings in all of their rules.
+- An entry's name is tidied in two more ways than README.md lists, since common tools do so. Doubled slashes before a final `.` or `..` count as one, as in `run.bat//.`. And a name from DOS or Windows is converted as `unzip` converts it, so that byte 152 is dropped and byte 213 is an `i`.
 - An explanation never quotes the name, apart from an extension that's in the table. It stays the same after the parent answers.
 - In signatures.txt, a ZIP file whose first entry isn't part of a document is an archive, even if there's a document in it.
 - Of the entries in one category, the explanation names the heaviest match, or else a name. The first in the file wins a tie. A name counts even if its entry can't be unpacked, and so does an entry's Unicode name.

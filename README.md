@@ -51,6 +51,7 @@ The limit matters most for ZIP files, which include Office documents and e-books
 ## Inside a ZIP file
 With any table, the gate looks inside each download that begins with `PK` 03 04, or with `PK` 07 08 as `zip -s` writes it. **A ZIP file with anything else in front stays unopened,** as a download or as an entry, though `unzip` may open it. It's judged by what's in front.
 - An entry gets its types as a download does, from its name and the bytes that really unpack. Its look limit is 65,536, or the policy's if that's smaller. A signature that can't be answered within that counts against the file.
+- An entry's name also counts as unpacking may tidy it: without the bytes 1 to 31, 127 and 255, a final `;` and any digits after it, or final `/.` and `/..` parts, with either kind of slash. So `run.bat;1` is a script. A folder such as `node.js/` has no effect.
 - Those types' rules join the download's own, and the strictest applies. An entry of no known type has no effect.
 - An entry that's a ZIP file is judged by all of it, and opened too. Other archives, such as 7z, aren't opened.
 - The explanation has a sentence, such as "It contains a Windows program.", for each category that stops the file and that only entries bring in. It quotes no more of an entry's name than an extension that's in the table.
@@ -116,7 +117,7 @@ These hold for any table, any rules, any names and renames, and any way of split
 ### Where the proofs stop
 - **It isn't proved that packing a file in a ZIP file never gets it past its rule.** The proofs show that what the gate finds inside is obeyed. That it finds every entry, notices damage and accepts a sound ZIP file is only tested, and REVIEWS.md has ZIP files that get a blocked program through.
 - The gate only knows the signatures and extensions in the table. If the signatures miss a program, renaming it can get it through.
-- The proofs take some definitions as given: what a table's text means (src/table_format.stet), when a signature matches or can be answered (src/signature.stet), and which extension a name is saved with (src/name.stet). Those are written apart from the code that they check, and tests try them on examples. A computer or an unpacking tool may treat a name differently, as `unzip` does when it saves `run.bat;1` as `run.bat`.
+- The proofs take some definitions as given: what a table's text means (src/table_format.stet), when a signature matches or can be answered (src/signature.stet), and which extension a name is saved with (src/name.stet). Those are written apart from the code that they check, and tests try them on examples. A computer may treat a name differently, and how an entry's name is tidied (src/entry_name.stet) is only tested.
 - The limit on what's held counts the file's bytes. That the memory which holds them keeps to it too is only tested, and so is the memory for unpacking. The buffers grow by `realloc`, so an allocator that copies large blocks takes more memory and time. Each download also has its own copy of the policy.
 - The proofs are about the Stet source, and not the compiler or the C side. What C passes in is checked at run time, and a bad value, such as an action that isn't one of the three, ends the process. So does a lack of memory. Nothing checks C's other duties in the header.
 

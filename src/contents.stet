@@ -3,6 +3,7 @@
 must not panic
 
 import ./catalog { FileType }
+import ./entry_name { tidied }
 import ./inflate { Inflater }
 import ./name { Name, is_named_as }
 import ./policy { Policy }
@@ -94,8 +95,8 @@ fn Search.check(
   open_inner: fn(edit Search, [u8]),
 ) fails Obstacle {
   entry = zip.entry_at(file, place) else fail :damaged
-  @found.add_name(policy, entry.name)
-  if entry.unicode_name is some(name) { @found.add_name(policy, name) }
+  @found.add_name(policy, tidied(entry.name, entry.is_from_dos))
+  if entry.unicode_name is some(name) { @found.add_name(policy, tidied(name, is_from_dos: false)) }
 
   match entry.packing {
     :encrypted => fail :locked

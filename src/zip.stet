@@ -12,7 +12,14 @@ pub type Packing = stored | deflated | encrypted | other
 
 // Some tools save an entry under its `unicode_name`. `padded` is the data together with any bytes
 // after it that belong to nothing.
-pub data Entry { name: [u8], unicode_name: [u8]?, packing: Packing, data: [u8], padded: [u8] }
+pub data Entry {
+  name: [u8],
+  is_from_dos: Bool,
+  unicode_name: [u8]?,
+  packing: Packing,
+  data: [u8],
+  padded: [u8],
+}
 
 // Where an entry is listed, where its header is, and where the next one or the directory begins.
 pub type Place { listed_at: Size, start: Size, end: Size }
@@ -103,7 +110,10 @@ pub fn entry_at(file: [u8], place: Place) -> Entry? {
   // An empty entry's late sizes aren't the start of a file that `zip -s` wrote.
   is_empty = has_late_sizes and data.is_empty() and body.starts_with(late_sizes_magic)
   padded = if has_padding and not is_empty { body } else { data }
-  Entry { name: listed.name, unicode_name, packing, data, padded }
+
+  // The system that wrote it is DOS, OS/2 or Windows NT.
+  is_from_dos = file.get(place.listed_at + 5) is some(0 | 6 | 11)
+  Entry { name: listed.name, is_from_dos, unicode_name, packing, data, padded }
 }
 
 fn packing_of(flags: u16, method: u16) -> Packing {
