@@ -14,7 +14,9 @@ import unittest
 import zlib
 
 STRICT = ["pictures=allow", "music=allow", "documents=allow", "archives=allow", "programs=block"]
+ASKING = ["pictures=allow", "music=allow", "documents=allow", "programs=ask"]
 DOS, UNIX = 0, 3
+SEE_ZIP64 = 0xFFFFFFFF
 
 UNPACKERS = ["unzip -qo ../a.zip", f"{sys.executable} -m zipfile -e ../a.zip ."]
 
@@ -37,12 +39,12 @@ def unpacked(contents, command):
         return [(path.name, path.read_bytes()) for path in output.rglob("*") if path.is_file()]
 
 
-def words_for(contents):
+def words_for(contents, name="a.zip", rules=STRICT):
     with tempfile.TemporaryDirectory() as folder:
         source = pathlib.Path(folder, "source")
         source.write_bytes(contents)
-        command = [os.environ["FETCH"], "signatures.txt", source, source.with_name("a.zip"), *STRICT]
-        return subprocess.run(command, input="y\n", capture_output=True, text=True, timeout=60).stdout
+        command = [os.environ["FETCH"], "signatures.txt", source, source.with_name(name), *rules]
+        return subprocess.run(command, input="n\n", capture_output=True, text=True, timeout=60).stdout
 
 
 @dataclasses.dataclass
@@ -61,12 +63,21 @@ class Entry:
     def written(self):
         return self.header() + self.contents
 
-    def listing(self, at=0):
-        return b"PK\1\2" + bytes([20, self.system]) + self.fields() + struct.pack("<10xI", at) + self.name
+    def listing(self, at=0, comment=b""):
+        place = struct.pack("<H8xI", len(comment), at)
+        return b"PK\1\2" + bytes([20, self.system]) + self.fields() + place + self.name + comment
+
+
+GAME = Entry(b"game", b"\x7fELF and so on")
 
 
 def end(count, size, at):
     return b"PK\5\6" + struct.pack("<4x2H2I2x", count, count, size, at)
+
+
+def zip64_end(count, size, at, disks=1):
+    record = b"PK\6\6" + struct.pack("<Q2H8x4Q", 44, 45, 45, count, count, size, at)
+    return record + b"PK\6\7" + struct.pack("<4xQI", at + size, disks)
 
 
 def listed(body, *lines):
@@ -77,6 +88,18 @@ def zip_of(*entries):
     parts = [entry.written() for entry in entries]
     starts = itertools.accumulate(map(len, parts), initial=0)
     return listed(b"".join(parts), *map(Entry.listing, entries, starts))
+
+
+def with_directory_in_comment(name):
+    """Returns an entry and its listing. A tool that skips the 76 bytes of ZIP64 records finds the game."""
+    notes = Entry(name, b" " * (46 - len(name)) + GAME.written())
+    return notes.written(), notes.listing(comment=bytes(30 - len(name)) + GAME.listing(comment=bytes(76))[:-76])
+
+
+def with_directory_in_data(name, at=0):
+    """Returns an entry and its listing. A tool that passes over the last end record finds the game."""
+    notes = Entry(name, b" " + zip_of(GAME))
+    return notes.written(), notes.listing(at)
 
 
 class Tools(unittest.TestCase):
@@ -97,6 +120,21 @@ class Tools(unittest.TestCase):
         for number in programs:
             with self.subTest(name=entries[number].name):
                 self.expect_refused(zip_of(entries[number]))
+
+    def test_a_zip64_file_with_a_second_directory_is_stopped(self):
+        def counting_no_disks(name):
+            body, line = with_directory_in_comment(name)
+            return body + line + zip64_end(1, len(line), len(body), disks=0) + end(1, len(line), len(body))
+
+        def with_a_byte_after(name):
+            body, line = with_directory_in_data(name)
+            return body + line + zip64_end(1, len(line), len(body)) + end(1, len(line), SEE_ZIP64) + b"\0"
+
+        for build in [counting_no_disks, with_a_byte_after]:
+            with self.subTest(build.__name__):
+                self.assertRegex(words_for(build(b"n.txt")), "it's damaged. The rules block programs.\nNot saved.")
+                words = words_for(build(b"word/document.xml"), "a.docx", ASKING)
+                self.assertRegex(words, "Word document.*Approval is needed for archives and programs.\nAllow it")
 
 
 if __name__ == "__main__":
