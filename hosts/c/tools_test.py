@@ -1,6 +1,7 @@
 """Compares the built library with the ZIP tools on this machine, and leaves out any that's missing.
 
 If a tool writes a program from a ZIP file, the gate has to refuse it. FETCH is the built caller."""
+import concurrent.futures
 import dataclasses
 import itertools
 import os
@@ -18,7 +19,7 @@ ASKING = ["pictures=allow", "music=allow", "documents=allow", "programs=ask"]
 DOS, UNIX = 0, 3
 SEE_ZIP64 = 0xFFFFFFFF
 
-UNPACKERS = ["unzip -qo ../a.zip", f"{sys.executable} -m zipfile -e ../a.zip ."]
+UNPACKERS = ["unzip -qo ../a.zip", f"{sys.executable} -m zipfile -e ../a.zip .", "jar xf ../a.zip"]
 
 
 def run(command, folder):
@@ -71,6 +72,10 @@ class Entry:
 GAME = Entry(b"game", b"\x7fELF and so on")
 
 
+def gives_the_game(contents, command):
+    return any(written == GAME.contents for _, written in unpacked(contents, command))
+
+
 def end(count, size, at):
     return b"PK\5\6" + struct.pack("<4x2H2I2x", count, count, size, at)
 
@@ -106,6 +111,17 @@ class Tools(unittest.TestCase):
     def expect_refused(self, contents):
         self.assertRegex(words_for(contents), "The rules block programs.\nNot saved.\n$")
 
+    def expect_no_game_from(self, files):
+        """Each tool unpacks each of these that the gate saves."""
+        def tools_fooled_by(contents):
+            if not words_for(contents).endswith("\nSaved.\n"):
+                return []
+            return [command for command in installed(UNPACKERS) if gives_the_game(contents, command)]
+
+        with concurrent.futures.ThreadPoolExecutor(4) as pool:
+            fooled = dict(zip(files, pool.map(tools_fooled_by, files.values())))
+        self.assertFalse({case: tools for case, tools in fooled.items() if tools})
+
     def test_no_name_that_a_tool_writes_as_a_programs_is_saved(self):
         patterns = [b".b%cat", b".bat%c", b".bat%cx", b".ms%c"]
         endings = [pattern % byte for pattern in patterns for byte in range(256)]
@@ -135,6 +151,23 @@ class Tools(unittest.TestCase):
                 self.assertRegex(words_for(build(b"n.txt")), "it's damaged. The rules block programs.\nNot saved.")
                 words = words_for(build(b"word/document.xml"), "a.docx", ASKING)
                 self.assertRegex(words, "Word document.*Approval is needed for archives and programs.\nAllow it")
+
+    def test_no_byte_of_the_zip64_records_sends_a_tool_to_another_directory(self):
+        body, line = with_directory_in_comment(b"n.txt")
+        ending = zip64_end(1, len(line), len(body)) + end(1, len(line), len(body))
+        self.expect_no_game_from({
+            at: body + line + ending[:at] + bytes([byte ^ 1]) + ending[at + 1:] for at, byte in enumerate(ending)
+        })
+
+    def test_no_start_or_ending_sends_a_tool_to_an_earlier_end_record(self):
+        files = {}
+        for case in itertools.product([b"", b"PK\7\x08"], [False, True], [0, 1], [b"", b".", b".."]):
+            front, is_zip64, comment_size, rest = case
+            body, line = with_directory_in_data(b"n.txt", len(front))
+            place = 1, len(line), len(front + body)
+            ending = zip64_end(*place) * is_zip64 + end(*place)[:-2] + struct.pack("<H", comment_size)
+            files[case] = front + body + line + ending + rest
+        self.expect_no_game_from(files)
 
 
 if __name__ == "__main__":
