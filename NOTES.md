@@ -18,6 +18,8 @@ None.
 13. No rename gets a file saved under a blocked type's extension, or under one that needs approval unless the parent was told its category and has approved.
 14. An explanation that has been given keeps its words, and a parent is never asked twice.
 15. However long the names and however many the renames, a download keeps no more than it does for one name, and a rename takes no longer for a large file than for a small one.
+16. If a common tool would unpack a file of a blocked type from a ZIP file that the gate opens, the download isn't saved.
+17. A sound ZIP file that an ordinary tool wrote in one piece is never called damaged.
 
 ## Other rules
 - The gate looks inside each download that begins with `PK` 03 04 or `PK` 07 08, and README.md gives the rules and limits for that. It opens no other archive, and doesn't look for appended files. So a Java program that's appended to a picture passes, and allowing archives allows any program in a 7z file. A ZIP file with anything else in front of it counts as appended, so it's judged by what's in front. An entry of no known type has no effect, so an OpenDocument file with Basic macros passes.
@@ -42,4 +44,5 @@ None.
 - An entry whose type can't be ruled out within its 65,536 bytes is explained as in "It contains a file that may be a program, but the part that would tell is too far in to check."
 - A ZIP file's checksums and unpacked sizes aren't checked. Padding between entries and bytes after the end aren't damage, but padding after a stored entry is also judged as part of it, since a tool could unpack it so.
 - A ZIP file is damaged if its end record is wrong about the directory's place, size or count. That includes one with a second ZIP file after it or in its comment, since tools would open the second.
+- A ZIP64 file is damaged unless its end records agree, and say that it's all on one disk. If bytes follow the end of a ZIP64 file or of one that `zip -s` wrote, or any ZIP file's comment is cut short, a tool may go by an earlier end record. So it's damaged if its last 65 KiB hold one, even that of a harmless inner ZIP file.
 - A ZIP file with no entries begins with `PK` 05 06, so it isn't opened, and waits as an unknown type.

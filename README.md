@@ -64,7 +64,7 @@ A ZIP file that can't all be checked may hold any type in the table, and all of 
 |-|-|
 | it's locked with a password | An entry is encrypted. |
 | it's packed in an unfamiliar way | An entry is neither stored nor deflated. |
-| it's damaged | The directory is missing, as in the first part of a split archive, leaves out an entry, or disagrees with an entry's header about its name or method. Or entries overlap, or the bytes that are needed won't unpack. |
+| it's damaged | The directory is missing, as in the first part of a split archive, leaves out an entry, or disagrees with an entry's header about its name or method. Or tools may disagree about which directory is the file's, entries overlap, or the bytes that are needed won't unpack. |
 | it's too large | The download's length and the unpacked lengths of all its inner ZIP files total more than the look limit. Or there are over 20,000 entries in all, or ZIP files are nested over three deep, counting the download. |
 
 ## The table

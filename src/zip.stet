@@ -37,6 +37,17 @@ data Header {
 
 data Directory { start: Size, end: Size, count: u64 }
 
+// The record at `at`, which says where the directory is. `end` is where its comment ends.
+data EndRecord {
+  at: Size,
+  end: Int,
+  is_zip64: Bool,
+  disks: [u16; 2],
+  counts: [u16; 2],
+  size: u32,
+  start: u32,
+}
+
 // Each entry's header begins with this.
 pub const magic = "PK\u{3}\u{4}"
 
@@ -56,6 +67,9 @@ const unicode_name_field = 0x7075
 
 // A number that's given in full elsewhere.
 const see_zip64 = 0xffff_ffff
+
+// How much of a file's end a tool may search for an end record.
+const end_search = 65 << 10
 
 // Returns the place of each entry, in the file's order.
 pub fn places(file: [u8], max_entries: Size) -> List<Place> fails Obstacle {
@@ -157,40 +171,83 @@ fn has_at(bytes: [u8], at: Int, pattern: [u8]) -> Bool {
   bytes.slice(at, bytes.size) is some(rest) and rest.starts_with(pattern)
 }
 
-// Tools go by the last end record. One that leads to no directory is just bytes in a comment, but
-// no other may be passed over, or a tool could find entries that weren't checked.
+// Returns none unless tools would all find the same one.
 fn find_directory(file: [u8]) -> Directory? {
-  var rest = file
+  record = try last_end_record(file, file.size)
+
+  // Java passes over a record whose comment doesn't end the file, unless it shows, without ZIP64,
+  // that an entry begins the file. Go passes over one whose comment is cut short.
+  is_plain = not record.is_zip64 and file.starts_with(magic)
+  if (record.end > file.size or (record.end < file.size and not is_plain))
+      and last_end_record(file, record.at) is some(earlier)
+      and earlier.at >= file.size - end_search {
+    return none
+  }
+
+  if record.is_zip64 { return zip64_directory(file, record) }
+  if record.start != record.at - record.size { return none }
+  Directory { start: record.start, end: record.at, count: record.counts[1] }
+}
+
+// One that leads to no directory is just bytes in a comment or an entry. A tool looks for the
+// directory at its stated start, or from its stated size before the record.
+fn last_end_record(file: [u8], before: Size) -> EndRecord? {
+  last_listing = try file.find_last_bytes(listing_magic)
+  var rest = file.first_items(before)
   loop {
     decreases rest.size
 
     at = try rest.find_last_bytes(end_magic)
     rest = rest[..at]
-    record = file.slice(at, at + 22) else continue
-    (count, size, start) = (record.load_le16(10), record.load_le32(12), record.load_le32(16))
-    if has_at(file, at - 20, zip64_locator_magic) {
-      directory = try zip64_directory(file, at - 20)
-      is_agreed = (count == 0xffff or count == directory.count)
-        and (size == see_zip64 or size == directory.end - directory.start)
-        and (start == see_zip64 or start == directory.start)
-      return if is_agreed { directory } else { none }
-    }
-
-    if has_at(file, start, listing_magic) or has_at(file, at - size, listing_magic) {
-      return if start == at - size { Directory { start, end: at, count } } else { none }
+    record = end_record_at(file, at) else continue
+    if record.is_zip64
+        or has_at(file, record.start, listing_magic)
+        or (record.size > 0 and 0 <= at - record.size <= last_listing) {
+      return record
     }
   }
 }
 
-fn zip64_directory(file: [u8], locator_at: Size) -> Directory? {
-  end = try Size.of(locator_at - 56)
-  if not has_at(file, end, zip64_end_magic) or (try file.le64(locator_at + 8)) != end {
-    return none
+fn end_record_at(file: [u8], at: Size) -> EndRecord? {
+  fields = try file.slice(at, at + 22)
+  EndRecord {
+    at,
+    end: at + fields.size + fields.load_le16(20),
+    is_zip64: has_at(file, at - 20, zip64_locator_magic),
+    disks: [fields.load_le16(4), fields.load_le16(6)],
+    counts: [fields.load_le16(8), fields.load_le16(10)],
+    size: fields.load_le32(12),
+    start: fields.load_le32(16),
   }
+}
 
-  start = try Size.of(try file.le64(end + 48))
-  if (try file.le64(end + 40)) != end - start { return none }
-  Directory { start, end, count: try file.le64(end + 32) }
+// A tool ignores the two ZIP64 records if it dislikes any number in them, so each has to be right.
+fn zip64_directory(file: [u8], record: EndRecord) -> Directory? {
+  end = try Size.of(record.at - 76)
+  long = try file.slice(end, end + 56)
+  locator = try file.slice(end + 56, end + 76)
+  (count, start) = (long.load_le64(32), try Size.of(long.load_le64(48)))
+
+  is_in_place = long.starts_with(zip64_end_magic)
+    and long.load_le64(4) == 44
+    and long.load_le64(40) == end - start
+    and locator.load_le64(8) == end
+  is_one_disk = long.load_le64(16) == 0
+    and long.load_le64(24) == count
+    and locator.load_le32(4) == 0
+    and locator.load_le32(16) == 1
+  is_agreed = record.disks.all(disk => disk is 0xffff | 0)
+    and record.counts.all(short => short == 0xffff or short == count)
+    and (record.size == see_zip64 or record.size == end - start)
+    and (record.start == see_zip64 or record.start == start)
+
+  // A tool that doesn't know ZIP64 starts too far in, where only the second listing may begin.
+  late_start = record.at - record.size
+  has_second_directory = has_at(file, late_start, listing_magic)
+    and late_start != start + (try listing_at(file, start)).size
+
+  if not (is_in_place and is_one_disk and is_agreed) or has_second_directory { return none }
+  Directory { start, end, count }
 }
 
 fn listing_at(file: [u8], at: Size) -> Header? {

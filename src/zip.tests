@@ -1,4 +1,4 @@
-import ./zip_writer { Form, Item, each_form, item, stored, unicode_name, zip_of }
+import ./zip_writer { Form, Item, each_form, item, split_marker, stored, unicode_name, zip_of }
 
 fn entries(file: [u8]) -> List<Entry> fails Obstacle {
   places(file, 3).map(place => entry_at(file, place) else fail Obstacle.damaged)
@@ -59,8 +59,54 @@ test "an end record that's wrong about the directory is damage" {
   amount = each(-2, 2)
   (short, long) = (zip_of(three(Form {})), zip_of(three(Form { is_zip64: true })))
   expect names(changed(each(short, long), end_magic, each(10, 12, 16), amount)) fails :damaged
-  expect names(changed(long, zip64_end_magic, each(0, 32, 40, 48), amount)) fails :damaged
+  expect names(
+    changed(long, zip64_end_magic, each(0, 4, 16, 20, 24, 32, 40, 48), amount)
+  ) fails :damaged
   expect names(changed(long, zip64_locator_magic, each(0, 8), amount)) fails :damaged
+}
+
+test "so is a ZIP64 file that isn't plainly all on one disk" {
+  (start, offset) = each(
+    (zip64_locator_magic, 4),
+    (zip64_locator_magic, 16),
+    (end_magic, 4),
+    (end_magic, 6),
+    (end_magic, 8),
+  )
+  expect names(
+    changed(zip_of(three(Form { is_zip64: true })), start, offset, each(-1, 1))
+  ) fails :damaged
+}
+
+test "so is an end record in the comment, if a search from where it points finds a listing" {
+  file = zip_of([item("a")], end_magic.pad_end(22, '\0'))
+  expect names(changed(file, end_magic, 12, 22 + 47 + each(0, 1))) fails :damaged
+}
+
+// Gives the directory's size in the plain end record too, where the writer leaves it to ZIP64.
+fn with_size(take file: List<u8>) -> List<u8> {
+  size = file.load_le32(file.size - 58)
+  file.store_le32(file.size - 10, size)
+  file
+}
+
+test "a listing may be where a tool that ignores ZIP64 looks, but not one in a comment" {
+  first = item("a", "", Form { is_zip64: true })
+  expect names(with_size(zip_of([Item { ..first, comment: "." }, item("b")]))) == "a b"
+  expect names(with_size(zip_of([Item { ..first, comment: ".{listing_magic}" }]))) fails :damaged
+}
+
+test "an inner ZIP file's end record is only damage if a tool could take it for the outer one's" {
+  (is_zip64, front) = (each(false, true), each("", split_marker))
+  (after, distance) = (each("", "."), each(0, 70_000))
+  form = Form { method: stored, is_zip64 }
+  items = [item("a", zip_of([item("c")]), form), item("b", "x".repeat(distance), form)]
+  file = concat([zip_of(items, front: front), after])
+  if after != "" and distance == 0 and (is_zip64 or front != "") {
+    expect names(file) fails :damaged
+  } else {
+    expect names(file) == "a b"
+  }
 }
 
 test "an entry that's left out of the directory is damage" {

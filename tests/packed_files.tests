@@ -4,7 +4,7 @@ import random
 import ../gate { Status }
 import ../src/helpers { rule }
 import ../src/policy { Policy }
-import ../src/zip_writer { Form, Item, each_form, item, split_marker, zip_of }
+import ../src/zip_writer { Form, Item, each_form, item, split_marker, stored, zip_of }
 import ./known_types { at, file_of, hex }
 import ./long_zips { decide, family, table_text }
 
@@ -212,4 +212,11 @@ test "a ZIP file with anything else in front isn't opened" {
   file = zip_of([game()], front: each("x", "PK00", "PK\u{7}"))
   expect decide(strict(), "a", file)
     == (:paused, "This file's type wasn't recognized. Approval is needed for unknown types.")
+}
+
+test "a sound ZIP file of any form passes, alone or as another's last stored entry" {
+  file = zip_of([item("cat.jpg", jpeg(), each_form())], each("", "For Monday"))
+  last = item("in.zip", file, Form { method: stored, is_zip64: each(false, true) })
+  expect decide(strict(), "a.zip", file) == passed()
+  expect decide(strict(), "a.zip", zip_of([item("notes.txt", "Hi"), last])) == passed()
 }
