@@ -1,6 +1,8 @@
 """Runs the built library on ZIP files that Python wrote, and on the worst ones that fit in 64 MiB.
 
 FETCH and MEMORY_TEST are the paths of the built programs."""
+import contextlib
+import functools
 import io
 import itertools
 import os
@@ -46,11 +48,20 @@ def zip_of(entries, method=zipfile.ZIP_DEFLATED, output=io.BytesIO, is_zip64=Fal
     return file.getvalue()
 
 
+@functools.cache
+def unpacked_size(stream):
+    unpacker, size = zlib.decompressobj(-15), 0
+    with contextlib.suppress(zlib.error):
+        for at in range(0, len(stream), 1024):
+            size += len(unpacker.decompress(stream[at:at + 1024]))
+    return size
+
+
 def zip_of_streams(streams):
-    """Makes an entry of each DEFLATE stream, and states that it unpacks to nothing."""
+    """Makes an entry of each DEFLATE stream."""
     file, directory = bytearray(), bytearray()
     for stream in streams:
-        fields = struct.pack("<5H3I2H", 20, 0, 8, 0, 0, 0, len(stream), 0, 1, 0)
+        fields = struct.pack("<5H3I2H", 20, 0, 8, 0, 0, 0, len(stream), unpacked_size(stream), 1, 0)
         directory += b"PK\1\2\x14\0" + fields + struct.pack("<10xI", len(file)) + b"a"
         file += b"PK\3\4" + fields + b"a" + stream
     end = struct.pack("<4x2H2I2x", len(streams), len(streams), len(directory), len(file))
@@ -113,7 +124,7 @@ class Zips(unittest.TestCase):
             except zlib.error:
                 words = DAMAGED
             with self.subTest(stream=stream.hex()):
-                self.expect(zip_of_streams([stream]), words)
+                self.expect(zip_of_streams([bytes(stream)]), words)
 
     def test_a_gib_of_zeros_passes_unless_it_begins_like_a_zip_file(self):
         self.expect(zip_of_streams([then_a_gib_of_zeros(b"")]), PASSED)
