@@ -12,7 +12,8 @@ pub const split_marker = "PK\u{7}\u{8}"
 
 pub data Form { method: u16 = deflated, is_zip64: Bool = false, has_late_sizes: Bool = false }
 
-// An entry as it's written. `data` is already packed, and `padding` follows it.
+// An entry as it's written. `data` is already packed, and `padding` follows it. The header and the
+// late sizes may be given their own unpacked and packed sizes.
 pub data Item {
   name: List<u8>,
   form: Form,
@@ -20,6 +21,8 @@ pub data Item {
   checksum: u32,
   packed_size: u32,
   unpacked_size: u32,
+  header_sizes: List<Int>? = none,
+  late_sizes: List<Int>? = none,
   is_encrypted: Bool = false,
   is_listed: Bool = true,
   extra: List<u8> = [],
@@ -69,12 +72,14 @@ pub fn zip_of(items: [Item], comment: [u8] = [], front: [u8] = []) -> List<u8> {
 }
 
 pub fn Item.written(self) -> List<u8> {
-  sizes: List<Int> = if @form.has_late_sizes { [0, 0] } else { [@unpacked_size, @packed_size] }
+  listed: List<Int> = [@unpacked_size, @packed_size]
+  usual: List<Int> = if @form.has_late_sizes { [0, 0] } else { listed }
+  sizes = @header_sizes else usual
   extra = @extra_with(sizes)
   var bytes = concat(["PK\u{3}\u{4}", @fields(sizes, extra), @name, extra, @data])
   if @form.has_late_sizes {
     bytes.append(concat(["PK\u{7}\u{8}", numbers(4, [@checksum])]))
-    bytes.append(numbers(if @form.is_zip64 { 8 } else { 4 }, [@packed_size, @unpacked_size]))
+    bytes.append(numbers(if @form.is_zip64 { 8 } else { 4 }, (@late_sizes else listed).reversed()))
   }
 
   bytes + @padding

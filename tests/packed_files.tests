@@ -220,3 +220,20 @@ test "a sound ZIP file of any form passes, alone or as another's last stored ent
   expect decide(strict(), "a.zip", file) == passed()
   expect decide(strict(), "a.zip", zip_of([item("notes.txt", "Hi"), last])) == passed()
 }
+
+test "an inner ZIP file is damaged if its stated size cuts it off at a directory that lists a program" {
+  notes = item("n.txt", concat([" ", zip_of([game()])]), Form { method: stored })
+  (inner, short) = (zip_of([notes]), notes.written().size)
+  entry = each(
+    Item { ..item("in.zip", inner, Form { method: stored }), header_sizes: [short, short] },
+    Item { ..item("in.zip", inner), unpacked_size: u32(short) },
+  )
+
+  expect decide(strict(), "a.zip", zip_of([entry])) == damaged()
+}
+
+test "a header that's a byte away from the directory's sizes is damage" {
+  size = each(299_999, 300_001)
+  photo = Item { ..item("cat.jpg", jpeg(), Form { method: stored }), header_sizes: [size, size] }
+  expect decide(strict(), "a.zip", zip_of([photo])) == damaged()
+}
