@@ -129,3 +129,32 @@ test "the entries of all the ZIP files are counted together, with folders" {
   expect inside([half, half], 4 << 20).obstacle is none
   expect inside([half, half, item("c")], 4 << 20).obstacle == :too_large
 }
+
+type Statement = header | listing | late | everywhere
+
+// Adds to the unpacked and packed sizes that are stated in one place, or in all three.
+fn misstated(take entry: Item, statement: Statement, errors: (Int, Int)) -> Item {
+  right: List<Int> = [entry.unpacked_size, entry.packed_size]
+  wrong: List<Int> = [right[0] + errors.0, right[1] + errors.1]
+  listed = if statement is :listing | :everywhere { wrong } else { right }
+  Item {
+    ..entry,
+    header_sizes: if statement is :header | :everywhere { wrong } else { right },
+    late_sizes: if statement is :late | :everywhere { wrong } else { right },
+    unpacked_size: u32(listed[0]),
+    packed_size: u32(listed[1]),
+  }
+}
+
+test "any size that's misstated anywhere is damage" {
+  (form, statement, error) = (each_form(), each(Statement.all), each(-1, 1))
+  if statement is :late and not form.has_late_sizes { return }
+
+  for bytes in [copy "some text".bytes, zip_of([item("b")])] {
+    entry = item("a", bytes, form)
+    expect inside([misstated(entry, statement, (0, 0))]).obstacle is none
+    for errors in [(error, 0), (0, error), (error, error)] {
+      expect inside([misstated(entry, statement, errors)]).obstacle == :damaged
+    }
+  }
+}

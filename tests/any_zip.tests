@@ -70,6 +70,10 @@ fn spoil(edit rng: Rng, edit entry: Item) -> Text? {
       entry.is_listed = false
       "it's damaged"
     }
+    3 => {
+      entry.header_sizes = [entry.unpacked_size + 1, entry.packed_size + rng.below(2)]
+      "it's damaged"
+    }
     else => none
   }
 }

@@ -6,6 +6,7 @@ import dataclasses
 import itertools
 import os
 import pathlib
+import random
 import shutil
 import struct
 import subprocess
@@ -19,7 +20,7 @@ ASKING = ["pictures=allow", "music=allow", "documents=allow", "programs=ask"]
 DOS, UNIX = 0, 3
 SEE_ZIP64 = 0xFFFFFFFF
 
-UNPACKERS = ["unzip -qo ../a.zip", f"{sys.executable} -m zipfile -e ../a.zip .", "jar xf ../a.zip"]
+UNPACKERS = ["unzip -qo ../a.zip", f"{sys.executable} -m zipfile -e ../a.zip .", "jar xf ../a.zip", "jar x < ../a.zip"]
 
 
 def run(command, folder):
@@ -53,27 +54,56 @@ class Entry:
     name: bytes
     contents: bytes
     system: int = UNIX
+    stream: bytes = b""  # If there is one, the entry is deflated.
+    is_late: bool = False
+    sizes: tuple = ()  # The packed and unpacked sizes to state, if not the real ones.
+    extra: bytes = b""
 
-    def fields(self):
-        size = len(self.contents)
-        return struct.pack("<5H3I2H", 20, 0, 0, 0, 33, zlib.crc32(self.contents), size, size, len(self.name), 0)
+    def but(self, **changes):
+        return dataclasses.replace(self, **changes)
+
+    def data(self):
+        return self.stream or self.contents
+
+    def checksum_and_sizes(self):
+        return struct.pack("<3I", zlib.crc32(self.contents), *(self.sizes or (len(self.data()), len(self.contents))))
+
+    def fields(self, sizes):
+        start = struct.pack("<5H", 20, 8 * self.is_late, 8 if self.stream else 0, 0, 33)
+        return start + sizes + struct.pack("<2H", len(self.name), len(self.extra))
 
     def header(self):
-        return b"PK\3\4" + self.fields() + self.name
+        sizes = bytes(12) if self.is_late else self.checksum_and_sizes()
+        return b"PK\3\4" + self.fields(sizes) + self.name + self.extra
+
+    def late_sizes(self):
+        return b"PK\7\x08" + self.checksum_and_sizes() if self.is_late else b""
 
     def written(self):
-        return self.header() + self.contents
+        return self.header() + self.data() + self.late_sizes()
 
     def listing(self, at=0, comment=b""):
-        place = struct.pack("<H8xI", len(comment), at)
-        return b"PK\1\2" + bytes([20, self.system]) + self.fields() + place + self.name + comment
+        fields = self.fields(self.checksum_and_sizes()) + struct.pack("<H8xI", len(comment), at)
+        return b"PK\1\2" + bytes([20, self.system]) + fields + self.name + self.extra + comment
 
 
 GAME = Entry(b"game", b"\x7fELF and so on")
 
 
 def gives_the_game(contents, command):
-    return any(written == GAME.contents for _, written in unpacked(contents, command))
+    return any(
+        written == GAME.contents or written.startswith(b"PK") and gives_the_game(written, command)
+        for _, written in unpacked(contents, command)
+    )
+
+
+def deflate(contents, ending=zlib.Z_FINISH):
+    packer = zlib.compressobj(wbits=-15)
+    return packer.compress(contents) + packer.flush(ending)
+
+
+def zip64_field(*numbers):
+    return struct.pack(f"<2H{len(numbers)}Q", 1, 8 * len(numbers), *numbers)
 
 
 def end(count, size, at):
@@ -168,6 +198,77 @@ class Tools(unittest.TestCase):
             ending = zip64_end(*place) * is_zip64 + end(*place)[:-2] + struct.pack("<H", comment_size)
             files[case] = front + body + line + ending + rest
         self.expect_no_game_from(files)
+
+    def test_no_stated_size_ends_an_inner_zip_file_at_another_directory(self):
+        body, line = with_directory_in_data(b"n.txt")
+        inner = listed(body, line)
+        longer = listed(inner, GAME.listing(inner.index(GAME.header())))
+        files = {}
+        for other, method, place in itertools.product([body, longer], ["stored", "deflated"], ["header", "listing", "both"]):
+            data = max(inner, other, key=len)
+            right = Entry(b"in.zip", inner, stream=deflate(data) if method == "deflated" else b"")
+            wrong = right.but(contents=other)
+            header = (right if place == "listing" else wrong).header()
+            listing = (right if place == "header" else wrong).listing()
+            files[len(other), method, place] = listed(header + (right.stream or data), listing)
+        self.expect_no_game_from(files)
+
+    def test_no_header_sends_a_tool_into_the_next_entry(self):
+        first, notes = Entry(b"a.txt", b"hi"), Entry(b"n.txt", b" " + GAME.written())
+        long = first.but(contents=b"hi" + notes.header() + b" ")
+        size = len(long.contents)
+        headers = {
+            "plain": long,
+            "two fields": long.but(sizes=(SEE_ZIP64, SEE_ZIP64), extra=zip64_field(2, 2) + zip64_field(size, size)),
+            "spare number": long.but(sizes=(SEE_ZIP64, 2), extra=zip64_field(size, size)),
+        }
+        starts = {case: entry.header() + b"hi" for case, entry in headers.items()}
+        self.expect_no_game_from({
+            case: listed(start + notes.written(), first.listing(), notes.listing(len(start)))
+            for case, start in starts.items()
+        })
+
+    def test_no_spare_zip64_number_sends_a_tool_to_another_header(self):
+        # After a size of exactly SEE_ZIP64, unzip takes the next entry's offset from its second number.
+        first = Entry(b"a.txt", bytes(70_000), stream=deflate(bytes(70_000)))
+        first = first.but(sizes=(len(first.stream), SEE_ZIP64), extra=zip64_field(SEE_ZIP64))
+        notes = Entry(b"n.txt", b" " + GAME.written())
+        body = first.written() + notes.written()
+        line = notes.but(extra=zip64_field(len(first.written()), body.index(GAME.header()))).listing(SEE_ZIP64)
+        self.expect_no_game_from({"offset": listed(body, first.listing(), line)})
+
+    def test_no_stream_ends_at_an_unlisted_entry_before_or_after_its_stated_end(self):
+        files, notes = {}, Entry(b"n.txt", b" ", is_late=True)
+        for text in [b"hi", bytes(70_000)]:
+            real = Entry(b"a.txt", text, stream=deflate(text), is_late=True)
+            body = real.header() + real.stream + real.checksum_and_sizes() + GAME.written()
+            for excess in range(18):
+                files[len(text), excess] = listed(body, real.but(sizes=(len(real.stream) + excess, len(text))).listing())
+
+            # The last block stores the stated late sizes, the next entry's header and a byte of its data.
+            size = 16 + len(notes.header()) + 1
+            stated = real.but(stream=deflate(text, zlib.Z_FULL_FLUSH) + struct.pack("<BHH", 1, size, size ^ 0xFFFF))
+            rest = stated.late_sizes() + notes.header() + b" "
+            real_sizes = real.but(contents=text + rest, stream=stated.stream + rest).late_sizes()
+            files[len(text), "runs on"] = zip_of(stated, notes.but(contents=b" " + real_sizes + GAME.written()))
+        self.expect_no_game_from(files)
+
+    def test_what_ordinary_tools_write_is_never_damaged(self):
+        writers = [f"zip -qr {flags} ../a.zip ." for flags in ["", "-0", "-fz", "-fd", "-s 10m", "-0 -fz -s 10m", "-z"]]
+        writers += [f"zip -qr {flags} - . | cat > ../a.zip" for flags in ["", "-0", "-0 -P secret"]]
+        writers += ["zip -q ../a.zip - < cat.jpg", "zip -q < cat.jpg | cat > ../a.zip", "streamzip < cat.jpg > ../a.zip"]
+        writers += ["jar cMf ../a.zip .", "jar c0Mf ../a.zip .", f"{sys.executable} -m zipfile -c ../a.zip ."]
+        for command in installed(writers):
+            with self.subTest(command), tempfile.TemporaryDirectory() as folder:
+                archive, source = pathlib.Path(folder, "a.zip"), pathlib.Path(folder, "source")
+                (source / "node.js").mkdir(parents=True)
+                (source / "empty").touch()
+                (source / "notes.txt").write_text("Hello. " * 20_000)
+                (source / "cat.jpg").write_bytes(b"\xff\xd8\xff" + random.Random(1).randbytes(299_997))
+                for _ in range(2):  # The second holds the first.
+                    run(command, source)
+                    self.assertIn("with a password" if "-P" in command else "\nSaved.", words_for(archive.read_bytes()))
+                    archive.rename(source / "in.zip")
 
 
 if __name__ == "__main__":
