@@ -42,7 +42,9 @@ None.
 - In signatures.txt, a ZIP file whose first entry isn't part of a document is an archive, even if there's a document in it.
 - Of the entries in one category, the explanation names the heaviest match, or else a name. The first in the file wins a tie. A name counts even if its entry can't be unpacked, and so does an entry's Unicode name.
 - An entry whose type can't be ruled out within its 65,536 bytes is explained as in "It contains a file that may be a program, but the part that would tell is too far in to check."
-- A ZIP file's checksums and unpacked sizes aren't checked. Padding between entries and bytes after the end aren't damage, but padding after a stored entry is also judged as part of it, since a tool could unpack it so.
+- An entry is damaged if its header leaves its sizes until after the data, and they aren't there. So is a stored one that other such sizes would end at another place. A locked or unfamiliar entry is explained as that, even if its sizes disagree, as they do from `zip -0 -P` on a pipe.
+- If bytes that look like an unlisted entry's header come in or after a large deflated entry, its data has to be sound to its end, and end where it's said to. Otherwise only the part that's unpacked counts.
+- Padding between entries and bytes after the end aren't damage, but padding after a stored entry is also judged as part of it, since a tool could unpack it so.
 - A ZIP file is damaged if its end record is wrong about the directory's place, size or count. That includes one with a second ZIP file after it or in its comment, since tools would open the second.
 - A ZIP64 file is damaged unless its end records agree, and say that it's all on one disk. If bytes follow the end of a ZIP64 file or of one that `zip -s` wrote, or any ZIP file's comment is cut short, a tool may go by an earlier end record. So it's damaged if its last 65 KiB hold one, even that of a harmless inner ZIP file.
 - A ZIP file with no entries begins with `PK` 05 06, so it isn't opened, and waits as an unknown type.

@@ -46,7 +46,7 @@ The limit matters most for ZIP files, which include Office documents and e-books
 - **A ZIP file that fits,** together with the ZIP files in it, is judged by all of it and by its entries.
 - **A longer one** has the types that were found within the limit, and may hold any other. It passes only if every category is allowed, and it still waits if it matches no type for sure.
 - **A larger limit gains** fewer honest files that are stopped for their length. With 1 MiB and programs blocked, a 2 MiB workbook is refused. fetch uses 64 MiB, so that ordinary large documents pass.
-- **It costs** memory and delay. Each ZIP file that's downloading may take up to the limit plus one chunk, and 4 MiB more while it's looked inside. None of it is written until it's decided, and the call that decides it does all the searching and unpacking. With 64 MiB, that took about 5 seconds for the worst file that we could make. A Windows program's header may be waited for as far as the limit too. Other files are decided after about 32 KiB whatever the limit, and a small download takes no more memory unless there's a large ZIP file in it.
+- **It costs** memory and delay. Each ZIP file that's downloading may take up to the limit plus one chunk, and 4 MiB more while it's looked inside. None of it is written until it's decided, and the call that decides it does all the searching and unpacking. With 64 MiB, that took about 2 seconds for the worst file that we could make. A Windows program's header may be waited for as far as the limit too. Other files are decided after about 32 KiB whatever the limit, and a small download takes no more memory unless there's a large ZIP file in it.
 
 ## Inside a ZIP file
 With any table, the gate looks inside each download that begins with `PK` 03 04, or with `PK` 07 08 as `zip -s` writes it. **A ZIP file with anything else in front stays unopened,** as a download or as an entry, though `unzip` may open it. It's judged by what's in front.
@@ -64,7 +64,7 @@ A ZIP file that can't all be checked may hold any type in the table, and all of 
 |-|-|
 | it's locked with a password | An entry is encrypted. |
 | it's packed in an unfamiliar way | An entry is neither stored nor deflated. |
-| it's damaged | The directory is missing, as in the first part of a split archive, leaves out an entry, or disagrees with an entry's header about its name or method. Or tools may disagree about which directory is the file's, entries overlap, or the bytes that are needed won't unpack. |
+| it's damaged | The directory is missing, as in the first part of a split archive, leaves out an entry, or disagrees with an entry's header about its name or method. Or tools may disagree about which directory is the file's, entries overlap, or the bytes that are needed won't unpack. Or an entry's stated sizes disagree with each other, or with its data as far as the gate unpacks it. A header may leave its sizes until after the data, and checksums aren't checked. |
 | it's too large | The download's length and the unpacked lengths of all its inner ZIP files total more than the look limit. Or there are over 20,000 entries in all, or ZIP files are nested over three deep, counting the download. |
 
 ## The table

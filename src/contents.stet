@@ -8,7 +8,7 @@ import ./inflate { Inflater }
 import ./name { Name, is_named_as }
 import ./policy { Policy }
 import ./signature { Sample, Signature }
-import ./zip { Obstacle, Place }
+import ./zip { Entry, Obstacle, Place }
 
 const entry_look_limit = 65_536
 const max_entries = 20_000
@@ -101,11 +101,12 @@ fn Search.check(
   match entry.packing {
     :encrypted => fail :locked
     :other => fail :unfamiliar
-    :deflated => @check_bytes(policy, @unpack(policy, entry.data), open_inner)
+    :deflated => @check_bytes(policy, @unpack(policy, entry, place), open_inner)
     :stored => {
+      if entry.unpacked_size != some(entry.data.size) { @found.add_obstacle(:damaged) }
       @check_bytes(policy, entry.data, open_inner)
 
-      // Only the stated sizes say where stored data ends, and a tool may go by a larger one.
+      // Nothing in stored data shows where it ends, so a tool may read on into the padding.
       if entry.padded.size > entry.data.size and not is_zip(entry.data) {
         @check_bytes(policy, entry.padded, open_inner)
       }
@@ -130,8 +131,8 @@ fn Search.check_bytes(edit self, policy: Policy, bytes: [u8], open_inner: fn(edi
 fn look_limit(policy: Policy) -> u32 { min(policy.look_limit, entry_look_limit) }
 
 // Returns all of an entry, or more than its limit, to show that it doesn't end there.
-fn Search.unpack(edit self, policy: Policy, data: [u8]) -> List<u8> fails Obstacle {
-  var inflater = Inflater.new(data)
+fn Search.unpack(edit self, policy: Policy, entry: Entry, place: Place) -> List<u8> fails Obstacle {
+  var inflater = Inflater.new(entry.data)
   inflater.fill(Int(look_limit(policy)) + 1) catch _ { fail :damaged }
   if is_zip(inflater.output) {
     inflater.fill(Int(@bytes_left) + 1) catch _ {
@@ -140,7 +141,20 @@ fn Search.unpack(edit self, policy: Policy, data: [u8]) -> List<u8> fails Obstac
     }
   }
 
+  if not is_as_stated(edit inflater, entry, place) { @found.add_obstacle(:damaged) }
   inflater.output
+}
+
+fn is_as_stated(edit inflater: Inflater, entry: Entry, place: Place) -> Bool {
+  stated = entry.unpacked_size else return false
+  if inflater.output.size > stated or (inflater.has_ended() and inflater.output.size < stated) {
+    return false
+  }
+
+  // A tool that goes by the headers looks for the next one where the stream really ends. Finding
+  // that takes a pass over a large entry, so it's only done if the tool could meet a stray header.
+  if not inflater.has_ended() and not place.precedes_stray_header { return true }
+  (inflater.packed_size() catch _ { return false }) == entry.data.size
 }
 
 // A ZIP file that's damaged or too large uses up the limit too, or thousands of them could each be

@@ -61,12 +61,12 @@ test "an inner ZIP file is judged by all of it, and opened" {
   expect inside([item("b", zip_of([padding]))]).clues.keys() == ["pictures"]
 }
 
-test "what really unpacks counts, whatever size is stated" {
+test "what really unpacks counts, though a wrong size is stated" {
   form = each_form()
   size = each(u32(0), 1, 1 << 30)
   for bytes in [copy program.bytes, zip_of([item("a", program)])] {
     contents = inside([Item { ..item("a", bytes, form), unpacked_size: size }])
-    expect sign_of(contents, "programs") == :matched(5) and contents.obstacle is none
+    expect sign_of(contents, "programs") == :matched(5) and contents.obstacle == :damaged
   }
 }
 
@@ -154,7 +154,31 @@ test "any size that's misstated anywhere is damage" {
     entry = item("a", bytes, form)
     expect inside([misstated(entry, statement, (0, 0))]).obstacle is none
     for errors in [(error, 0), (0, error), (error, error)] {
-      expect inside([misstated(entry, statement, errors)]).obstacle == :damaged
+      // This one is just a shorter text, with a byte of padding.
+      is_sound = (statement, errors) == (:everywhere, (-1, -1))
+        and form.method == stored
+        and not (form.has_late_sizes or is_zip(bytes))
+      expect inside([misstated(entry, statement, errors)]).obstacle
+        == if is_sound { none } else { some(Obstacle.damaged) }
     }
   }
+}
+
+test "a large entry's size is checked only as far as it's unpacked" {
+  entry = item("a", "?".repeat(100_000))
+  expect inside([Item { ..entry, unpacked_size: 65_536 }]).obstacle == :damaged
+  expect inside([Item { ..entry, unpacked_size: 90_000 }]).obstacle is none
+}
+
+test "a size that both headers agree on hides no entry, if the deflated data ends before it" {
+  var first = item("a", "?".repeat(each(5, 100_000)), Form { has_late_sizes: each(false, true) })
+  first.data.append(item("b").written())
+  first.packed_size = u32(first.data.size)
+  expect inside([first]).obstacle == :damaged
+}
+
+test "a large entry's data has to end where it's said to, if a stray header comes anywhere later" {
+  (entry, stray) = (item("a", "?".repeat(100_000)), Item { ..item("c"), comment: zip.magic })
+  expect inside([entry, item("b"), stray]).obstacle is none
+  expect inside([cut_short(entry), item("b"), stray]).obstacle == :damaged
 }

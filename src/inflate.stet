@@ -68,21 +68,20 @@ pub fn Inflater.fill(edit self, size: Size) fails Corrupt {
   }
 }
 
-// Returns how many of these bytes the DEFLATE data at their start takes up. It unpacks nothing.
-pub fn packed_size(data: [u8]) -> Size fails Corrupt {
+// Returns how many bytes the DEFLATE data takes up. It reads on to the end, but unpacks no more.
+pub fn Inflater.packed_size(edit self) -> Size fails Corrupt {
   claim terminates
 
-  var inflater = Inflater.new(data)
-  while not inflater.has_ended() {
-    decreases (inflater.input.remaining(), if inflater.block is :ended { 0 } else { 1 })
+  while not @has_ended() {
+    decreases (@input.remaining(), if @block is :ended { 0 } else { 1 })
 
-    _ = inflater.next_piece()
+    _ = @next_piece()
   }
 
-  inflater.input.bytes_read().size
+  @input.bytes_read().size
 }
 
-fn Inflater.has_ended(self) -> Bool { @is_last_block and @block is :ended }
+pub fn Inflater.has_ended(self) -> Bool { @is_last_block and @block is :ended }
 
 inline fn add_repeat(edit output: List<u8>, repeat: Repeat) fails Corrupt {
   start = output.size - repeat.distance

@@ -73,6 +73,10 @@ test "what another program packed is unpacked in any steps, unless it's cut shor
   inflater.fill(rng.below(file.size))
   inflater.fill(file.size + 1)
   expect inflater.output == file
-  expect packed_size(data + rng.bytes(9)) == data.size
+
+  longer = data + rng.bytes(9)
+  var partial = Inflater.new(longer)
+  partial.fill(rng.below(file.size))
+  expect partial.packed_size() == data.size
   expect unpack(data[..rng.below(data.size)]) fails Corrupt {}
 }

@@ -3,15 +3,13 @@
 
 must not panic
 
-import ./inflate { packed_size }
-
 // Why a ZIP file can't all be checked.
 pub type Obstacle = locked | unfamiliar | damaged | too_large
 
 pub type Packing = stored | deflated | encrypted | other
 
 // Some tools save an entry under its `unicode_name`. `padded` is the data together with any bytes
-// after it that belong to nothing.
+// after it that belong to nothing. There's no `unpacked_size` if its stated sizes disagree.
 pub data Entry {
   name: [u8],
   is_from_dos: Bool,
@@ -19,10 +17,17 @@ pub data Entry {
   packing: Packing,
   data: [u8],
   padded: [u8],
+  unpacked_size: Size?,
 }
 
-// Where an entry is listed, where its header is, and where the next one or the directory begins.
-pub type Place { listed_at: Size, start: Size, end: Size }
+// Where an entry is listed, where its header is, and where the next one or the directory begins. It
+// `precedes_stray_header` if anything later in the file looks like a header, and isn't listed.
+pub type Place {
+  listed_at: Size,
+  start: Size,
+  end: Size,
+  pub readonly precedes_stray_header: Bool = false,
+}
 
 // What an entry's header and its line in the directory both say. `size` is that of the header.
 data Header {
@@ -33,7 +38,11 @@ data Header {
   extra: [u8],
   packed_size: u32,
   unpacked_size: u32,
+  // Only the directory has this.
+  offset: u32 = 0,
 }
+
+data Sizes { packed: Size, unpacked: Size }
 
 data Directory { start: Size, end: Size, count: u64 }
 
@@ -79,7 +88,7 @@ pub fn places(file: [u8], max_entries: Size) -> List<Place> fails Obstacle {
   var found = List<Place>(), at = directory.start
   while at < directory.end {
     header = listing_at(file, at) else fail :damaged
-    start = header.start(file.le32(at + 42) else fail :damaged) else fail :damaged
+    start = header.start() else fail :damaged
     if start >= directory.start or header.size > directory.end - at { fail :damaged }
     if found.size == max_entries { fail :too_large }
     found.push(Place { listed_at: at, start, end: directory.start })
@@ -89,7 +98,16 @@ pub fn places(file: [u8], max_entries: Size) -> List<Place> fails Obstacle {
   found.sort_by(place => place.start)
   first_start = if file.starts_with(split_magic) { split_magic.size } else { 0 }
   if found.size != directory.count or found.first()?.start != some(first_start) { fail :damaged }
-  for index in 1..found.size { found[index - 1].end = found[index].start }
+  if has_misplaced_late_sizes(file, found) or would_mislead_unzip(file, found) { fail :damaged }
+
+  var end = directory.start, has_stray_header = has_header_in(file, end, file.size)
+  for edit place in reverse found {
+    has_stray_header = has_stray_header or has_header_in(file, place.start + 1, end)
+    place.precedes_stray_header = has_stray_header
+    place.end = end
+    end = place.start
+  }
+
   found
 }
 
@@ -97,20 +115,23 @@ pub fn places(file: [u8], max_entries: Size) -> List<Place> fails Obstacle {
 pub fn entry_at(file: [u8], place: Place) -> Entry? {
   listed = try listing_at(file, place.listed_at)
   room = try file.slice(place.start, place.end)
-  local = try read_header(room, magic, fields_at: 6, name_at: 30)
+  local = try header_at(room, 0)
   if local.name != listed.name or local.method != listed.method { return none }
 
   body = try room.slice(local.size, room.size)
-  data = try body.slice(0, try listed.data_size())
+  sizes = try listed.sizes()
+  data = try body.slice(0, sizes.packed)
+  after = body[data.size..]
   packing = packing_of(local.flags | listed.flags, listed.method)
-  has_late_sizes = (local.flags & late_sizes_flag) != 0
-  has_padding = not (has_late_sizes and are_late_sizes(body[data.size..]))
+  late_length = if local.has_late_sizes() { local.late_length(sizes, after) } else { some(0) }
+  unpacked_size = if late_length is not none and local.agrees_with(sizes) {
+    some(sizes.unpacked)
+  } else {
+    none
+  }
 
-  // An unlisted entry may follow the data, or be covered by a size that's overstated.
-  if has_padding and body[data.size..].contains(magic) { return none }
-  local_end = if has_late_sizes { end_of_late_sizes(data) } else { local.data_size() }
-  if local_end is some(end) and has_at(body, end, magic) { return none }
-  if packing is :deflated and has_entry_after_stream(data) { return none }
+  has_padding = late_length != some(after.size)
+  if has_padding and after.contains(magic) { return none }
 
   var unicode_name: [u8]? = none
   for extra in [listed.extra, local.extra] {
@@ -122,12 +143,12 @@ pub fn entry_at(file: [u8], place: Place) -> Entry? {
   }
 
   // An empty entry's late sizes aren't the start of a file that `zip -s` wrote.
-  is_empty = has_late_sizes and data.is_empty() and body.starts_with(late_sizes_magic)
+  is_empty = local.has_late_sizes() and data.is_empty() and body.starts_with(late_sizes_magic)
   padded = if has_padding and not is_empty { body } else { data }
 
   // The system that wrote it is DOS, OS/2 or Windows NT.
   is_from_dos = file.get(place.listed_at + 5) is some(0 | 6 | 11)
-  Entry { name: listed.name, is_from_dos, unicode_name, packing, data, padded }
+  Entry { name: listed.name, is_from_dos, unicode_name, packing, data, padded, unpacked_size }
 }
 
 fn packing_of(flags: u16, method: u16) -> Packing {
@@ -139,32 +160,56 @@ fn packing_of(flags: u16, method: u16) -> Packing {
   }
 }
 
-// They're a checksum and two sizes, of 4 bytes each, or 8 for sizes in ZIP64.
-fn are_late_sizes(bytes: [u8]) -> Bool {
-  (bytes.strip_prefix(late_sizes_magic) else bytes).size is 12 | 20
+// Whether late sizes of this width give the same. They begin with their checksum.
+fn Sizes.are_in(self, late: [u8], is_wide: Bool) -> Bool {
+  if is_wide {
+    late.size >= 20 and late.load_le64(4) == @packed and late.load_le64(12) == @unpacked
+  } else {
+    late.size >= 12 and late.load_le32(4) == @packed and late.load_le32(8) == @unpacked
+  }
 }
 
-// A tool that goes by the headers ends the data at the first late sizes that give its length.
-fn end_of_late_sizes(data: [u8]) -> Size? {
-  var rest = data
+// A tool that goes by the headers ends a stored entry at any late sizes that give its length so
+// far, even in another entry. One pass finds those for all the entries.
+fn has_misplaced_late_sizes(file: [u8], places: [Place]) -> Bool {
+  var rest = file
   loop {
     decreases rest.size
 
     (_, after) = rest.cut_bytes(late_sizes_magic)
-    rest = try after
-    at = data.size - rest.size
-    if (try rest.le32(4)) == at - late_sizes_magic.size {
-      return at + if has_at(rest, 12, magic) { 12 } else { 20 }
+    rest = after else return false
+    size = rest.le32(4) else return false
+    sizes = Sizes { packed: size, unpacked: size }
+    if not (sizes.are_in(rest, is_wide: false) or sizes.are_in(rest, is_wide: true)) { continue }
+
+    data_at = file.size - rest.size - late_sizes_magic.size - size
+    place = places.get(places.partition_point(other => other.start < data_at) - 1) else continue
+    local = header_at(file, place.start) else continue
+    if place.start + local.size == data_at
+        and local.has_late_sizes()
+        and packing_of(local.flags, local.method) is :stored
+        and listing_at(file, place.listed_at)?.sizes()?.packed != some(size) {
+      return true
     }
   }
 }
 
-// Finding the stream's end takes a pass over it, so that's only done if it could matter. A corrupt
-// stream has no end, and is only damage if the bytes that are needed don't unpack.
-fn has_entry_after_stream(data: [u8]) -> Bool {
-  if not data.contains(magic) { return false }
-  size = packed_size(data) catch _ { return false }
-  data.slice(size, data.size) is some(rest) and rest.contains(magic)
+// Once it has met a size of exactly `see_zip64`, `unzip` may take another entry's ZIP64 field to
+// begin with an unpacked size, and so misread the numbers that it does have.
+fn would_mislead_unzip(file: [u8], places: [Place]) -> Bool {
+  var has_that_size = false, has_other_start = false
+  for place in places {
+    listed = listing_at(file, place.listed_at) else continue
+    local = header_at(file, place.start) else continue
+    has_that_size = has_that_size or listed.sizes()?.unpacked == some(see_zip64)
+    has_other_start = has_other_start or listed.skips_unpacked_size() or local.skips_unpacked_size()
+  }
+
+  has_that_size and has_other_start
+}
+
+fn has_header_in(file: [u8], start: Int, end: Int) -> Bool {
+  file.slice(start, end) is some(bytes) and bytes.contains(magic)
 }
 
 fn has_at(bytes: [u8], at: Int, pattern: [u8]) -> Bool {
@@ -250,13 +295,17 @@ fn zip64_directory(file: [u8], record: EndRecord) -> Directory? {
   Directory { start, end, count }
 }
 
+fn header_at(file: [u8], at: Size) -> Header? {
+  read_header(try file.slice(at, file.size), magic, fields_at: 6, name_at: 30)
+}
+
 fn listing_at(file: [u8], at: Size) -> Header? {
   claim if result is some(header) { header.size > 0 }
 
   bytes = try file.slice(at, file.size)
   header = try read_header(bytes, listing_magic, fields_at: 8, name_at: 46)
   comment_size = try bytes.le16(32)
-  Header { ..header, size: header.size + comment_size }
+  Header { ..header, size: header.size + comment_size, offset: try bytes.le32(42) }
 }
 
 fn read_header(bytes: [u8], start: Str, fields_at: u8, name_at: u8) -> Header? {
@@ -277,16 +326,66 @@ fn read_header(bytes: [u8], start: Str, fields_at: u8, name_at: u8) -> Header? {
   }
 }
 
-fn Header.data_size(self) -> Size? { @in_full(@packed_size, [@unpacked_size]) }
+fn Header.has_late_sizes(self) -> Bool { (@flags & late_sizes_flag) != 0 }
 
-fn Header.start(self, offset: u32) -> Size? { @in_full(offset, [@unpacked_size, @packed_size]) }
+fn Header.agrees_with(self, listed: Sizes) -> Bool {
+  if not @has_late_sizes() { return @sizes() == some(listed) }
 
-// The ZIP64 field has just the numbers that were left to it, so those before this one set its
-// place.
-fn Header.in_full(self, number: u32, earlier: [u32]) -> Size? {
-  if number != see_zip64 { return Size(number) }
-  field = try Fields { rest: @extra, id: zip64_field }.first()
-  Size.of(try field.le64(8 * earlier.count(other => other == see_zip64)))
+  // It may still give either size. Writers fill the others with zeros or ones.
+  early = @sizes() else return true
+  [0, see_zip64, listed.packed].has(early.packed)
+    and [0, see_zip64, listed.unpacked].has(early.unpacked)
+}
+
+// Returns the length of the late sizes that come `after` an entry's data, if they're as listed.
+fn Header.late_length(self, listed: Sizes, after: [u8]) -> Int? {
+  late = after.strip_prefix(late_sizes_magic) else after
+  marker = after.size - late.size
+
+  // A ZIP64 field calls for wide ones, but Java writes those for a huge entry without one.
+  if listed.are_in(late, is_wide: true) { return marker + 20 }
+  if late.size >= 20 and @zip64_fields().first() is not none { return none }
+  if listed.are_in(late, is_wide: false) { marker + 12 } else { none }
+}
+
+fn Header.zip64_fields(self) -> Fields { Fields { rest: @extra, id: zip64_field } }
+
+fn Header.skips_unpacked_size(self) -> Bool {
+  @unpacked_size != see_zip64 and (@packed_size == see_zip64 or @offset == see_zip64)
+}
+
+fn Header.sizes(self) -> Sizes? {
+  [unpacked, packed] = try @in_full([Size(@unpacked_size), @packed_size])
+  Sizes { packed, unpacked }
+}
+
+fn Header.start(self) -> Size? {
+  [_, _, start] = try @in_full([Size(@unpacked_size), @packed_size, @offset])
+  start
+}
+
+// The ZIP64 field has just the numbers that were left to it, in order. Returns none if tools could
+// read it differently.
+fn Header.in_full<n>(self, take numbers: [Size; n]) -> [Size; n]? {
+  if not numbers.has(see_zip64) { return numbers }
+  field = @zip64_fields().first() else return numbers
+  if @zip64_fields().any(other => other != field) { return none }
+
+  var unused = field
+  for edit number in numbers {
+    if number != see_zip64 { continue }
+    number = try Size.of(try unused.le64(0))
+    unused = unused[8..]
+  }
+
+  // If it has more, a tool may take it to have them all.
+  if unused.size >= 8 {
+    for index, number in numbers {
+      if field.le64(8 * index) is some(other) and other != number { return none }
+    }
+  }
+
+  numbers
 }
 
 // A header's extra fields that have this id.

@@ -1,7 +1,9 @@
 import ./zip_writer { Form, Item, each_form, item, split_marker, stored, unicode_name, zip_of }
 
 fn entries(file: [u8]) -> List<Entry> fails Obstacle {
-  places(file, 3).map(place => entry_at(file, place) else fail Obstacle.damaged)
+  found = places(file, 3).map(place => entry_at(file, place) else fail Obstacle.damaged)
+  if found.any(entry => entry.unpacked_size is none) { fail :damaged }
+  found
 }
 
 fn names(file: [u8]) -> List<u8> { entries(file).map(entry => copy entry.name).join(" ") }
@@ -125,11 +127,36 @@ test "an overstated size doesn't hide an entry that's left out" {
   expect names(changed(file, listing_magic, offset, covered)) fails :damaged
 }
 
-test "nor does one that both headers agree on, if the deflated data ends before it" {
-  var first = item("a", "first", Form { has_late_sizes: each(false, true) })
-  first.data.append(item("b").written())
-  first.packed_size = u32(first.data.size)
-  expect names(zip_of([first])) fails :damaged
+fn unmarked(entry: Item) -> Item { Item { ..entry, has_late_marker: false } }
+
+test "a header can't hide in padding that makes late sizes as long as wide ones" {
+  entry = item("a", "first", Form { has_late_sizes: true })
+  expect names(zip_of([Item { ..entry, padding: concat([magic, "...."]) }])) fails :damaged
+}
+
+test "late sizes needn't be marked, and their header may give either size or neither" {
+  entry = item("a", "first", Form { is_zip64: each(false, true), has_late_sizes: true })
+  early: List<Int> = [each(0, 5, 0xffff_ffff), each(0, entry.data.size, 0xffff_ffff)]
+  expect names(zip_of([Item { ..each(entry, unmarked(entry)), header_sizes: early }])) == "a"
+}
+
+test "an empty entry's late sizes are checked too" {
+  entry = item("a", "", Form { ..each_form(), has_late_sizes: true })
+  expect names(zip_of([Item { ..entry, late_sizes: [1, entry.data.size] }])) fails :damaged
+}
+
+test "late sizes that would end a stored entry early, or in the next one, are damage" {
+  form = Form { method: stored, is_zip64: each(false, true), has_late_sizes: true }
+  header_size = if form.is_zip64 { 51 } else { 31 }
+  expect names(zip_of([
+    item("a", item("a", "abc", form).written()[header_size..], form),
+  ])) fails :damaged
+
+  first = unmarked(item("a", "", form))
+  distance = first.written().size
+  ending = copy item("a", "x".repeat(distance), form).written()[header_size + distance..]
+  expect names(zip_of([first, item("b", ending, form)])) fails :damaged
+  expect names(zip_of([first, item("bc", ending, form)])) == "a bc"
 }
 
 test "the entries of an inner ZIP file aren't taken for ones that are left out" {

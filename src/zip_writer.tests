@@ -23,6 +23,7 @@ pub data Item {
   unpacked_size: u32,
   header_sizes: List<Int>? = none,
   late_sizes: List<Int>? = none,
+  has_late_marker: Bool = true,
   is_encrypted: Bool = false,
   is_listed: Bool = true,
   extra: List<u8> = [],
@@ -78,7 +79,8 @@ pub fn Item.written(self) -> List<u8> {
   extra = @extra_with(sizes)
   var bytes = concat(["PK\u{3}\u{4}", @fields(sizes, extra), @name, extra, @data])
   if @form.has_late_sizes {
-    bytes.append(concat(["PK\u{7}\u{8}", numbers(4, [@checksum])]))
+    if @has_late_marker { bytes.extend("PK\u{7}\u{8}") }
+    bytes.append(numbers(4, [@checksum]))
     bytes.append(numbers(if @form.is_zip64 { 8 } else { 4 }, (@late_sizes else listed).reversed()))
   }
 

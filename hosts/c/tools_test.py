@@ -229,13 +229,16 @@ class Tools(unittest.TestCase):
         })
 
     def test_no_spare_zip64_number_sends_a_tool_to_another_header(self):
-        # After a size of exactly SEE_ZIP64, unzip takes the next entry's offset from its second number.
+        # After a size of exactly SEE_ZIP64, unzip takes the next entry's offset from 8 bytes further on.
         first = Entry(b"a.txt", bytes(70_000), stream=deflate(bytes(70_000)))
         first = first.but(sizes=(len(first.stream), SEE_ZIP64), extra=zip64_field(SEE_ZIP64))
         notes = Entry(b"n.txt", b" " + GAME.written())
         body = first.written() + notes.written()
-        line = notes.but(extra=zip64_field(len(first.written()), body.index(GAME.header()))).listing(SEE_ZIP64)
-        self.expect_no_game_from({"offset": listed(body, first.listing(), line)})
+        right, wrong = len(first.written()), body.index(GAME.header())
+        extras = [zip64_field(right, wrong), zip64_field(right) + struct.pack("<Q", wrong)]
+        self.expect_no_game_from({
+            extra: listed(body, first.listing(), notes.but(extra=extra).listing(SEE_ZIP64)) for extra in extras
+        })
 
     def test_no_stream_ends_at_an_unlisted_entry_before_or_after_its_stated_end(self):
         files, notes = {}, Entry(b"n.txt", b" ", is_late=True)

@@ -119,8 +119,9 @@ class Zips(unittest.TestCase):
             stream = bytearray(deflate(text, self.rng.randrange(10), self.rng.randrange(5)))
             stream[self.rng.randrange(len(stream))] ^= 1 << self.rng.randrange(8)
             try:
-                zlib.decompress(stream, -15)
-                words = PASSED
+                unpacker = zlib.decompressobj(-15)
+                unpacker.decompress(stream)
+                words = PASSED if unpacker.eof and not unpacker.unused_data else DAMAGED
             except zlib.error:
                 words = DAMAGED
             with self.subTest(stream=stream.hex()):
