@@ -297,3 +297,18 @@ test "`zip -s` changes no decision or words, whichever two entries a ZIP file ha
     }
   }
 }
+
+test "a workbook with Excel 4.0 macros is refused, though it's renamed" {
+  (sheet, status, words) = each(
+    (
+      "xl/macrosheets/sheet1.xml",
+      Status.refused,
+      "an Office file with macros. The rules block programs.",
+    ),
+    ("xl/worksheets/sheet1.xml", :passing, "an Excel workbook. The rules allow documents."),
+  )
+
+  file = zip_named(["[Content_Types].xml", "xl/workbook.xml", sheet])
+  expect decide(blocking("programs"), "a.xls", file)
+    == Decision { status, words: "This file looks like {words}" }
+}
