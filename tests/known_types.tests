@@ -128,7 +128,7 @@ fn programs() -> List<KnownType> {
       "programs",
       "an Office file with macros",
       "docm xlsm pptm dotm xltm xlam potm ppsm ppam",
-      [zip_with("vbaProject.bin")],
+      [zip_with("vbaProject.bin"), zip_with("xl/macrosheets/")],
     ),
     known("programs", "a Windows installer or an old Office file", "msi msp", installer),
     known("programs", "a Windows shortcut", "lnk", starts([hex("4c00000001140200")])),

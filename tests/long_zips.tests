@@ -117,6 +117,7 @@ const document_parts = ["word/document.xml", "xl/workbook.xml", "ppt/presentatio
 
 const program_parts = [
   "xl/vbaProject.bin",
+  "xl/macrosheets/sheet1.xml",
   "META-INF/MANIFEST.MF",
   "AndroidManifest.xml",
   "AppxManifest.xml",

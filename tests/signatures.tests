@@ -209,6 +209,7 @@ test "a ZIP file's entry is found anywhere from its first name to the look limit
     ("AndroidManifest.xml", "an Android app", "programs"),
     ("AppxManifest.xml", "a Windows app package", "programs"),
     ("vbaProject.bin", "an Office file with macros", "programs"),
+    ("xl/macrosheets/", "an Office file with macros", "programs"),
   )
 
   file = zip_ending_in(name, 1 << 20)
