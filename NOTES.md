@@ -11,7 +11,7 @@ None.
 6. How the network splits a file never changes the decision.
 7. No file or name can crash or stall the download manager, or make the gate hold more than it was told to, plus one chunk. Looking inside a ZIP file takes at most 4 MiB beyond that, and with a 64 MiB limit the worst one takes seconds.
 8. A parent who's asked is told each category that they would be approving.
-9. No name and no amount of padding gets a workbook with macros, or a Java, Android or Windows app package, past a block on programs.
+9. No name and no amount of padding gets a workbook with macros, or a Java, Android or Windows app package, past a block on programs. That includes Excel 4.0 macros under `xl/macrosheets/`.
 10. A rule or a table line is never silently read as more lenient than it was written.
 11. Packing a file of a blocked type in ZIP files never gets it saved, whatever its name, the order, the padding or the depth. One whose type needs approval is never saved until the parent has been told its category and has approved.
 12. Entries only make a decision stricter. A ZIP file that can't all be checked may hold any type in the table, and all of them count against it.

@@ -84,7 +84,7 @@ type archives "a ZIP archive" .zip
 - An `onward` search is made only when the file ends or passes the look limit, so the file is held until then unless another of the signature's checks fails. If the file goes on and the bytes weren't found, the search can't be answered, and the signature's type counts against the file.
 - An offset is a number, or is read from the file by `byte`, `le16`, `be16`, `le32` or `be32`, and may be added to and nested, as in `le16(le32(0x3c)+4)+2`.
 
-The gate is only as good as its table, and it sees no further than the look limit. It only unpacks ZIP files, so it won't find a program that's in a 7z file, or appended to a picture. signatures.txt knows a ZIP file by its first bytes, and a program in that form by an entry's usual name, spelled exactly. NOTES.md lists the other limits.
+The gate is only as good as its table, and it sees no further than the look limit. It only unpacks ZIP files, so it won't find a program that's in a 7z file, or appended to a picture. signatures.txt knows a ZIP file by its first bytes, and a program in that form by an entry's usual name, spelled exactly. So it knows Excel 4.0 macros only by `xl/macrosheets/`, and misses a workbook that keeps its macro sheets under any other name or spelling. Such a name counts wherever the file's bytes show it, even in a stored text. NOTES.md lists the other limits.
 
 ## What's proved
 These hold for any table, any rules, any names and renames, and any way of splitting a file into chunks. Here a file's *types* are those that its bytes match, those that its name suggests when it's decided, and those that the gate finds inside it. A ZIP file counts as every type in the table if it's longer than the look limit, or if the gate finds another reason why it can't all be checked.

@@ -124,6 +124,8 @@ type programs "a Windows app package" .msix .appx .application .msixbundle .appx
 type programs "an Office file with macros" .docm .xlsm .pptm .dotm .xltm .xlam .potm .ppsm .ppam
   signature 80 at 0 "PK" 0304 and at 30 onward "vbaProject.bin"
   signature 80 at 0 "PK" 0708 and at 34 onward "vbaProject.bin"
+  signature 80 at 0 "PK" 0304 and at 30 onward "xl/macrosheets/"
+  signature 80 at 0 "PK" 0708 and at 34 onward "xl/macrosheets/"
 # These two share a container, and its start doesn't tell them apart.
 type programs "a Windows installer or an old Office file" .msi .msp
   signature 80 at 0 d0cf11e0a1b11ae1
