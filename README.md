@@ -46,7 +46,7 @@ The limit matters most for ZIP files, which include Office documents and e-books
 - **A ZIP file that fits,** together with the ZIP files in it, is judged by all of it and by its entries.
 - **A longer one** has the types that were found within the limit, and may hold any other. It passes only if every category is allowed, and it still waits if it matches no type for sure.
 - **A larger limit gains** fewer honest files that are stopped for their length. With 1 MiB and programs blocked, a 2 MiB workbook is refused. fetch uses 64 MiB, so that ordinary large documents pass.
-- **It costs** memory and delay. Each ZIP file that's downloading may take up to the limit plus one chunk, and 4 MiB more while it's looked inside. None of it is written until it's decided, and the call that decides it does all the searching and unpacking. With 64 MiB, that took about 2 seconds for the worst file that we could make. A Windows program's header may be waited for as far as the limit too. Other files are decided after about 32 KiB whatever the limit, and a small download takes no more memory unless there's a large ZIP file in it.
+- **It costs** memory and delay. Each ZIP file that's downloading may take up to the limit plus one chunk, and 4 MiB more while it's looked inside. None of it is written until it's decided, and the call that decides it does all the searching and unpacking. With 64 MiB, that took under 3 seconds for the worst file that we could make. A Windows program's header may be waited for as far as the limit too. Other files are decided after about 32 KiB whatever the limit, and a small download takes no more memory unless there's a large ZIP file in it.
 
 ## Inside a ZIP file
 With any table, the gate looks inside each download that begins with `PK` 03 04, or with `PK` 07 08 as `zip -s` writes it. **A ZIP file with anything else in front stays unopened,** as a download or as an entry, though `unzip` may open it. It's judged by what's in front.
@@ -115,7 +115,7 @@ These hold for any table, any rules, any names and renames, and any way of split
 - No call panics, and reading a table or looking inside a ZIP file always ends.
 
 ### Where the proofs stop
-- **It isn't proved that packing a file in a ZIP file never gets it past its rule.** The proofs show that what the gate finds inside is obeyed. That it finds every entry, notices damage and accepts a sound ZIP file is only tested, and REVIEWS.md has ZIP files that get a blocked program through.
+- **It isn't proved that packing a file in a ZIP file never gets it past its rule.** The proofs show that what the gate finds inside is obeyed. That it finds every entry, notices damage and accepts a sound ZIP file is only tested. The tools that it's compared with are `unzip`, Python and `jar`, and another could read a crafted ZIP file in some other way.
 - The gate only knows the signatures and extensions in the table. If the signatures miss a program, renaming it can get it through.
 - The proofs take some definitions as given: what a table's text means (src/table_format.stet), when a signature matches or can be answered (src/signature.stet), and which extension a name is saved with (src/name.stet). Those are written apart from the code that they check, and tests try them on examples. A computer may treat a name differently, and how an entry's name is tidied (src/entry_name.stet) is only tested.
 - The limit on what's held counts the file's bytes. That the memory which holds them keeps to it too is only tested, and so is the memory for unpacking. The buffers grow by `realloc`, so an allocator that copies large blocks takes more memory and time. Each download also has its own copy of the policy.
@@ -127,7 +127,8 @@ out/gate.h lists the claims too, and calls four that begin with `every method` o
 - Which texts are refused as tables, and with what message and line number. Generated tables are written out and read back, to show that a good one is accepted.
 - The choice of the likeliest type, and the rest of an explanation's words, including that chunk sizes and earlier names don't change them.
 - signatures.txt. tests/known_types.tests lists each type again, with its category, its extensions and a sample for each signature, so change the two together. Each sample goes through a real download, a ZIP type's as a whole ZIP file. That catches a slip in either, but not a format that both have wrong. That no padding gets a packaged program past a block rests on this table, so it's tested too, on generated ZIP files on both sides of the limit.
-- What's found in a ZIP file: reading its directory, unpacking, the limits and the four reasons. That packing a file never gets it past its rule rests on those. It's tested on generated ZIP files, against a model that knows what went into them. hosts/c/zip_test.py adds files that Python wrote, and compares which streams are damaged with zlib.
+- What's found in a ZIP file: reading its directory, tidying names, checking sizes, unpacking, the limits and the four reasons. That packing a file never gets it past its rule rests on those. It's tested on generated ZIP files, against a model that knows what went into them. hosts/c/zip_test.py adds files that Python wrote, and compares which streams are damaged with zlib.
+- That no common tool unpacks a blocked type from a saved ZIP file, and that a sound one isn't called damaged. hosts/c/tools_test.py has real tools unpack files with odd names, endings and sizes, and tries the gate on what they write. It leaves out any tool that isn't installed. Entries' names are also compared with a model.
 - That the time stays in proportion to the bytes pushed, or for a ZIP file to the limits. Tests push long files a byte at a time, and hosts/c/zip_test.py tries the worst ZIP files for a 64 MiB limit.
 - That a rename takes no longer for a large file, and that renames leave no memory behind. The C tests rename a long file after every byte, and count the memory after each of many renames.
 - The C caller, a zeroed rule as C passes it, use from several threads, and the memory that a download really takes. test/hosts.sh runs those from C, partly on files that other programs wrote.
