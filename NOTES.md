@@ -5,21 +5,17 @@ None.
 ## Rules that must always hold
 1. No byte is released before the decision, and none of a refused file ever is.
 2. An allowed file comes out unchanged, with no byte lost or repeated, even if it's renamed.
-3. Renaming a file never makes a blocked type acceptable.
+3. No name or rename gets a file past a rule. Renaming never makes a blocked type acceptable, and neither a name nor any amount of padding gets a workbook with macros (including Excel 4.0 macros under `xl/macrosheets/`), or a Java, Android or Windows app package, past a block on programs. No rename gets a file saved under a blocked type's extension, or under one that needs approval unless the parent was told its category and has approved.
 4. If several types match, the strictest rule applies.
 5. An unknown type waits for approval.
 6. How the network splits a file never changes the decision.
-7. No file or name can crash or stall the download manager, or make the gate hold more than it was told to, plus one chunk. Looking inside a ZIP file takes at most 4 MiB beyond that, and with a 64 MiB limit the worst one takes seconds.
+7. No file, name or rename can crash or stall the download manager, or make the gate hold more than it was told to, plus one chunk. Looking inside a ZIP file takes at most 4 MiB beyond that, and with a 64 MiB limit the worst one takes seconds. However long or many its names, a download keeps no more than it does for one, and a rename takes no longer for a large file than for a small one.
 8. A parent who's asked is told each category that they would be approving.
-9. No name and no amount of padding gets a workbook with macros, or a Java, Android or Windows app package, past a block on programs. That includes Excel 4.0 macros under `xl/macrosheets/`.
+9. An explanation that has been given keeps its words, and a parent is never asked twice.
 10. A rule or a table line is never silently read as more lenient than it was written.
-11. Packing a file of a blocked type in ZIP files never gets it saved, whatever its name, the order, the padding or the depth. One whose type needs approval is never saved until the parent has been told its category and has approved.
+11. Packing a file in ZIP files that the gate opens never gets it past its rule, whatever its name, the order, the padding or the depth. That goes for any file that a common tool would unpack from them. If its type is blocked, the download isn't saved, and if it needs approval, the download isn't saved until the parent has been told its category and has approved.
 12. Entries only make a decision stricter. A ZIP file that can't all be checked may hold any type in the table, and all of them count against it.
-13. No rename gets a file saved under a blocked type's extension, or under one that needs approval unless the parent was told its category and has approved.
-14. An explanation that has been given keeps its words, and a parent is never asked twice.
-15. However long the names and however many the renames, a download keeps no more than it does for one name, and a rename takes no longer for a large file than for a small one.
-16. If a common tool would unpack a file of a blocked type from a ZIP file that the gate opens, the download isn't saved.
-17. A sound ZIP file that an ordinary tool wrote in one piece is never called damaged.
+13. A sound ZIP file that an ordinary tool wrote in one piece is never called damaged.
 
 ## Other rules
 - The gate looks inside each download that begins with `PK` 03 04 or `PK` 07 08, and README.md gives the rules and limits for that. It opens no other archive, and doesn't look for appended files. So a Java program that's appended to a picture passes, and allowing archives allows any program in a 7z file. A ZIP file with anything else in front of it counts as appended, so it's judged by what's in front. An entry of no known type has no effect, so an OpenDocument file with Basic macros passes.
