@@ -1,5 +1,5 @@
 import ./helpers { small_table }
-import ./zip_writer { Form, Item, each_form, item, stored, unicode_name, zip_of }
+import ./zip_writer { Form, Item, bzip2, each_form, item, stored, unicode_name, zip_of }
 
 const program = "M.\u{3}X"
 
@@ -97,7 +97,7 @@ test "only the bytes that are needed have to unpack" {
 test "an entry that can't be checked hides neither its name nor the other entries, at any depth" {
   (entry, obstacle) = each(
     (Item { ..item("a.song"), is_encrypted: true }, Obstacle.locked),
-    (item("a.song", "", Form { method: 12 }), Obstacle.unfamiliar),
+    (item("a.song", "", Form { method: bzip2 }), Obstacle.unfamiliar),
     (cut_short(item("a.song")), Obstacle.damaged),
   )
 

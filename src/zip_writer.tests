@@ -6,6 +6,7 @@ import ./helpers { deflate }
 
 pub const stored = 0
 pub const deflated = 8
+pub const bzip2 = 12
 
 // What `zip -s` writes in front of the first entry.
 pub const split_marker = "PK\u{7}\u{8}"
@@ -26,6 +27,7 @@ pub data Item {
   has_late_marker: Bool = true,
   is_encrypted: Bool = false,
   is_listed: Bool = true,
+  system: u8 = 0,
   extra: List<u8> = [],
   comment: Text = "",
   padding: List<u8> = [],
@@ -91,7 +93,7 @@ fn Item.listing(self, start: Int) -> List<u8> {
   sizes: List<Int> = [@unpacked_size, @packed_size]
   extra = @extra_with(sizes + [start])
   place = numbers(2, [@comment.size, 0, 0, 0, 0]) + numbers(4, [@short(start)])
-  concat(["PK\u{1}\u{2}-\0", @fields(sizes, extra), place, @name, extra, @comment])
+  concat(["PK\u{1}\u{2}", [45, @system], @fields(sizes, extra), place, @name, extra, @comment])
 }
 
 fn Item.fields(self, sizes: [Int], extra: [u8]) -> List<u8> {

@@ -4,7 +4,7 @@ import random
 import ../gate { Status }
 import ../src/helpers { rule }
 import ../src/policy { Policy }
-import ../src/zip_writer { Form, Item, each_form, item, split_marker, stored, zip_of }
+import ../src/zip_writer { Form, Item, bzip2, each_form, item, split_marker, stored, zip_of }
 import ./known_types { at, file_of, hex }
 import ./long_zips { decide, family, table_text }
 
@@ -22,12 +22,15 @@ fn passed() -> (Status, Text) { (:passing, "{archive} The rules allow archives."
 fn refused(why: Str) -> (Status, Text) { (:refused, "{archive} {why} The rules block programs.") }
 fn too_large() -> (Status, Text) { refused("{unchecked} it's too large.") }
 fn damaged() -> (Status, Text) { refused("{unchecked} it's damaged.") }
+fn locked() -> (Status, Text) { refused("{unchecked} it's locked with a password.") }
+fn unfamiliar() -> (Status, Text) { refused("{unchecked} it's packed in an unfamiliar way.") }
 
-fn has_script() -> (Status, Text) {
-  refused(
-    "It contains a file whose name ends in .bat, so the computer may open that as a Windows script."
-  )
+fn has_name(extension: Str, description: Str) -> Text {
+  "It contains a file whose name ends in .{extension},"
+    + " so the computer may open that as {description}."
 }
+
+fn has_script() -> (Status, Text) { refused(has_name("bat", "a Windows script")) }
 
 fn game() -> Item { item("game", "\u{7f}ELF") }
 
@@ -107,7 +110,7 @@ test "a ZIP file that can't be checked may hold any type, and the parent is told
   picture = item("cat.jpg", jpeg())
   (file, reason) = each(
     (zip_of([Item { ..picture, is_encrypted: true }]), "it's locked with a password"),
-    (zip_of([item("cat.jpg", "BZh9", Form { method: 12 })]), "it's packed in an unfamiliar way"),
+    (zip_of([item("cat.jpg", "BZh9", Form { method: bzip2 })]), "it's packed in an unfamiliar way"),
     (picture.written(), "it's damaged"),
   )
 
@@ -236,4 +239,70 @@ test "a header that's a byte away from the directory's sizes is damage" {
   size = each(299_999, 300_001)
   photo = Item { ..item("cat.jpg", jpeg(), Form { method: stored }), header_sizes: [size, size] }
   expect decide(strict(), "a.zip", zip_of([photo])) == damaged()
+}
+
+test "the first entry that can't be checked gives the reason" {
+  secret = Item { ..item("a.txt", "hi"), is_encrypted: true }
+  other = item("b.txt", "BZh9", Form { method: bzip2 })
+  expect decide(strict(), "a.zip", zip_of([secret, other])) == locked()
+  expect decide(strict(), "a.zip", zip_of([other, secret])) == unfamiliar()
+}
+
+test "sizes that disagree are only called damage if the entry could be unpacked" {
+  (form, expected) = each((Form { method: bzip2 }, unfamiliar()), (Form {}, damaged()))
+  var entry = item("b.txt", "hi", form)
+  entry.header_sizes = [entry.unpacked_size + 1, entry.packed_size + 1]
+  expect decide(strict(), "a.zip", zip_of([entry])) == expected
+}
+
+test "of two entries that are named as programs, the first is explained" {
+  (shell, batch) = (item("a.sh"), item("b.bat"))
+  expect decide(strict(), "a.zip", zip_of([shell, batch])) == refused(has_name("sh", "a script"))
+  expect decide(strict(), "a.zip", zip_of([batch, shell])) == has_script()
+}
+
+test "a name is converted just if DOS, OS/2 or Windows NT wrote it" {
+  entry = item(concat(["a.ms", [213]]), "@echo off")
+  expect decide(strict(), "a.zip", zip_of([Item { ..entry, system: each(u8(0), 6, 11) }]))
+    == refused(has_name("msi", "a Windows installer or an old Office file"))
+  expect decide(strict(), "a.zip", zip_of([Item { ..entry, system: 3 }])) == passed()
+}
+
+test "a ZIP file with no entries is of no known type, as a download or as an entry" {
+  empty = zip_of([])
+  expect empty.size == 22
+  expect decide(strict(), "a.zip", empty)
+    == (
+      :paused,
+      "This file's type wasn't recognized. Its name ends in .zip, as if it were a ZIP archive."
+        + " Approval is needed for unknown types.",
+    )
+  expect decide(strict(), "a.zip", zip_of([item("in.zip", empty, each_form())])) == passed()
+}
+
+test "a stored inner ZIP file counts toward the limit once, and without its padding" {
+  inner = zip_of([item("cat.jpg", jpeg())])
+  entry = item("in.zip", inner, Form { method: stored })
+  file = zip_of([Item { ..entry, padding: List.filled(16, 0) }])
+  expect decide(strict(u32(file.size + inner.size)), "a.zip", file) == passed()
+  expect decide(strict(u32(file.size + inner.size - 1)), "a.zip", file) == too_large()
+}
+
+test "an e-book passes, unless a script is added to it" {
+  parts: List<Item> = [
+    item("mimetype", "application/epub+zip", Form { method: stored }),
+    item("page.xhtml", "<p/>"),
+  ]
+
+  e_book = "This file looks like an e-book."
+  expect decide(strict(), "book.epub", zip_of(parts))
+    == (:passing, "{e_book} The rules allow documents.")
+  expect decide(strict(), "book.epub", zip_of(parts + [item("quiz.js")]))
+    == (:refused, "{e_book} {has_name("js", "a Windows script")} The rules block programs.")
+}
+
+test "a document with a photo in it is refused if pictures are blocked" {
+  policy = Policy.new(table_text, strict().rules + [rule("pictures", :block)], limit)
+  expect decide(policy, "essay.docx", essay())
+    == (:refused, "{document} It contains a JPEG picture. The rules block pictures.")
 }
