@@ -1,3 +1,4 @@
+import codec
 import gzip
 import ./policy { Action, Policy, Rule }
 
@@ -23,6 +24,8 @@ pub fn small_policy() -> Policy {
   rules = [rule("pictures", :allow), rule("music", :allow), rule("programs", :block)]
   Policy.new(small_table, rules, 16)
 }
+
+pub fn hex(digits: Str) -> List<u8> { codec.from_hex(digits) else panic("the test has bad hex") }
 
 // A gzip file is DEFLATE data between a header of 10 bytes and a trailer of 8.
 pub fn deflate(bytes: [u8]) -> List<u8> {

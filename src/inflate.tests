@@ -1,8 +1,5 @@
-import codec
 import random
-import ./helpers { deflate }
-
-fn hex(digits: Str) -> List<u8> { codec.from_hex(digits) else panic("the test has bad hex") }
+import ./helpers { deflate, hex }
 
 fn unpack(data: [u8], size: Size = 1 << 30) -> List<u8> {
   var inflater = Inflater.new(data)

@@ -7,8 +7,8 @@ import ../src/catalog { FileType }
 import ../src/helpers { rule }
 import ../src/policy { Action, Policy, Rule }
 import ../src/signature { Check, Format, Signature }
+import ./downloading { expect_outcome }
 import ./drawing { Scale, draw_file, draw_table, extensions, pick, write_table }
-import ./model { expect_outcome }
 
 type Outcome = met | unmet | too_far
 

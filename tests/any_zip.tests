@@ -3,14 +3,13 @@
 
 import random { Rng }
 import ../gate { Status }
-import ../src/helpers { rule }
-import ../src/policy { Action, Policy }
+import ../src/policy { Action }
 import ../src/zip_writer { Form, Item, deflated, item, split_marker, stored, zip_of }
+import ./downloading { decide }
 import ./drawing { pick }
-import ./known_types { KnownType, file_of, known_types }
-import ./long_zips { decide, table_text }
-
-const categories = ["pictures", "music", "documents", "archives", "programs"]
+import ./known_types { KnownType, known_types }
+import ./sample_files { file_of }
+import ./supplied_table { allowing_all_but, categories, draw_actions, policy_of }
 
 // What went into a download, at any depth. `size` is the total of its ZIP files' lengths.
 data Packed { categories: Set<Text> = Set(), reasons: Set<Text> = Set(), size: Int = 0 }
@@ -86,10 +85,7 @@ test "a ZIP file gets the strictest rule of all that's in it, and the parent hea
   limit = max(32_774, packed.size + pick(edit rng, [-1, 0, 0, 1 << 20]))
   if packed.size > limit { packed.reasons.add("it's too large") }
 
-  actions = Map.of(
-    categories,
-    name => (copy name, pick(edit rng, [Action.allow, :allow, :allow, :ask, :block])),
-  )
+  actions = draw_actions(edit rng)
   counted = categories.filter(name => packed.categories.has(name) or not packed.reasons.is_empty())
   blocked = counted.filter(name => actions[name] is :block)
   stopping = if blocked.is_empty() {
@@ -98,7 +94,7 @@ test "a ZIP file gets the strictest rule of all that's in it, and the parent hea
     blocked
   }
 
-  policy = Policy.new(table_text, actions.map((name, action) => rule(name, action)), u32(limit))
+  policy = policy_of(actions, u32(limit))
   (status, words) = decide(policy, "a.zip", file, pick(edit rng, [Size(3), 1500, 1 << 20]))
   if stopping.is_empty() {
     expect (status, words)
@@ -132,8 +128,7 @@ test "no name, order, padding or depth gets a packed file past its rule" (seed: 
   }
 
   (action, expected) = pick(edit rng, [(Action.block, Status.refused), (:ask, :paused)])
-  rules = categories.map(name => rule(name, if name == known.category { action } else { :allow }))
-  policy = Policy.new(table_text, rules, u32(32_774 + rng.below(1 << 20)))
+  policy = allowing_all_but(known.category, action, u32(32_774 + rng.below(1 << 20)))
   (status, words) = decide(policy, "a", file)
   expect status == expected and words.ends_with(" {known.category}.")
 }

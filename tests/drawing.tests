@@ -5,7 +5,7 @@ import random { Rng }
 import ../src/catalog { FileType }
 import ../src/signature { Check, Format, Hop, Offset, Signature }
 
-pub const categories = ["pictures", "music", "programs"]
+const categories = ["pictures", "music", "programs"]
 pub const extensions = ["a", "b", "ab", "a.b", "longer"]
 pub const line_ends = ["\n", "\r\n", "\r"]
 

@@ -1,11 +1,8 @@
 // Every type that signatures.txt should have, written out apart from it. A change to that file
 // needs one here too.
 
-import codec
-
-// Some bytes that a format has at an offset. Without one that isn't needed, another of the type's
-// signatures would match.
-pub data Mark { offset: Size, bytes: List<u8>, is_needed: Bool = true }
+import ../src/helpers { hex }
+import ./sample_files { Mark, at }
 
 // A sample is just the marks that give a file this type, so every byte of a needed one matters.
 pub data KnownType {
@@ -13,20 +10,6 @@ pub data KnownType {
   description: Text,
   extensions: List<Text>,
   samples: List<List<Mark>>,
-}
-
-pub fn hex(digits: Str) -> List<u8> { codec.from_hex(digits) else panic("the test has bad hex") }
-pub fn at(offset: Size, bytes: [u8]) -> Mark { Mark { offset, bytes } }
-
-// Returns a file that ends with its last mark. No signature looks for the bytes between them.
-pub fn file_of(marks: [Mark]) -> List<u8> {
-  var file = List<u8>()
-  for mark in marks {
-    file.grow_to(mark.offset, 0xaa)
-    file.extend(mark.bytes)
-  }
-
-  file
 }
 
 fn zip_with(entry: Str) -> List<Mark> { [at(0, hex("504b0304")), at(30, entry)] }

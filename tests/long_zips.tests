@@ -2,22 +2,14 @@
 
 import random { Rng }
 import ../gate { Download, Status }
-import ../src/helpers { rule }
-import ../src/policy { Action, Policy }
+import ../src/policy { Action }
 import ../src/zip_writer { Form, Item, item, stored, zip_of }
+import ./downloading { decide }
 import ./drawing { pick }
+import ./supplied_table { draw_actions, family, policy_of }
 
-pub const table_text: [u8] = embed "../signatures.txt"
 const mib = 1 << 20
 const too_large = "What's in it couldn't all be checked, because it's too large."
-
-// Allows pictures, music and documents.
-pub fn family(limit: u32, programs: Action, archives: Action? = none) -> Policy {
-  var rules = ["pictures", "music", "documents"].map(category => rule(category, :allow))
-  rules.push(rule("programs", programs))
-  if archives is some(action) { rules.push(rule("archives", action)) }
-  Policy.new(table_text, rules, limit)
-}
 
 fn entry(name: Str, size: Size = 0) -> Item {
   var rng = random.new(1)
@@ -28,19 +20,6 @@ fn sheet() -> Item { entry("xl/worksheets/sheet1.xml", 2 * mib) }
 
 fn workbook(last_parts: [Item] = []) -> List<u8> {
   zip_of([entry("[Content_Types].xml"), entry("xl/workbook.xml"), sheet()] + last_parts)
-}
-
-// Returns the decision and its explanation, and expects just a passing file to come out, unchanged.
-pub fn decide(policy: Policy, name: Str, file: [u8], chunk_size: Size = 1 << 16) -> (Status, Text) {
-  var download = Download.new(policy, name), written = List<u8>()
-  for chunk in file.chunks(chunk_size) {
-    if download.status() is :paused | :refused { break }
-    written.append(download.push(chunk))
-  }
-
-  written.append(download.finish())
-  expect if download.status() is :passing { written == file } else { written.is_empty() }
-  (download.status(), download.explanation())
 }
 
 test "a workbook whose macros follow a large sheet is refused, though it's renamed" {
@@ -179,13 +158,9 @@ test "a ZIP file gets the strictest rule of all that it is, or that its unseen p
   limit = pick(edit rng, [mib, mib + 1 + rng.below(2 * mib)])
   zip = draw_zip(edit rng, rng.sample(document_parts[..] + program_parts, rng.below(4)), limit)
 
-  var actions = Map<Text, Action>()
-  for category in ["pictures", "music", "documents", "archives", "programs"] {
-    actions[category] = pick(edit rng, [Action.allow, :allow, :allow, :ask, :block])
-  }
-
+  actions = draw_actions(edit rng)
   applied = zip.categories(limit).map(category => actions.get(category) else Action.ask)
-  policy = Policy.new(table_text, actions.map((name, action) => rule(name, action)), u32(limit))
+  policy = policy_of(actions, u32(limit))
   (status, words) = decide(policy, "a", zip.bytes, pick(edit rng, [Size(1500), 8 * mib]))
   expect status
     == if applied.has(:block) { :refused } else if applied.has(:ask) { :paused } else { :passing }

@@ -3,6 +3,7 @@
 import ../gate { Download, Status }
 import ../src/helpers { rule, small_policy, small_table }
 import ../src/policy { Action, Policy }
+import ./downloading { expect_outcome }
 
 // Files are made of the bytes that the table looks for, and of offsets on both sides of the limit.
 table Piece | bytes: Str {
@@ -64,34 +65,6 @@ fn start(rules: Rules, named: Named) -> Download {
 fn expect_agreement(rules: Rules, named: Named, file: [u8], sizes: [ChunkSize]) {
   expected = expected_status(rules, named, file)
   _ = expect_outcome(start(rules, named), file, sizes.map(size => Int(size)), expected)
-}
-
-// Pushes a file in chunks of these sizes and then the rest, and approves if that's asked for.
-pub fn expect_outcome(fresh: Download, file: [u8], sizes: [Int], expected: Status) -> Download {
-  var download = copy fresh, written = List<u8>(), at = 0
-  for size in sizes + [file.size] {
-    if download.status() is :paused | :refused { break }
-    chunk = file[at..].first_items(size)
-    at += chunk.size
-    written.append(download.push(chunk))
-
-    // It's as far along, and says the same, as if everything so far had come in one chunk.
-    var at_once = copy fresh
-    expect at_once.push(file[..at]) == written
-    expect at_once.status() == download.status()
-    expect at_once.explanation() == download.explanation()
-  }
-
-  if download.status() is :checking { written.append(download.finish()) }
-  expect download.status() == expected
-  if download.status() is not :passing { expect written.is_empty() }
-  if download.status() is :paused {
-    written.append(download.approve())
-    if at < file.size { written.append(download.push(file[at..])) }
-  }
-
-  if download.status() is :passing { expect written == file }
-  download
 }
 
 test "the gate agrees with the model" (

@@ -1,12 +1,12 @@
 // Tries the gate on ZIP files, and on what's packed in them.
 
-import random
 import ../gate { Status }
 import ../src/helpers { rule }
 import ../src/policy { Policy }
 import ../src/zip_writer { Form, Item, bzip2, each_form, item, split_marker, stored, zip_of }
-import ./known_types { at, file_of, hex }
-import ./long_zips { decide, family, table_text }
+import ./downloading { decide }
+import ./sample_files { jpeg, program }
+import ./supplied_table { family, table_text }
 
 const limit = 64 << 20
 const archive = "This file looks like a ZIP archive."
@@ -33,15 +33,6 @@ fn has_name(extension: Str, description: Str) -> Text {
 fn has_script() -> (Status, Text) { refused(has_name("bat", "a Windows script")) }
 
 fn game() -> Item { item("game", "\u{7f}ELF") }
-
-pub fn program() -> List<u8> {
-  file_of([at(0, "MZ"), at(60, hex("80000000")), at(128, "PE\0\0"), at(200_000, "")])
-}
-
-pub fn jpeg() -> List<u8> {
-  var rng = random.new(1)
-  hex("ffd8ff") + rng.bytes(299_997)
-}
 
 fn essay(added: [Item] = []) -> List<u8> {
   parts: List<Item> = [item("[Content_Types].xml", "<Types/>"), item("word/document.xml", "<w/>")]

@@ -4,8 +4,8 @@ import ../gate { Download }
 import ../src/helpers { rule }
 import ../src/policy { Action, Policy }
 import ../src/zip_writer { Item, item, zip_of }
-import ./long_zips { family }
-import ./packed_files { jpeg, program }
+import ./sample_files { jpeg, program }
+import ./supplied_table { family }
 
 const chunk = 65_536
 const photo_words = "This file looks like a JPEG picture. The rules allow pictures."

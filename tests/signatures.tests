@@ -2,12 +2,13 @@
 // files.
 
 import ../gate { Download, Status }
-import ../src/helpers { rule }
+import ../src/helpers { hex, rule }
 import ../src/policy { Policy }
 import ../src/signature { Sample }
 import ../src/zip_writer { Form, Item, item, split_marker, stored, zip_of }
-import ./known_types { at, file_of, hex, known_types }
-import ./long_zips
+import ./downloading
+import ./known_types { known_types }
+import ./sample_files { at, file_of }
 
 const table_text: [u8] = embed "../signatures.txt"
 const categories = ["pictures", "music", "documents", "archives", "programs"]
@@ -28,7 +29,7 @@ fn blocking(blocked: Str) -> Policy {
 data Decision { status: Status, words: Text }
 
 fn decide(policy: Policy, name: Str, file: [u8]) -> Decision {
-  (status, words) = long_zips.decide(policy, name, file)
+  (status, words) = downloading.decide(policy, name, file)
 
   // Every type counts against a damaged ZIP file, which would hide a slip in the table.
   expect not words.contains("it's damaged")
