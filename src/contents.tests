@@ -1,5 +1,7 @@
 import ./helpers { small_table }
-import ./zip_writer { Form, Item, bzip2, each_form, item, stored, unicode_name, zip_of }
+import ./zip_writer {
+  Form, Item, bzip2, each_form, item, stored, stored_item, unicode_name, zip_of,
+}
 
 const program = "M.\u{3}X"
 
@@ -55,7 +57,7 @@ test "an entry is seen as far as 65,536 bytes, or the policy's limit if that's s
 }
 
 test "an inner ZIP file is judged by all of it, and opened" {
-  padding = item("a", ".".repeat(100_000), Form { method: stored })
+  padding = stored_item("a", ".".repeat(100_000))
   contents = inside([item("b", zip_of([padding, item("manifest", program)]), each_form())])
   expect sign_of(contents, "apps") == :matched(1) and sign_of(contents, "programs") == :matched(5)
   expect inside([item("b", zip_of([padding]))]).clues.keys() == ["pictures"]
@@ -71,7 +73,7 @@ test "what really unpacks counts, though a wrong size is stated" {
 }
 
 test "a stored entry can't hide behind an understated size" {
-  entry = Item { ..item("a", program, Form { method: stored }), packed_size: u32(each(0..4)) }
+  entry = Item { ..stored_item("a", program), packed_size: u32(each(0..4)) }
   expect sign_of(inside([entry]), "programs") == :matched(5)
 }
 
@@ -90,7 +92,7 @@ test "only the bytes that are needed have to unpack" {
   expect inside([cut_short(item("a", long))]).obstacle is none
   expect inside([cut_short(item("a", long[..65_536]))]).obstacle == :damaged
 
-  inner = zip_of([item("a", long, Form { method: stored })])
+  inner = zip_of([stored_item("a", long)])
   expect inside([cut_short(item("a", inner))]).obstacle == :damaged
 }
 

@@ -45,6 +45,10 @@ pub fn item(name: [u8], bytes: [u8] = [], form: Form = Form {}) -> Item {
   }
 }
 
+pub fn stored_item(name: [u8], bytes: [u8] = []) -> Item {
+  item(name, bytes, Form { method: stored })
+}
+
 pub fn each_form() -> Form {
   Form {
     method: each(u16(stored), deflated),

@@ -3,27 +3,23 @@
 import random { Rng }
 import ../gate { Download, Status }
 import ../src/policy { Action }
-import ../src/zip_writer { Form, Item, item, stored, zip_of }
+import ../src/zip_writer { Item, stored_item, zip_of }
 import ./downloading { decide }
 import ./drawing { pick }
+import ./sample_files { noise }
 import ./supplied_table { draw_actions, family, policy_of }
 
 const mib = 1 << 20
 const too_large = "What's in it couldn't all be checked, because it's too large."
 
-fn entry(name: Str, size: Size = 0) -> Item {
-  var rng = random.new(1)
-  item(name, rng.bytes(size), Form { method: stored })
-}
-
-fn sheet() -> Item { entry("xl/worksheets/sheet1.xml", 2 * mib) }
+fn sheet() -> Item { stored_item("xl/worksheets/sheet1.xml", noise(2 * mib)) }
 
 fn workbook(last_parts: [Item] = []) -> List<u8> {
-  zip_of([entry("[Content_Types].xml"), entry("xl/workbook.xml"), sheet()] + last_parts)
+  zip_of([stored_item("[Content_Types].xml"), stored_item("xl/workbook.xml"), sheet()] + last_parts)
 }
 
 test "a workbook whose macros follow a large sheet is refused, though it's renamed" {
-  file = workbook([entry("xl/vbaProject.bin")])
+  file = workbook([stored_item("xl/vbaProject.bin")])
   (status, words) = decide(family(64 * mib, :block), "a.xls", file)
   expect status == :refused
     and words.starts_with("This file looks like an Office file with macros.")
@@ -48,20 +44,20 @@ test "a large workbook passes if it fits in the limit, and otherwise gets every 
 }
 
 test "a workbook whose main part follows a large sheet isn't taken for an archive" {
-  file = zip_of([entry("docProps/app.xml"), sheet(), entry("xl/workbook.xml")])
+  file = zip_of([stored_item("docProps/app.xml"), sheet(), stored_item("xl/workbook.xml")])
   expect decide(family(64 * mib, :block), "a.xlsx", file)
     == (:passing, "This file looks like an Excel workbook. The rules allow documents.")
 }
 
 test "an app whose manifest follows a large picture is refused, though archives are allowed" {
   manifest = each("META-INF/MANIFEST.MF", "AndroidManifest.xml", "AppxManifest.xml")
-  file = zip_of([entry("title.png", 2 * mib), entry(manifest)])
+  file = zip_of([stored_item("title.png", noise(2 * mib)), stored_item(manifest)])
   expect decide(family(each(mib, 64 * mib), :block, :allow), "game.zip", file).0 == :refused
 }
 
 test "an archive passes if it just fits in the limit, and waits if it's a byte longer" {
-  rest = 2_097_152 - zip_of([entry("a.png", mib), entry("b.png")]).size
-  file = zip_of([entry("a.png", mib), entry("b.png", rest)])
+  rest = 2_097_152 - zip_of([stored_item("a.png", noise(mib)), stored_item("b.png")]).size
+  file = zip_of([stored_item("a.png", noise(mib)), stored_item("b.png", noise(rest))])
   expect decide(family(2_097_152, :ask, :allow), "photos.zip", file).0 == :passing
 
   (status, words) = decide(family(2_097_151, :ask, :allow), "photos.zip", file)
@@ -74,13 +70,13 @@ test "a larger limit doesn't hold back a file that isn't a ZIP file" {
 }
 
 test "a workbook that's longer than the limit is recognized by a main part anywhere within it" {
-  file = zip_of([entry("docProps/app.xml"), sheet(), entry("xl/workbook.xml"), sheet()])
+  file = zip_of([stored_item("docProps/app.xml"), sheet(), stored_item("xl/workbook.xml"), sheet()])
   expect decide(family(3 * mib, :allow, :allow), "a.xlsx", file)
     == (:passing, "This file looks like an Excel workbook. The rules allow documents.")
 }
 
 test "a ZIP file that waits because only its unseen part could give it a type says so" {
-  file = zip_of([entry("docProps/app.xml"), sheet(), entry("word/document.xml")])
+  file = zip_of([stored_item("docProps/app.xml"), sheet(), stored_item("word/document.xml")])
   words = "This file's type wasn't recognized. {too_large}"
   expect decide(family(mib, :allow, :allow), each("a", "a.docx"), file)
     == (:paused, "{words} Approval is needed for unknown types.")
@@ -114,10 +110,10 @@ data Zip { start: Start, ends: List<(Str, Int)>, bytes: List<u8> }
 // The names and the file often end right at the limit, or a byte to one side.
 fn draw_zip(edit rng: Rng, names: [Str], limit: Int) -> Zip {
   start = pick(edit rng, Start.all)
-  var items: List<Item> = [entry(start.first_entry)], ends = List<(Str, Int)>()
+  var items: List<Item> = [stored_item(start.first_entry)], ends = List<(Str, Int)>()
   for name in names {
-    pad(edit rng, edit items, entries_end(items), limit - entry(name).written().size)
-    items.push(entry(name))
+    pad(edit rng, edit items, entries_end(items), limit - stored_item(name).written().size)
+    items.push(stored_item(name))
     ends.push((name, entries_end(items)))
   }
 

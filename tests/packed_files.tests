@@ -3,7 +3,9 @@
 import ../gate { Status }
 import ../src/helpers { rule }
 import ../src/policy { Policy }
-import ../src/zip_writer { Form, Item, bzip2, each_form, item, split_marker, stored, zip_of }
+import ../src/zip_writer {
+  Form, Item, bzip2, each_form, item, split_marker, stored, stored_item, zip_of,
+}
 import ./downloading { decide }
 import ./sample_files { jpeg, program }
 import ./supplied_table { family, table_text }
@@ -216,10 +218,10 @@ test "a sound ZIP file of any form passes, alone or as another's last stored ent
 }
 
 test "an inner ZIP file is damaged if its stated size cuts it off at a directory that lists a program" {
-  notes = item("n.txt", concat([" ", zip_of([game()])]), Form { method: stored })
+  notes = stored_item("n.txt", concat([" ", zip_of([game()])]))
   (inner, short) = (zip_of([notes]), notes.written().size)
   entry = each(
-    Item { ..item("in.zip", inner, Form { method: stored }), header_sizes: [short, short] },
+    Item { ..stored_item("in.zip", inner), header_sizes: [short, short] },
     Item { ..item("in.zip", inner), unpacked_size: u32(short) },
   )
 
@@ -228,7 +230,7 @@ test "an inner ZIP file is damaged if its stated size cuts it off at a directory
 
 test "a header that's a byte away from the directory's sizes is damage" {
   size = each(299_999, 300_001)
-  photo = Item { ..item("cat.jpg", jpeg(), Form { method: stored }), header_sizes: [size, size] }
+  photo = Item { ..stored_item("cat.jpg", jpeg()), header_sizes: [size, size] }
   expect decide(strict(), "a.zip", zip_of([photo])) == damaged()
 }
 
@@ -273,17 +275,14 @@ test "a ZIP file with no entries is of no known type, as a download or as an ent
 
 test "a stored inner ZIP file counts toward the limit once, and without its padding" {
   inner = zip_of([item("cat.jpg", jpeg())])
-  entry = item("in.zip", inner, Form { method: stored })
+  entry = stored_item("in.zip", inner)
   file = zip_of([Item { ..entry, padding: List.filled(16, 0) }])
   expect decide(strict(u32(file.size + inner.size)), "a.zip", file) == passed()
   expect decide(strict(u32(file.size + inner.size - 1)), "a.zip", file) == too_large()
 }
 
 test "an e-book passes, unless a script is added to it" {
-  parts: List<Item> = [
-    item("mimetype", "application/epub+zip", Form { method: stored }),
-    item("page.xhtml", "<p/>"),
-  ]
+  parts: List<Item> = [stored_item("mimetype", "application/epub+zip"), item("page.xhtml", "<p/>")]
 
   e_book = "This file looks like an e-book."
   expect decide(strict(), "book.epub", zip_of(parts))

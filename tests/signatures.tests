@@ -2,65 +2,34 @@
 // files.
 
 import ../gate { Download, Status }
-import ../src/helpers { hex, rule }
+import ../src/helpers { hex }
 import ../src/policy { Policy }
 import ../src/signature { Sample }
-import ../src/zip_writer { Form, Item, item, split_marker, stored, zip_of }
-import ./downloading
+import ../src/zip_writer { Item, split_marker, stored_item, zip_of }
+import ./downloading { decide }
 import ./known_types { known_types }
-import ./sample_files { at, file_of }
+import ./sample_files { at, entry_showing, file_of, whole }
+import ./supplied_table { allowing_all_but, categories, family }
 
-const table_text: [u8] = embed "../signatures.txt"
-const categories = ["pictures", "music", "documents", "archives", "programs"]
+const limit = 1 << 20
 
-// The rules of the family in SPEC.md.
-fn family() -> Policy {
-  rules = ["pictures", "music", "documents"].map(category => rule(category, :allow))
-  Policy.new(table_text, rules, 1 << 20)
-}
-
-// Blocks one category, and allows all the others.
-fn blocking(blocked: Str) -> Policy {
-  rules =
-    categories.map(category => rule(category, if category == blocked { :block } else { :allow }))
-  Policy.new(table_text, rules, 1 << 20)
-}
-
-data Decision { status: Status, words: Text }
-
-fn decide(policy: Policy, name: Str, file: [u8]) -> Decision {
-  (status, words) = downloading.decide(policy, name, file)
-
-  // Every type counts against a damaged ZIP file, which would hide a slip in the table.
+// Every type counts against a damaged ZIP file, which would hide a slip in the table.
+fn decide_undamaged(policy: Policy, name: Str, file: [u8]) -> (Status, Text) {
+  (status, words) = decide(policy, name, file)
   expect not words.contains("it's damaged")
-  Decision { status, words }
+  (status, words)
 }
 
-fn words_for(name: Str, file: [u8]) -> Text { decide(family(), name, file).words }
+fn words_for(name: Str, file: [u8]) -> Text { decide_undamaged(family(limit), name, file).1 }
 
 fn zeros(count: Size) -> List<u8> { List.filled(count, u8(0)) }
 
-fn entry(name: [u8], bytes: [u8] = []) -> Item { item(name, bytes, Form { method: stored }) }
-
-fn zip_named(names: [Str]) -> List<u8> { zip_of(names.map(name => entry(name, zeros(100)))) }
-
-// Makes a ZIP type's sample into a whole ZIP file, whose first entry puts the same bytes at the
-// same offset. Other samples are left as they are.
-fn whole(sample: [u8]) -> List<u8> {
-  front = if sample.starts_with(split_marker) { split_marker } else { "" }
-  if front.is_empty() and not sample.starts_with("PK\u{3}\u{4}") { return sample }
-  first = sample.slice(front.size + 30, sample.size) else "notes.txt".bytes
-  zip_of([entry_showing(first)], front: front)
-}
-
-fn entry_showing(bytes: [u8]) -> Item {
-  if bytes.strip_prefix("mimetype") is some(data) { entry("mimetype", data) } else { entry(bytes) }
-}
+fn zip_named(names: [Str]) -> List<u8> { zip_of(names.map(name => stored_item(name, zeros(100)))) }
 
 // A ZIP file of this size that begins as a document does, and whose last bytes are this comment.
 fn zip_ending_in(comment: Str, size: Size) -> List<u8> {
-  unpadded = zip_of([entry("_rels/.rels")], comment)
-  zip_of([entry("_rels/.rels", zeros(size - unpadded.size))], comment)
+  unpadded = zip_of([stored_item("_rels/.rels")], comment)
+  zip_of([stored_item("_rels/.rels", zeros(size - unpadded.size))], comment)
 }
 
 fn is_allowed_as(file: [u8], description: Str, category: Str) -> Bool {
@@ -132,13 +101,13 @@ test "a parent who's asked about an archive is told that it's a program too" {
 }
 
 test "the table has the known types, with their categories and extensions" {
-  expect family().types.map(listed => (listed.category, listed.description, listed.extensions))
+  expect family(limit).types.map(listed => (listed.category, listed.description, listed.extensions))
     == known_types().map(known => (known.category, known.description, known.extensions))
 }
 
 test "each signature has a sample that no other signature of its type matches" {
   known = known_types()
-  for index, file_type in family().types {
+  for index, file_type in family(limit).types {
     answers = known[index].samples.map(marks => {
       file = file_of(marks)
       file_type.signatures.map(signature => signature.test(Sample { bytes: file, is_whole: true }))
@@ -151,26 +120,26 @@ test "each signature has a sample that no other signature of its type matches" {
 }
 
 test "each sample is recognized, and gets its category's rule" {
-  policy = family()
+  policy = family(limit)
   for known in known_types() {
     is_allowed = known.category is "pictures" | "music" | "documents"
     for marks in known.samples {
-      decision = decide(policy, "a", whole(file_of(marks)))
-      expect decision.words == usual_words(file_of(marks), known.description, known.category)
-      expect decision.status == if is_allowed { :passing } else { :paused }
+      (status, words) = decide_undamaged(policy, "a", whole(file_of(marks)))
+      expect words == usual_words(file_of(marks), known.description, known.category)
+      expect status == if is_allowed { :passing } else { :paused }
     }
   }
 }
 
 test "a sample isn't recognized once any of its bytes is changed" {
-  policy = family()
+  policy = family(limit)
   for known in known_types() {
     for marks in known.samples {
       for mark in marks.filter(mark => mark.is_needed) {
         for offset in mark.offset..mark.offset + mark.bytes.size {
           var file = file_of(marks)
           file[offset] ^= 0x80
-          expect not decide(policy, "a", whole(file)).words.contains(known.description)
+          expect not decide_undamaged(policy, "a", whole(file)).1.contains(known.description)
         }
       }
     }
@@ -179,11 +148,11 @@ test "a sample isn't recognized once any of its bytes is changed" {
 
 test "a blocked category's samples are refused, whatever they're called" {
   category = categories[each(0..categories.size)]
-  policy = blocking(category)
+  policy = allowing_all_but(category, :block, limit)
   for known in known_types().filter(known => known.category == category) {
     for marks in known.samples {
       for name in ["a", "a.jpg", "a.mp3", "a.pdf", "a.zip", "a.exe"] {
-        expect decide(policy, name, whole(file_of(marks))).status == :refused
+        expect decide_undamaged(policy, name, whole(file_of(marks))).0 == :refused
       }
     }
   }
@@ -191,11 +160,11 @@ test "a blocked category's samples are refused, whatever they're called" {
 
 test "each extension brings in its own category's rule, and no other" {
   category = categories[each(0..categories.size)]
-  policy = blocking(category)
+  policy = allowing_all_but(category, :block, limit)
   harmless = if category == "pictures" { "%PDF-" } else { "GIF89a" }
   for known in known_types() {
     for extension in known.extensions {
-      expect decide(policy, "a.{extension}", harmless).status
+      expect decide_undamaged(policy, "a.{extension}", harmless).0
         == if known.category == category { :refused } else { :passing }
     }
   }
@@ -213,15 +182,15 @@ test "a ZIP file's entry is found anywhere from its first name to the look limit
     ("xl/macrosheets/", "an Office file with macros", "programs"),
   )
 
-  file = zip_ending_in(name, 1 << 20)
+  file = zip_ending_in(name, limit)
   expect words_for("a", file) == usual_words(file, description, category)
   expect words_for("a", concat([file, "."])).starts_with("This file looks like {description}.")
 
   // Offset 29 is the high byte of the extra field's length.
-  early = zip_of([Item { ..entry(name[1..]), extra: zeros(256 * Int(name[0])) }])
+  early = zip_of([Item { ..stored_item(name[1..]), extra: zeros(256 * Int(name[0])) }])
   expect early[29..].starts_with(name) and waits_as(early, "a ZIP archive", "archives")
 
-  expect words_for("a", zip_ending_in(name, (1 << 20) + 1))
+  expect words_for("a", zip_ending_in(name, limit + 1))
     == "This file's type wasn't recognized. What's in it couldn't all be checked, because it's too"
       + " large. Approval is needed for archives and programs."
 }
@@ -245,21 +214,22 @@ test "a ZIP file that's a byte away from being a document is an archive" {
 }
 
 test "an ordinary ZIP archive gets the rule for archives, whichever type of file is packed in it" {
-  policy = blocking("archives")
-  earlier = ["notes.txt", "folder/"].first_items(each(0..=2)).map(name => entry(name))
+  policy = allowing_all_but("archives", :block, limit)
+  earlier = ["notes.txt", "folder/"].first_items(each(0..=2)).map(name => stored_item(name))
   for known in known_types() {
     for marks in known.samples {
       name = "a.{known.extensions[0]}"
-      archive = zip_of(earlier + [entry(name, whole(file_of(marks)))])
-      decision = decide(policy, name, archive)
-      expect decision.status == :refused and decision.words.contains("looks like a ZIP archive")
+      archive = zip_of(earlier + [stored_item(name, whole(file_of(marks)))])
+      (status, words) = decide_undamaged(policy, name, archive)
+      expect status == :refused and words.contains("looks like a ZIP archive")
     }
   }
 }
 
 test "a workbook's macros are found after a large sheet" {
-  file = zip_of([entry("xl/workbook.xml", zeros(100_000)), entry("xl/vbaProject.bin")])
-  expect decide(blocking("programs"), each("a.xlsm", "a.xls"), file).status == :refused
+  file = zip_of([stored_item("xl/workbook.xml", zeros(100_000)), stored_item("xl/vbaProject.bin")])
+  policy = allowing_all_but("programs", :block, limit)
+  expect decide_undamaged(policy, each("a.xlsm", "a.xls"), file).0 == :refused
 }
 
 test "a Java class isn't taken for a Mac program, though they begin alike" {
@@ -273,8 +243,8 @@ test "a signed Android app isn't taken for a Java program" {
 }
 
 test "a decision waits for about 32 KiB, or for a ZIP file to end or pass the look limit" {
-  (start, needed) = each(("GIF89a", 32_774), ("PK\u{3}\u{4}", (1 << 20) + 1))
-  var download = Download.new(family(), "a")
+  (start, needed) = each(("GIF89a", 32_774), ("PK\u{3}\u{4}", limit + 1))
+  var download = Download.new(family(limit), "a")
   _ = download.push(file_of([at(0, start), at(needed - 1, "")]))
   expect download.status() == :checking
   _ = download.push(".")
@@ -283,7 +253,7 @@ test "a decision waits for about 32 KiB, or for a ZIP file to end or pass the lo
 
 // The entries come from the table, so this covers a ZIP type that's added later.
 test "`zip -s` changes no decision or words, whichever two entries a ZIP file has" {
-  policy = family()
+  policy = family(limit)
   var shown = Set.of([copy "notes.txt".bytes])
   for file_type in policy.types {
     for signature in file_type.signatures.filter(it => it.checks[0].pattern.starts_with("PK")) {
@@ -294,8 +264,8 @@ test "`zip -s` changes no decision or words, whichever two entries a ZIP file ha
   for first in shown {
     for second in shown {
       items = [entry_showing(first), entry_showing(second)]
-      expect decide(policy, "a", zip_of(items, front: split_marker))
-        == decide(policy, "a", zip_of(items))
+      expect decide_undamaged(policy, "a", zip_of(items, front: split_marker))
+        == decide_undamaged(policy, "a", zip_of(items))
     }
   }
 }
@@ -311,6 +281,6 @@ test "a workbook with Excel 4.0 macros is refused, though it's renamed" {
   )
 
   file = zip_named(["[Content_Types].xml", "xl/workbook.xml", sheet])
-  expect decide(blocking("programs"), "a.xls", file)
-    == Decision { status, words: "This file looks like {words}" }
+  expect decide_undamaged(allowing_all_but("programs", :block, limit), "a.xls", file)
+    == (status, "This file looks like {words}")
 }
