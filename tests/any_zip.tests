@@ -8,7 +8,7 @@ import ../src/zip_writer { Form, Item, deflated, item, split_marker, stored, zip
 import ./downloading { decide }
 import ./drawing { pick }
 import ./known_types { KnownType, known_types }
-import ./sample_files { file_of }
+import ./sample_files { file_of, whole }
 import ./supplied_table { allowing_all_but, categories, draw_actions, policy_of }
 
 // What went into a download, at any depth. `size` is the total of its ZIP files' lengths.
@@ -112,11 +112,9 @@ test "a ZIP file gets the strictest rule of all that's in it, and the parent hea
   }
 }
 
-test "no name, order, padding or depth gets a packed file past its rule" (seed: u64) {
-  var rng = random.new(seed)
-  known = pick(edit rng, known_types().filter(known => not known.samples.is_empty()))
-  var file = file_of(pick(edit rng, known.samples))
-  for _ in 0..=rng.below(5) {
+// Packs a file this many times over, each time with a drawn name, neighbors and padding.
+fn draw_packing(edit rng: Rng, take file: List<u8>, depth: Int) -> List<u8> {
+  for _ in 0..depth {
     name = pick(edit rng, ["", "a", "a/", "a.txt", "a\0", "mimetype", "word/document.xml"])
     var items = List.filled_by(
       rng.below(3),
@@ -127,8 +125,38 @@ test "no name, order, padding or depth gets a packed file past its rule" (seed: 
     file = zip_of(items, front: pick(edit rng, ["", split_marker]))
   }
 
+  file
+}
+
+// Expects a rule for just this category to stop the file, and returns the explanation.
+fn expect_stopped(edit rng: Rng, file: [u8], category: Str, limit: u32) -> Text {
   (action, expected) = pick(edit rng, [(Action.block, Status.refused), (:ask, :paused)])
-  policy = allowing_all_but(known.category, action, u32(32_774 + rng.below(1 << 20)))
-  (status, words) = decide(policy, "a", file)
-  expect status == expected and words.ends_with(" {known.category}.")
+  (status, words) = decide(allowing_all_but(category, action, limit), "a", file)
+  expect status == expected and words.ends_with(" {category}.")
+  words
+}
+
+test "no name, order, padding or depth gets a packed file past its rule" (seed: u64) {
+  var rng = random.new(seed)
+  known = pick(edit rng, known_types().filter(known => not known.samples.is_empty()))
+  sample = file_of(pick(edit rng, known.samples))
+  (depth, limit) = (1 + rng.below(5), u32(32_774 + rng.below(1 << 20)))
+  with_fragment = draw_packing(edit rng, sample, depth)
+  _ = expect_stopped(edit rng, with_fragment, known.category, limit)
+
+  // A ZIP type's sample is only a fragment, so its damage alone is enough to stop the file above.
+  with_whole = draw_packing(edit rng, whole(sample), depth)
+  expect not expect_stopped(edit rng, with_whole, known.category, limit).contains("it's damaged")
+}
+
+test "each ZIP type that's packed whole, within the limits, is stopped for what it is" {
+  var rng = random.new(1)
+  depth = each(1, 2)
+  for known in known_types() {
+    for sample in known.samples.map(file_of).filter(file => file.starts_with("PK")) {
+      file = draw_packing(edit rng, whole(sample), depth)
+      words = expect_stopped(edit rng, file, known.category, 64 << 20)
+      expect not words.contains("couldn't all be checked")
+    }
+  }
 }
