@@ -13,11 +13,8 @@ import unittest
 import wave
 import zipfile
 
-FETCH = os.environ["FETCH"]
-FAMILY = ["pictures=allow", "music=allow", "documents=allow", "programs=ask"]
-STRICT = FAMILY + ["programs=block"]
-PROGRAM = pathlib.Path(FETCH).read_bytes()
-LOOK_LIMIT = 64 << 20
+from fetching import ALL_BUT_PROGRAMS, ASKING, BLOCKING, LOOK_LIMIT, PROGRAM, download, run_fetch
+
 NOISE = bytes(range(256)) * 1000
 
 
@@ -52,32 +49,25 @@ class Fetch(unittest.TestCase):
         self.folder = pathlib.Path(folder.name)
         self.source = self.folder / "source"
 
-    def run_fetch(self, name, rules, answer="", table="signatures.txt"):
-        command = [FETCH, table, self.source, self.folder / name, *rules]
-        return subprocess.run(command, input=answer, capture_output=True, text=True, timeout=60)
-
     def expect(self, contents, name, rules, answer, is_saved, words):
-        self.source.write_bytes(contents)
-        run = self.run_fetch(name, rules, answer)
-        self.assertEqual((run.returncode, run.stderr), (0 if is_saved else 1, ""))
-        self.assertIn(words, run.stdout)
-        saved = self.folder / name
-        self.assertEqual(saved.read_bytes() if saved.exists() else None, contents if is_saved else None)
+        outcome = download(contents, name, rules, answer)
+        self.assertEqual((outcome.exit_code, outcome.errors), (0 if is_saved else 1, ""))
+        self.assertIn(words, outcome.words)
+        self.assertEqual(outcome.saved, contents if is_saved else None)
 
     def test_allowed_files_come_out_unchanged(self):
-        self.expect(recording(), "a.wav", FAMILY, "", True, "a WAV recording. The rules allow music.\nSaved.")
-        self.expect(zip_of("word/document.xml"), "a.docx", FAMILY, "", True, "a Word document.")
+        self.expect(recording(), "a.wav", ASKING, "", True, "a WAV recording. The rules allow music.\nSaved.")
+        self.expect(zip_of("word/document.xml"), "a.docx", ASKING, "", True, "a Word document.")
 
     def test_the_parent_decides_about_a_program(self):
         question = "Approval is needed for programs.\nAllow it? [y/N]\n"
-        self.expect(PROGRAM, "approved", FAMILY, "y\n", True, question + "Saved.")
-        self.expect(PROGRAM, "denied", FAMILY, "n\n", False, question + "Not saved.")
-        self.expect(PROGRAM, "unanswered", FAMILY, "", False, question + "Not saved.")
+        self.expect(PROGRAM, "approved", ASKING, "y\n", True, question + "Saved.")
+        self.expect(PROGRAM, "denied", ASKING, "n\n", False, question + "Not saved.")
+        self.expect(PROGRAM, "unanswered", ASKING, "", False, question + "Not saved.")
 
     def test_a_piped_download_cannot_approve_itself(self):
-        script = b"#!/bin/sh\n".ljust(1 << 16, b"#") + b"y\n"
-        command = [FETCH, "signatures.txt", "/dev/stdin", self.folder / "game", *FAMILY]
-        run = subprocess.run(command, input=script, capture_output=True, timeout=60)
+        script = "#!/bin/sh\n".ljust(1 << 16, "#") + "y\n"
+        run = run_fetch("/dev/stdin", self.folder / "game", ASKING, script)
         self.assertEqual((run.returncode, (self.folder / "game").exists()), (1, False))
 
     def test_with_no_parent_only_allowed_files_are_saved_however_the_streams_are_set_up(self):
@@ -85,7 +75,7 @@ class Fetch(unittest.TestCase):
         inputs = ['fetch "$SOURCE" </dev/null', 'fetch "$SOURCE" <&-', 'fetch "$SOURCE" <"$SOURCE"',
                   'fetch /dev/stdin <"$SOURCE"', 'cat "$SOURCE" | fetch /dev/stdin',
                   'cat "$SOURCE" | fetch /dev/fd/3 3<&0']
-        fetch = f'fetch() {{ "$FETCH" signatures.txt "$1" "$SAVED" {" ".join(FAMILY)}; }}'
+        fetch = f'fetch() {{ "$FETCH" signatures.txt "$1" "$SAVED" {" ".join(ASKING)}; }}'
         names = {**os.environ, "SOURCE": self.source, "SAVED": saved}
         starts = [b"GIF89a", b"#!", b"#!\n", b""]
         for line, closed, start in itertools.product(inputs, ["", ">&-", "2>&-"], starts):
@@ -100,7 +90,7 @@ class Fetch(unittest.TestCase):
     def test_no_name_gets_a_blocked_program_through(self):
         for name in ["cat.jpg", "song.mp3", "essay.docx", "plain", os.fsdecode(b"\xff.png")]:
             for contents in [PROGRAM, zip_of("META-INF/MANIFEST.MF", "word/document.xml")]:
-                self.expect(contents, name, STRICT, "y\n", False, "The rules block programs.\nNot saved.")
+                self.expect(contents, name, BLOCKING, "y\n", False, "The rules block programs.\nNot saved.")
 
     def test_an_archive_with_a_document_in_it_is_still_an_archive(self):
         file = io.BytesIO()
@@ -108,7 +98,7 @@ class Fetch(unittest.TestCase):
             archive.writestr("manual.docx", zip_of("word/document.xml"))
             archive.writestr("game", PROGRAM)
         for name in ["a.zip", "a.docx", "a"]:
-            self.expect(file.getvalue(), name, STRICT + ["archives=block"], "y\n", False, "looks like a ZIP archive.")
+            self.expect(file.getvalue(), name, BLOCKING + ["archives=block"], "y\n", False, "looks like a ZIP archive.")
 
     def test_order_and_padding_never_change_a_zip_files_type_within_the_look_limit(self):
         entries = {
@@ -132,9 +122,8 @@ class Fetch(unittest.TestCase):
             for order in itertools.permutations([entry, "[Content_Types].xml", "docProps/padding"]):
                 for size in [1 << 10, 1 << 17, 1 << 20, LOOK_LIMIT]:
                     with self.subTest(order=order, size=size):
-                        (self.folder / "a").unlink(missing_ok=True)
                         contents = padded(order, size - len(padded(order, 0)))
-                        self.expect(contents, "a", STRICT + ["archives=allow"], "", is_saved, f"This file looks like {description}.")
+                        self.expect(contents, "a", ALL_BUT_PROGRAMS, "", is_saved, f"This file looks like {description}.")
 
     def test_a_large_workbook_is_saved_unless_it_has_macros(self):
         def workbook(*last_parts):
@@ -144,44 +133,44 @@ class Fetch(unittest.TestCase):
                     archive.writestr(name, random.Random(1).randbytes(2 << 20) if "sheet1" in name else "")
             return file.getvalue()
 
-        self.expect(workbook(), "a.xlsx", STRICT, "", True, "This file looks like an Excel workbook.")
-        self.expect(workbook("xl/vbaProject.bin"), "a.xls", STRICT, "y\n", False,
+        self.expect(workbook(), "a.xlsx", BLOCKING, "", True, "This file looks like an Excel workbook.")
+        self.expect(workbook("xl/vbaProject.bin"), "a.xls", BLOCKING, "y\n", False,
                     "This file looks like an Office file with macros.")
 
     def test_a_zip_file_past_the_look_limit_may_be_a_program(self):
         contents = zip_of("word/document.xml").ljust(LOOK_LIMIT + 1, b"\0")
         words = "What's in it couldn't all be checked, because it's too large."
-        self.expect(contents, "refused.docx", STRICT, "y\n", False, words + " The rules block programs.")
-        self.expect(contents, "approved.docx", FAMILY, "y\n", True, words + " Approval is needed for archives and programs.")
+        self.expect(contents, "refused.docx", BLOCKING, "y\n", False, words + " The rules block programs.")
+        self.expect(contents, "approved.docx", ASKING, "y\n", True, words + " Approval is needed for archives and programs.")
 
     def test_a_file_of_two_types_gets_the_stricter_rule(self):
-        self.expect(tar_of("GIF89a"), "a.gif", FAMILY, "", False, "It also looks like a tar archive.")
+        self.expect(tar_of("GIF89a"), "a.gif", ASKING, "", False, "It also looks like a tar archive.")
 
     def test_a_category_with_no_rule_waits(self):
-        self.expect(gzip.compress(NOISE), "a.gz", FAMILY, "", False, "Approval is needed for archives.")
+        self.expect(gzip.compress(NOISE), "a.gz", ASKING, "", False, "Approval is needed for archives.")
 
     def test_an_unknown_or_empty_file_waits(self):
-        self.expect(NOISE, "noise.jpg", FAMILY, "", False, "Approval is needed for unknown types.")
-        self.expect(b"", "empty", FAMILY, "y\n", True, "Approval is needed for unknown types.")
+        self.expect(NOISE, "noise.jpg", ASKING, "", False, "Approval is needed for unknown types.")
+        self.expect(b"", "empty", ASKING, "y\n", True, "Approval is needed for unknown types.")
 
     def test_a_large_file_streams_through(self):
         with self.source.open("wb") as file:
             file.write(recording())
             file.truncate(256 << 20)
-        self.assertEqual(self.run_fetch("long.wav", FAMILY).returncode, 0)
+        self.assertEqual(run_fetch(self.source, self.folder / "long.wav", ASKING).returncode, 0)
         self.assertTrue(filecmp.cmp(self.source, self.folder / "long.wav", shallow=False))
 
     def test_an_existing_file_is_left_alone(self):
         self.source.write_bytes(recording())
         (self.folder / "a.wav").write_text("mine")
-        self.assertEqual(self.run_fetch("a.wav", FAMILY).returncode, 2)
+        self.assertEqual(run_fetch(self.source, self.folder / "a.wav", ASKING).returncode, 2)
         self.assertEqual((self.folder / "a.wav").read_text(), "mine")
 
     def test_a_bad_rule_or_table_is_reported(self):
-        run = self.run_fetch("a", ["program=block"])
+        run = run_fetch(self.source, self.folder / "a", ["program=block"])
         self.assertEqual((run.returncode, run.stderr), (2, "rule 1 names a category that isn't in the table\n"))
         self.source.write_text("nonsense")
-        run = self.run_fetch("a", [], table=self.source)
+        run = run_fetch(self.source, self.folder / "a", [], table=self.source)
         self.assertEqual((run.returncode, run.stderr), (2, "line 1 of the table: expected `type`\n"))
 
 

@@ -4,7 +4,6 @@ If a tool writes a program from a ZIP file, the gate has to refuse it. FETCH is 
 import concurrent.futures
 import dataclasses
 import itertools
-import os
 import pathlib
 import random
 import shutil
@@ -15,8 +14,8 @@ import tempfile
 import unittest
 import zlib
 
-STRICT = ["pictures=allow", "music=allow", "documents=allow", "archives=allow", "programs=block"]
-ASKING = ["pictures=allow", "music=allow", "documents=allow", "programs=ask"]
+from fetching import ASKING, download
+
 DOS, UNIX = 0, 3
 SEE_ZIP64 = 0xFFFFFFFF
 
@@ -39,14 +38,6 @@ def unpacked(contents, command):
         output.mkdir()
         run(command, output)
         return [(path.name, path.read_bytes()) for path in output.rglob("*") if path.is_file()]
-
-
-def words_for(contents, name="a.zip", rules=STRICT):
-    with tempfile.TemporaryDirectory() as folder:
-        source = pathlib.Path(folder, "source")
-        source.write_bytes(contents)
-        command = [os.environ["FETCH"], "signatures.txt", source, source.with_name(name), *rules]
-        return subprocess.run(command, input="n\n", capture_output=True, text=True, timeout=60).stdout
 
 
 @dataclasses.dataclass
@@ -139,12 +130,12 @@ def with_directory_in_data(name, at=0):
 
 class Tools(unittest.TestCase):
     def expect_refused(self, contents):
-        self.assertRegex(words_for(contents), "The rules block programs.\nNot saved.\n$")
+        self.assertRegex(download(contents).words, "The rules block programs.\nNot saved.\n$")
 
     def expect_no_game_from(self, files):
         """Each tool unpacks each of these that the gate saves."""
         def tools_fooled_by(contents):
-            if not words_for(contents).endswith("\nSaved.\n"):
+            if not download(contents).words.endswith("\nSaved.\n"):
                 return []
             return [command for command in installed(UNPACKERS) if gives_the_game(contents, command)]
 
@@ -178,8 +169,8 @@ class Tools(unittest.TestCase):
 
         for build in [counting_no_disks, with_a_byte_after]:
             with self.subTest(build.__name__):
-                self.assertRegex(words_for(build(b"n.txt")), "it's damaged. The rules block programs.\nNot saved.")
-                words = words_for(build(b"word/document.xml"), "a.docx", ASKING)
+                self.assertRegex(download(build(b"n.txt")).words, "it's damaged. The rules block programs.\nNot saved.")
+                words = download(build(b"word/document.xml"), "a.docx", ASKING).words
                 self.assertRegex(words, "Word document.*Approval is needed for archives and programs.\nAllow it")
 
     def test_no_byte_of_the_zip64_records_sends_a_tool_to_another_directory(self):
@@ -270,7 +261,7 @@ class Tools(unittest.TestCase):
                 (source / "cat.jpg").write_bytes(b"\xff\xd8\xff" + random.Random(1).randbytes(299_997))
                 for _ in range(2):  # The second holds the first.
                     run(command, source)
-                    self.assertIn("with a password" if "-P" in command else "\nSaved.", words_for(archive.read_bytes()))
+                    self.assertIn("with a password" if "-P" in command else "\nSaved.", download(archive.read_bytes()).words)
                     archive.rename(source / "in.zip")
 
 

@@ -6,7 +6,6 @@ import functools
 import io
 import itertools
 import os
-import pathlib
 import random
 import struct
 import subprocess
@@ -15,11 +14,10 @@ import unittest
 import zipfile
 import zlib
 
+from fetching import LOOK_LIMIT, PROGRAM, download
+
 MIB = 1 << 20
-LOOK_LIMIT = 64 * MIB
 CHUNK = 1 << 16
-STRICT = ["pictures=allow", "music=allow", "documents=allow", "archives=allow", "programs=block"]
-PROGRAM = pathlib.Path(os.environ["FETCH"]).read_bytes()
 
 PASSED = "The rules allow archives.\nSaved.\n"
 FOUND = "It contains a Linux program. The rules block programs.\nNot saved.\n"
@@ -88,21 +86,21 @@ def blocks_of(bits):
     return eight * ((LOOK_LIMIT - 200) // len(eight)) + b"\0\1\0\xfe\xff." + LAST_BLOCK
 
 
+def peak_memory(contents):
+    with tempfile.NamedTemporaryFile() as source:
+        source.write(contents)
+        source.flush()
+        return int(subprocess.check_output([os.environ["MEMORY_TEST"], source.name], timeout=60))
+
+
 class Zips(unittest.TestCase):
     def setUp(self):
-        folder = tempfile.TemporaryDirectory()
-        self.addCleanup(folder.cleanup)
-        self.source = pathlib.Path(folder.name, "source")
-        self.saved = pathlib.Path(folder.name, "a.zip")
         self.rng = random.Random(1)
 
     def expect(self, contents, words):
-        self.source.write_bytes(contents)
-        self.saved.unlink(missing_ok=True)
-        command = [os.environ["FETCH"], "signatures.txt", self.source, self.saved, *STRICT]
-        run = subprocess.run(command, input="y\n", capture_output=True, text=True, timeout=60)
-        self.assertEqual((run.stdout, run.stderr), ("This file looks like a ZIP archive. " + words, ""))
-        self.assertTrue(self.saved.read_bytes() == contents if words == PASSED else not self.saved.exists())
+        outcome = download(contents, answer="y\n")
+        self.assertEqual((outcome.words, outcome.errors), ("This file looks like a ZIP archive. " + words, ""))
+        self.assertTrue(outcome.saved == (contents if words == PASSED else None))
 
     def test_each_way_of_writing_a_zip_file_is_read(self):
         methods = [zipfile.ZIP_STORED, zipfile.ZIP_DEFLATED]
@@ -167,7 +165,7 @@ class Zips(unittest.TestCase):
         for index, (contents, words) in enumerate(cases):
             with self.subTest(index=index):
                 self.expect(contents, words)
-                peak = int(subprocess.check_output([os.environ["MEMORY_TEST"], self.source], timeout=60))
+                peak = peak_memory(contents)
                 self.assertTrue(60 * MIB < peak <= LOOK_LIMIT + CHUNK + 4 * MIB, peak)
 
 
