@@ -14,17 +14,13 @@ import wave
 import zipfile
 
 from fetching import ALL_BUT_PROGRAMS, ASKING, BLOCKING, LOOK_LIMIT, PROGRAM, download, run_fetch
+from zip_writer import python_zip
 
 NOISE = bytes(range(256)) * 1000
 
 
-def zip_of(*names):
-    file = io.BytesIO()
-    with zipfile.ZipFile(file, "w") as archive:
-        for name in names:
-            archive.writestr(name, NOISE[:5000])
-        archive.writestr("padding", NOISE)
-    return file.getvalue()
+def zip_named(*names):
+    return python_zip({**dict.fromkeys(names, NOISE[:5000]), "padding": NOISE})
 
 
 def tar_of(name):
@@ -57,7 +53,7 @@ class Fetch(unittest.TestCase):
 
     def test_allowed_files_come_out_unchanged(self):
         self.expect(recording(), "a.wav", ASKING, "", True, "a WAV recording. The rules allow music.\nSaved.")
-        self.expect(zip_of("word/document.xml"), "a.docx", ASKING, "", True, "a Word document.")
+        self.expect(zip_named("word/document.xml"), "a.docx", ASKING, "", True, "a Word document.")
 
     def test_the_parent_decides_about_a_program(self):
         question = "Approval is needed for programs.\nAllow it? [y/N]\n"
@@ -89,16 +85,13 @@ class Fetch(unittest.TestCase):
 
     def test_no_name_gets_a_blocked_program_through(self):
         for name in ["cat.jpg", "song.mp3", "essay.docx", "plain", os.fsdecode(b"\xff.png")]:
-            for contents in [PROGRAM, zip_of("META-INF/MANIFEST.MF", "word/document.xml")]:
+            for contents in [PROGRAM, zip_named("META-INF/MANIFEST.MF", "word/document.xml")]:
                 self.expect(contents, name, BLOCKING, "y\n", False, "The rules block programs.\nNot saved.")
 
     def test_an_archive_with_a_document_in_it_is_still_an_archive(self):
-        file = io.BytesIO()
-        with zipfile.ZipFile(file, "w") as archive:
-            archive.writestr("manual.docx", zip_of("word/document.xml"))
-            archive.writestr("game", PROGRAM)
+        contents = python_zip({"manual.docx": zip_named("word/document.xml"), "game": PROGRAM})
         for name in ["a.zip", "a.docx", "a"]:
-            self.expect(file.getvalue(), name, BLOCKING + ["archives=block"], "y\n", False, "looks like a ZIP archive.")
+            self.expect(contents, name, BLOCKING + ["archives=block"], "y\n", False, "looks like a ZIP archive.")
 
     def test_order_and_padding_never_change_a_zip_files_type_within_the_look_limit(self):
         entries = {
@@ -112,11 +105,7 @@ class Fetch(unittest.TestCase):
         }
 
         def padded(order, size):
-            file = io.BytesIO()
-            with zipfile.ZipFile(file, "w") as archive:
-                for name in order:
-                    archive.writestr(name, bytes(size if name == "docProps/padding" else 0))
-            return file.getvalue()
+            return python_zip({name: bytes(size if name == "docProps/padding" else 0) for name in order})
 
         for entry, (description, is_saved) in entries.items():
             for order in itertools.permutations([entry, "[Content_Types].xml", "docProps/padding"]):
@@ -127,18 +116,16 @@ class Fetch(unittest.TestCase):
 
     def test_a_large_workbook_is_saved_unless_it_has_macros(self):
         def workbook(*last_parts):
-            file = io.BytesIO()
-            with zipfile.ZipFile(file, "w", zipfile.ZIP_DEFLATED) as archive:
-                for name in ["[Content_Types].xml", "xl/workbook.xml", "xl/worksheets/sheet1.xml", *last_parts]:
-                    archive.writestr(name, random.Random(1).randbytes(2 << 20) if "sheet1" in name else "")
-            return file.getvalue()
+            names = ["[Content_Types].xml", "xl/workbook.xml", "xl/worksheets/sheet1.xml", *last_parts]
+            sheet = random.Random(1).randbytes(2 << 20)
+            return python_zip({name: sheet if "sheet1" in name else b"" for name in names}, zipfile.ZIP_DEFLATED)
 
         self.expect(workbook(), "a.xlsx", BLOCKING, "", True, "This file looks like an Excel workbook.")
         self.expect(workbook("xl/vbaProject.bin"), "a.xls", BLOCKING, "y\n", False,
                     "This file looks like an Office file with macros.")
 
     def test_a_zip_file_past_the_look_limit_may_be_a_program(self):
-        contents = zip_of("word/document.xml").ljust(LOOK_LIMIT + 1, b"\0")
+        contents = zip_named("word/document.xml").ljust(LOOK_LIMIT + 1, b"\0")
         words = "What's in it couldn't all be checked, because it's too large."
         self.expect(contents, "refused.docx", BLOCKING, "y\n", False, words + " The rules block programs.")
         self.expect(contents, "approved.docx", ASKING, "y\n", True, words + " Approval is needed for archives and programs.")

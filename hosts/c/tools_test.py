@@ -2,7 +2,6 @@
 
 If a tool writes a program from a ZIP file, the gate has to refuse it. FETCH is the built caller."""
 import concurrent.futures
-import dataclasses
 import itertools
 import pathlib
 import random
@@ -15,10 +14,9 @@ import unittest
 import zlib
 
 from fetching import ASKING, download
+from zip_writer import DOS, SEE_ZIP64, UNIX, Entry, deflate, end, handwritten_zip, listed, zip64_end, zip64_field
 
-DOS, UNIX = 0, 3
-SEE_ZIP64 = 0xFFFFFFFF
-
+GAME = Entry(b"game", b"\x7fELF and so on")
 UNPACKERS = ["unzip -qo ../a.zip", f"{sys.executable} -m zipfile -e ../a.zip .", "jar xf ../a.zip", "jar x < ../a.zip"]
 
 
@@ -40,80 +38,11 @@ def unpacked(contents, command):
         return [(path.name, path.read_bytes()) for path in output.rglob("*") if path.is_file()]
 
 
-@dataclasses.dataclass
-class Entry:
-    name: bytes
-    contents: bytes
-    system: int = UNIX
-    stream: bytes = b""  # If there is one, the entry is deflated.
-    is_late: bool = False
-    sizes: tuple = ()  # The packed and unpacked sizes to state, if not the real ones.
-    extra: bytes = b""
-
-    def but(self, **changes):
-        return dataclasses.replace(self, **changes)
-
-    def data(self):
-        return self.stream or self.contents
-
-    def checksum_and_sizes(self):
-        return struct.pack("<3I", zlib.crc32(self.contents), *(self.sizes or (len(self.data()), len(self.contents))))
-
-    def fields(self, sizes):
-        start = struct.pack("<5H", 20, 8 * self.is_late, 8 if self.stream else 0, 0, 33)
-        return start + sizes + struct.pack("<2H", len(self.name), len(self.extra))
-
-    def header(self):
-        sizes = bytes(12) if self.is_late else self.checksum_and_sizes()
-        return b"PK\3\4" + self.fields(sizes) + self.name + self.extra
-
-    def late_sizes(self):
-        return b"PK\7\x08" + self.checksum_and_sizes() if self.is_late else b""
-
-    def written(self):
-        return self.header() + self.data() + self.late_sizes()
-
-    def listing(self, at=0, comment=b""):
-        fields = self.fields(self.checksum_and_sizes()) + struct.pack("<H8xI", len(comment), at)
-        return b"PK\1\2" + bytes([20, self.system]) + fields + self.name + self.extra + comment
-
-
-GAME = Entry(b"game", b"\x7fELF and so on")
-
-
 def gives_the_game(contents, command):
     return any(
         written == GAME.contents or written.startswith(b"PK") and gives_the_game(written, command)
         for _, written in unpacked(contents, command)
     )
-
-
-def deflate(contents, ending=zlib.Z_FINISH):
-    packer = zlib.compressobj(wbits=-15)
-    return packer.compress(contents) + packer.flush(ending)
-
-
-def zip64_field(*numbers):
-    return struct.pack(f"<2H{len(numbers)}Q", 1, 8 * len(numbers), *numbers)
-
-
-def end(count, size, at):
-    return b"PK\5\6" + struct.pack("<4x2H2I2x", count, count, size, at)
-
-
-def zip64_end(count, size, at, disks=1):
-    record = b"PK\6\6" + struct.pack("<Q2H8x4Q", 44, 45, 45, count, count, size, at)
-    return record + b"PK\6\7" + struct.pack("<4xQI", at + size, disks)
-
-
-def listed(body, *lines):
-    return body + b"".join(lines) + end(len(lines), sum(map(len, lines)), len(body))
-
-
-def zip_of(*entries):
-    parts = [entry.written() for entry in entries]
-    starts = itertools.accumulate(map(len, parts), initial=0)
-    return listed(b"".join(parts), *map(Entry.listing, entries, starts))
 
 
 def with_directory_in_comment(name):
@@ -124,7 +53,7 @@ def with_directory_in_comment(name):
 
 def with_directory_in_data(name, at=0):
     """Returns an entry and its listing. A tool that passes over the last end record finds the game."""
-    notes = Entry(name, b" " + zip_of(GAME))
+    notes = Entry(name, b" " + handwritten_zip(GAME))
     return notes.written(), notes.listing(at)
 
 
@@ -151,12 +80,12 @@ class Tools(unittest.TestCase):
         choices = itertools.product(endings, [DOS, UNIX])
         entries = [Entry(b"%d" % n + ending, b"%d" % n, system) for n, (ending, system) in enumerate(choices)]
 
-        written = [file for command in installed(UNPACKERS) for file in unpacked(zip_of(*entries), command)]
+        written = [file for command in installed(UNPACKERS) for file in unpacked(handwritten_zip(*entries), command)]
         programs = {int(number) for name, number in written if name.endswith((".bat", ".msi"))}
         self.assertGreater(len(programs), 100)
         for number in programs:
             with self.subTest(name=entries[number].name):
-                self.expect_refused(zip_of(entries[number]))
+                self.expect_refused(handwritten_zip(entries[number]))
 
     def test_a_zip64_file_with_a_second_directory_is_stopped(self):
         def counting_no_disks(name):
@@ -241,10 +170,10 @@ class Tools(unittest.TestCase):
 
             # The last block stores the stated late sizes, the next entry's header and a byte of its data.
             size = 16 + len(notes.header()) + 1
-            stated = real.but(stream=deflate(text, zlib.Z_FULL_FLUSH) + struct.pack("<BHH", 1, size, size ^ 0xFFFF))
+            stated = real.but(stream=deflate(text, ending=zlib.Z_FULL_FLUSH) + struct.pack("<BHH", 1, size, size ^ 0xFFFF))
             rest = stated.late_sizes() + notes.header() + b" "
             real_sizes = real.but(contents=text + rest, stream=stated.stream + rest).late_sizes()
-            files[len(text), "runs on"] = zip_of(stated, notes.but(contents=b" " + real_sizes + GAME.written()))
+            files[len(text), "runs on"] = handwritten_zip(stated, notes.but(contents=b" " + real_sizes + GAME.written()))
         self.expect_no_game_from(files)
 
     def test_what_ordinary_tools_write_is_never_damaged(self):

@@ -7,7 +7,6 @@ import io
 import itertools
 import os
 import random
-import struct
 import subprocess
 import tempfile
 import unittest
@@ -15,6 +14,7 @@ import zipfile
 import zlib
 
 from fetching import LOOK_LIMIT, PROGRAM, download
+from zip_writer import DOS, Entry, Pipe, deflate, handwritten_zip, python_zip
 
 MIB = 1 << 20
 CHUNK = 1 << 16
@@ -29,23 +29,6 @@ DAMAGED = UNCHECKED.format("damaged")
 LAST_BLOCK = b"\1\4\0\xfb\xffPK\3\4"
 
 
-class Pipe(io.BytesIO):
-    """Makes zipfile write each entry's sizes after its data."""
-
-    def seek(self, *_):
-        raise OSError
-
-
-def zip_of(entries, method=zipfile.ZIP_DEFLATED, output=io.BytesIO, is_zip64=False):
-    file = output()
-    with zipfile.ZipFile(file, "w", method) as archive:
-        archive.comment = b"A comment"
-        for name, contents in entries.items():
-            with archive.open(name, "w", force_zip64=is_zip64) as entry:
-                entry.write(contents)
-    return file.getvalue()
-
-
 @functools.cache
 def unpacked_size(stream):
     unpacker, size = zlib.decompressobj(-15), 0
@@ -57,18 +40,8 @@ def unpacked_size(stream):
 
 def zip_of_streams(streams):
     """Makes an entry of each DEFLATE stream."""
-    file, directory = bytearray(), bytearray()
-    for stream in streams:
-        fields = struct.pack("<5H3I2H", 20, 0, 8, 0, 0, 0, len(stream), unpacked_size(stream), 1, 0)
-        directory += b"PK\1\2\x14\0" + fields + struct.pack("<10xI", len(file)) + b"a"
-        file += b"PK\3\4" + fields + b"a" + stream
-    end = struct.pack("<4x2H2I2x", len(streams), len(streams), len(directory), len(file))
-    return bytes(file + directory + b"PK\5\6" + end)
-
-
-def deflate(contents, level=9, strategy=zlib.Z_DEFAULT_STRATEGY, ending=zlib.Z_FINISH):
-    packer = zlib.compressobj(level, wbits=-15, strategy=strategy)
-    return packer.compress(contents) + packer.flush(ending)
+    entries = [Entry(b"a", b"", DOS, stream, sizes=(len(stream), unpacked_size(stream))) for stream in streams]
+    return handwritten_zip(*entries)
 
 
 def then_a_gib_of_zeros(start):
@@ -104,12 +77,13 @@ class Zips(unittest.TestCase):
 
     def test_each_way_of_writing_a_zip_file_is_read(self):
         methods = [zipfile.ZIP_STORED, zipfile.ZIP_DEFLATED]
-        for form in itertools.product(methods, [io.BytesIO, Pipe], [False, True]):
-            with self.subTest(form=form):
-                harmless = {"node.js/": b"", "é.txt": b"Hello", "a.zip": zip_of({"b": b"GIF89a"}, *form)}
-                self.expect(zip_of(harmless, *form), PASSED)
-                self.expect(zip_of({**harmless, "c": zip_of({"cat.jpg": PROGRAM}, *form)}, *form), FOUND)
-        self.expect(zip_of({"a": b"GIF89a"}, zipfile.ZIP_BZIP2), UNCHECKED.format("packed in an unfamiliar way"))
+        for method, output, is_zip64 in itertools.product(methods, [io.BytesIO, Pipe], [False, True]):
+            with self.subTest(method=method, output=output, is_zip64=is_zip64):
+                pack = functools.partial(python_zip, method=method, output=output, is_zip64=is_zip64, comment=b"A comment")
+                harmless = {"node.js/": b"", "é.txt": b"Hello", "a.zip": pack({"b": b"GIF89a"})}
+                self.expect(pack(harmless), PASSED)
+                self.expect(pack({**harmless, "c": pack({"cat.jpg": PROGRAM})}), FOUND)
+        self.expect(python_zip({"a": b"GIF89a"}, zipfile.ZIP_BZIP2), UNCHECKED.format("packed in an unfamiliar way"))
 
     def test_a_stream_is_damaged_just_when_zlib_says_so(self):
         for _ in range(500):
@@ -149,12 +123,12 @@ class Zips(unittest.TestCase):
 
     def test_looking_inside_keeps_to_the_memory_bound(self):
         def beside(padding, inner):
-            return zip_of({"padding": padding, "inner": inner}, zipfile.ZIP_STORED)
+            return python_zip({"padding": padding, "inner": inner})
 
         def holding(size, stream):
             return zip_of_streams([deflate(bytes(size), level=0), stream])
 
-        many = zip_of({str(number): b"" for number in range(19_990)})
+        many = python_zip({str(number): b"" for number in range(19_990)}, zipfile.ZIP_DEFLATED)
         cases = [
             (holding(33 * MIB, deflate(beside(bytes(27 * MIB), many))), PASSED),
             (holding(17 * MIB, deflate(holding(17 * MIB, deflate(beside(bytes(29 * MIB), b""))))), PASSED),
