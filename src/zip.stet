@@ -3,7 +3,7 @@
 
 must not panic
 
-part zip/records
+part zip/records, zip/traps
 
 // Why a ZIP file can't all be checked.
 pub type Obstacle = locked | unfamiliar | damaged | too_large
@@ -33,14 +33,83 @@ pub type Place {
 
 data Directory { start: Size, end: Size, count: u64 }
 
-// How much of a file's end a tool may search for an end record.
-const end_search = 65 << 10
-
 // Returns the place of each entry, in the file's order.
 pub fn places(file: [u8], max_entries: Size) -> List<Place> fails Obstacle {
   claim if succeeds { result.size <= max_entries }
 
   directory = find_directory(file) else fail :damaged
+  var found = listed_places(file, directory, max_entries)
+  first_start = if file.starts_with(split_magic) { split_magic.size } else { 0 }
+  if found.size != directory.count or found.first()?.start != some(first_start) { fail :damaged }
+  if has_misleading_entries(file, found) { fail :damaged }
+
+  mark_stray_headers(file, edit found, directory)
+  found
+}
+
+// Returns none unless tools would all find the same one.
+fn find_directory(file: [u8]) -> Directory? {
+  record = try last_end_record(file, file.size)
+  directory = try if record.is_zip64 {
+    zip64_directory(file, record)
+  } else {
+    plain_directory(record)
+  }
+
+  if has_misleading_end(file, record, directory) { return none }
+  directory
+}
+
+// One that leads to no directory is just bytes in a comment or an entry. A tool looks for the
+// directory at its stated start, or from its stated size before the record.
+fn last_end_record(file: [u8], before: Size) -> EndRecord? {
+  last_listing = try file.find_last_bytes(listing_magic)
+  var rest = file.first_items(before)
+  loop {
+    decreases rest.size
+
+    at = try rest.find_last_bytes(end_magic)
+    rest = rest[..at]
+    record = end_record_at(file, at) else continue
+    if record.is_zip64
+        or has_at(file, record.start, listing_magic)
+        or (record.size > 0 and 0 <= at - record.size <= last_listing) {
+      return record
+    }
+  }
+}
+
+fn plain_directory(record: EndRecord) -> Directory? {
+  if record.start != record.at - record.size { return none }
+  Directory { start: record.start, end: record.at, count: record.counts[1] }
+}
+
+// A tool ignores the two ZIP64 records if it dislikes any number in them, so each has to be right.
+fn zip64_directory(file: [u8], record: EndRecord) -> Directory? {
+  long = try zip64_end_before(file, record)
+  locator = try zip64_locator_before(file, record)
+
+  is_in_place = long.size == long.at - long.start and locator.end_at == long.at
+  is_one_disk = long.disks == [0, 0]
+    and long.counts[0] == long.counts[1]
+    and locator.disk == 0
+    and locator.disk_count == 1
+  if not (is_in_place and is_one_disk and record.agrees_with(long)) { return none }
+  Directory { start: long.start, end: long.at, count: long.counts[1] }
+}
+
+// Whether each number is the same, or is left to the ZIP64 record of a file that's on one disk.
+fn EndRecord.agrees_with(self, long: Zip64End) -> Bool {
+  @disks.all(disk => disk == short_see_zip64 or disk == 0)
+    and @counts.all(count => count == short_see_zip64 or count == long.counts[1])
+    and (@size == see_zip64 or @size == long.size)
+    and (@start == see_zip64 or @start == long.start)
+}
+
+fn listed_places(file: [u8], directory: Directory, max_entries: Size) -> List<Place>
+    fails Obstacle {
+  claim if succeeds { result.size <= max_entries }
+
   var found = List<Place>(), at = directory.start
   while at < directory.end {
     listing = listing_at(file, at) else fail :damaged
@@ -52,18 +121,7 @@ pub fn places(file: [u8], max_entries: Size) -> List<Place> fails Obstacle {
   }
 
   found.sort_by(place => place.start)
-  first_start = if file.starts_with(split_magic) { split_magic.size } else { 0 }
-  if found.size != directory.count or found.first()?.start != some(first_start) { fail :damaged }
-  if has_misplaced_late_sizes(file, found) or would_mislead_unzip(file, found) { fail :damaged }
-
-  var end = directory.start, has_stray_header = has_header_in(file, end, file.size)
-  for edit place in reverse found {
-    has_stray_header = has_stray_header or has_header_in(file, place.start + 1, end)
-    place.precedes_stray_header = has_stray_header
-    place.end = end
-    end = place.start
-  }
-
+  for index in 1..found.size { found[index - 1].end = found[index].start }
   found
 }
 
@@ -107,113 +165,6 @@ pub fn entry_at(file: [u8], place: Place) -> Entry? {
   Entry { name: listed.name, is_from_dos, unicode_name, packing, data, padded, unpacked_size }
 }
 
-// A tool that goes by the headers ends a stored entry at any late sizes that give its length so
-// far, even in another entry. One pass finds those for all the entries.
-fn has_misplaced_late_sizes(file: [u8], places: [Place]) -> Bool {
-  var rest = file
-  loop {
-    decreases rest.size
-
-    (_, after) = rest.cut_bytes(late_sizes_magic)
-    rest = after else return false
-    size = rest.le32(4) else return false
-    sizes = Sizes { packed: size, unpacked: size }
-    if not (sizes.are_in(rest, is_wide: false) or sizes.are_in(rest, is_wide: true)) { continue }
-
-    data_at = file.size - rest.size - late_sizes_magic.size - size
-    place = places.get(places.partition_point(other => other.start < data_at) - 1) else continue
-    header = header_at(file, place.start) else continue
-    if place.start + header.size == data_at
-        and header.has_late_sizes()
-        and packing_of(header.metadata.flags, header.metadata.method) is :stored
-        and listing_at(file, place.listed_at)?.metadata.sizes()?.packed != some(size) {
-      return true
-    }
-  }
-}
-
-// Once it has met a size of exactly `see_zip64`, `unzip` may take another entry's ZIP64 field to
-// begin with an unpacked size, and so misread the numbers that it does have.
-fn would_mislead_unzip(file: [u8], places: [Place]) -> Bool {
-  var has_that_size = false, has_other_start = false
-  for place in places {
-    listing = listing_at(file, place.listed_at) else continue
-    header = header_at(file, place.start) else continue
-    has_that_size = has_that_size or listing.metadata.sizes()?.unpacked == some(see_zip64)
-    has_other_start = has_other_start
-      or listing.metadata.skips_unpacked_size(listing.offset)
-      or header.metadata.skips_unpacked_size()
-  }
-
-  has_that_size and has_other_start
-}
-
-fn has_header_in(file: [u8], start: Int, end: Int) -> Bool {
-  file.slice(start, end) is some(bytes) and bytes.contains(magic)
-}
-
-// Returns none unless tools would all find the same one.
-fn find_directory(file: [u8]) -> Directory? {
-  record = try last_end_record(file, file.size)
-
-  // Java passes over a record whose comment doesn't end the file, unless it shows, without ZIP64,
-  // that an entry begins the file. Go passes over one whose comment is cut short.
-  is_plain = not record.is_zip64 and file.starts_with(magic)
-  if (record.end > file.size or (record.end < file.size and not is_plain))
-      and last_end_record(file, record.at) is some(earlier)
-      and earlier.at >= file.size - end_search {
-    return none
-  }
-
-  if record.is_zip64 { return zip64_directory(file, record) }
-  if record.start != record.at - record.size { return none }
-  Directory { start: record.start, end: record.at, count: record.counts[1] }
-}
-
-// One that leads to no directory is just bytes in a comment or an entry. A tool looks for the
-// directory at its stated start, or from its stated size before the record.
-fn last_end_record(file: [u8], before: Size) -> EndRecord? {
-  last_listing = try file.find_last_bytes(listing_magic)
-  var rest = file.first_items(before)
-  loop {
-    decreases rest.size
-
-    at = try rest.find_last_bytes(end_magic)
-    rest = rest[..at]
-    record = end_record_at(file, at) else continue
-    if record.is_zip64
-        or has_at(file, record.start, listing_magic)
-        or (record.size > 0 and 0 <= at - record.size <= last_listing) {
-      return record
-    }
-  }
-}
-
-// A tool ignores the two ZIP64 records if it dislikes any number in them, so each has to be right.
-fn zip64_directory(file: [u8], record: EndRecord) -> Directory? {
-  long = try zip64_end_before(file, record)
-  locator = try zip64_locator_before(file, record)
-  count = long.counts[1]
-
-  is_in_place = long.size == long.at - long.start and locator.end_at == long.at
-  is_one_disk = long.disks == [0, 0]
-    and long.counts[0] == count
-    and locator.disk == 0
-    and locator.disk_count == 1
-  is_agreed = record.disks.all(disk => disk == short_see_zip64 or disk == 0)
-    and record.counts.all(short => short == short_see_zip64 or short == count)
-    and (record.size == see_zip64 or record.size == long.size)
-    and (record.start == see_zip64 or record.start == long.start)
-
-  // A tool that doesn't know ZIP64 starts too far in, where only the second listing may begin.
-  mistaken_start = record.at - record.size
-  has_second_directory = has_at(file, mistaken_start, listing_magic)
-    and mistaken_start != long.start + (try listing_at(file, long.start)).size
-
-  if not (is_in_place and is_one_disk and is_agreed) or has_second_directory { return none }
-  Directory { start: long.start, end: long.at, count }
-}
-
 fn Header.agrees_with(self, listed: Sizes) -> Bool {
   if not @has_late_sizes() { return @metadata.sizes() == some(listed) }
 
@@ -221,8 +172,4 @@ fn Header.agrees_with(self, listed: Sizes) -> Bool {
   early = @metadata.sizes() else return true
   [0, see_zip64, listed.packed].has(early.packed)
     and [0, see_zip64, listed.unpacked].has(early.unpacked)
-}
-
-fn Metadata.skips_unpacked_size(self, offset: u32 = 0) -> Bool {
-  @unpacked_size != see_zip64 and (@packed_size == see_zip64 or offset == see_zip64)
 }
