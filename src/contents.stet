@@ -8,7 +8,7 @@ import ./inflate { Inflater }
 import ./name { Name, is_named_as }
 import ./policy { Policy }
 import ./signature { Sample, Signature }
-import ./zip { Entry, Obstacle, Place }
+import ./zip { Entry, Obstacle }
 
 const entry_look_limit = 65_536
 const max_entries = 20_000
@@ -83,30 +83,29 @@ fn Search.open(edit self, policy: Policy, file: [u8], open_inner: fn(edit Search
   places = zip.places(file, @entries_left) catch obstacle { return @found.add_obstacle(obstacle) }
   @entries_left -= places.size
   for place in places {
-    @check(policy, file, place, open_inner) catch obstacle { @found.add_obstacle(obstacle) }
+    @check(policy, zip.entry_at(file, place), open_inner) catch obstacle {
+      @found.add_obstacle(obstacle)
+    }
   }
 }
 
-fn Search.check(
-  edit self,
-  policy: Policy,
-  file: [u8],
-  place: Place,
-  open_inner: fn(edit Search, [u8]),
-) fails Obstacle {
-  entry = zip.entry_at(file, place) else fail :damaged
+fn Search.check(edit self, policy: Policy, entry: Entry, open_inner: fn(edit Search, [u8]))
+    fails Obstacle {
   @found.add_name(policy, tidied(entry.name, entry.is_from_dos))
   if entry.unicode_name is some(name) { @found.add_name(policy, tidied(name, is_from_dos: false)) }
 
   match entry.packing {
     :encrypted => fail :locked
     :other => fail :unfamiliar
-    :deflated => @check_bytes(policy, @unpack(policy, entry, place), open_inner)
+    :deflated => @check_bytes(policy, @unpack(policy, entry), open_inner)
     :stored => {
-      if entry.unpacked_size != some(entry.data.size) { @found.add_obstacle(:damaged) }
+      entry.check_stored_sizes() catch obstacle { @found.add_obstacle(obstacle) }
       @check_bytes(policy, entry.data, open_inner)
 
-      // Nothing in stored data shows where it ends, so a tool may read on into the padding.
+      // Nothing in stored data shows where it ends, so a tool may read on into the padding. An
+      // inner ZIP file's padding is skipped, since opening that file again would count its length
+      // and entries twice, and could make a sound download too large. A tool only reads on if some
+      // stated size tells it to, and the file has then been called damaged.
       if entry.padded.size > entry.data.size and not is_zip(entry.data) {
         @check_bytes(policy, entry.padded, open_inner)
       }
@@ -131,7 +130,7 @@ fn Search.check_bytes(edit self, policy: Policy, bytes: [u8], open_inner: fn(edi
 fn look_limit(policy: Policy) -> u32 { min(policy.look_limit, entry_look_limit) }
 
 // Returns all of an entry, or more than its limit, to show that it doesn't end there.
-fn Search.unpack(edit self, policy: Policy, entry: Entry, place: Place) -> List<u8> fails Obstacle {
+fn Search.unpack(edit self, policy: Policy, entry: Entry) -> List<u8> fails Obstacle {
   var inflater = Inflater.new(entry.data)
   inflater.fill(Int(look_limit(policy)) + 1) catch _ { fail :damaged }
   if is_zip(inflater.output) {
@@ -141,20 +140,8 @@ fn Search.unpack(edit self, policy: Policy, entry: Entry, place: Place) -> List<
     }
   }
 
-  if not is_as_stated(edit inflater, entry, place) { @found.add_obstacle(:damaged) }
+  entry.check_deflated_sizes(edit inflater) catch obstacle { @found.add_obstacle(obstacle) }
   inflater.output
-}
-
-fn is_as_stated(edit inflater: Inflater, entry: Entry, place: Place) -> Bool {
-  stated = entry.unpacked_size else return false
-  if inflater.output.size > stated or (inflater.has_ended() and inflater.output.size < stated) {
-    return false
-  }
-
-  // A tool that goes by the headers looks for the next one where the stream really ends. Finding
-  // that takes a pass over a large entry, so it's only done if the tool could meet a stray header.
-  if not inflater.has_ended() and not place.precedes_stray_header { return true }
-  (inflater.packed_size() catch _ { return false }) == entry.data.size
 }
 
 // A ZIP file that's damaged or too large uses up the limit too, or thousands of them could each be

@@ -1,9 +1,12 @@
-// Reads the entries of a ZIP file that's all in memory. Some tools go by its directory and some by
-// its entries' headers, so a file is damaged if those would find different entries.
+// Finds the entries of a ZIP file that's all in memory. Some tools go by its directory and some by
+// its entries' headers, so a file is damaged if those would find different entries. Every call that
+// finds damage fails with `:damaged`.
 
 must not panic
 
-part zip/records, zip/traps
+part zip/records, zip/sizes, zip/traps
+
+import ./inflate { Inflater }
 
 // Why a ZIP file can't all be checked.
 pub type Obstacle = locked | unfamiliar | damaged | too_large
@@ -11,25 +14,24 @@ pub type Obstacle = locked | unfamiliar | damaged | too_large
 pub type Packing = stored | deflated | encrypted | other
 
 // Some tools save an entry under its `unicode_name`. `padded` is the data together with any bytes
-// after it that belong to nothing. There's no `unpacked_size` if its stated sizes disagree.
-pub data Entry {
-  name: [u8],
-  is_from_dos: Bool,
-  unicode_name: [u8]?,
-  packing: Packing,
-  data: [u8],
-  padded: [u8],
-  unpacked_size: Size?,
+// after it that belong to nothing.
+pub type Entry {
+  pub readonly name: [u8],
+  pub readonly is_from_dos: Bool,
+  pub readonly unicode_name: [u8]?,
+  pub readonly packing: Packing,
+  pub readonly data: [u8],
+  pub readonly padded: [u8],
+  // The rest is for checking its sizes.
+  listed_sizes: Sizes,
+  header: Header,
+  after_data: [u8],
+  precedes_stray_header: Bool,
 }
 
 // Where an entry is listed, where its header is, and where the next one or the directory begins. It
 // `precedes_stray_header` if anything later in the file looks like a header, and isn't listed.
-pub type Place {
-  listed_at: Size,
-  start: Size,
-  end: Size,
-  pub readonly precedes_stray_header: Bool = false,
-}
+pub type Place { listed_at: Size, start: Size, end: Size, precedes_stray_header: Bool = false }
 
 data Directory { start: Size, end: Size, count: u64 }
 
@@ -125,51 +127,57 @@ fn listed_places(file: [u8], directory: Directory, max_entries: Size) -> List<Pl
   found
 }
 
-// Returns none if the entry is damaged, or if one that isn't listed follows it.
-pub fn entry_at(file: [u8], place: Place) -> Entry? {
-  listing = try listing_at(file, place.listed_at)
-  room = try file.slice(place.start, place.end)
-  header = try header_at(room, 0)
+// Fails if the entry can't be read, or if one that isn't listed follows it. Its sizes are checked
+// later, by the calls in zip/sizes.stet.
+pub fn entry_at(file: [u8], place: Place) -> Entry fails Obstacle {
+  listing = listing_at(file, place.listed_at) else fail :damaged
+  room = file.slice(place.start, place.end) else fail :damaged
+  header = header_at(room, 0) else fail :damaged
   (listed, local) = (listing.metadata, header.metadata)
-  if local.name != listed.name or local.method != listed.method { return none }
+  if local.name != listed.name or local.method != listed.method { fail :damaged }
 
-  body = try room.slice(header.size, room.size)
-  sizes = try listed.sizes()
-  data = try body.slice(0, sizes.packed)
-  after = body[data.size..]
-  packing = packing_of(local.flags | listed.flags, listed.method)
-  late_length = header.late_length(sizes, after)
-  unpacked_size = if late_length is not none and header.agrees_with(sizes) {
-    some(sizes.unpacked)
-  } else {
-    none
+  body = room.slice(header.size, room.size) else fail :damaged
+  sizes = listed.sizes() else fail :damaged
+  if sizes.packed > body.size { fail :damaged }
+
+  Entry {
+    name: listed.name,
+    is_from_dos: listing.is_from_dos(),
+    unicode_name: unicode_name_in(listed.extra, local.extra),
+    packing: packing_of(local.flags | listed.flags, listed.method),
+    data: body[..sizes.packed],
+    padded: padded_data(header, sizes, body),
+    listed_sizes: sizes,
+    header,
+    after_data: body[sizes.packed..],
+    precedes_stray_header: place.precedes_stray_header,
   }
+}
 
-  has_padding = late_length != some(after.size)
-  if has_padding and after.contains(magic) { return none }
-
-  var unicode_name: [u8]? = none
-  for extra in [listed.extra, local.extra] {
+// Fails if the extra fields give two different ones.
+fn unicode_name_in(listed_extra: [u8], local_extra: [u8]) -> [u8]? fails Obstacle {
+  var found: [u8]? = none
+  for extra in [listed_extra, local_extra] {
     for field in Fields { rest: extra, id: unicode_name_field } {
-      name = field.slice(5, field.size) else continue
-      if unicode_name is some(other) and other != name { return none }
-      unicode_name = name
+      name = field.slice(unicode_name_at, field.size) else continue
+      if found is some(other) and other != name { fail :damaged }
+      found = name
     }
   }
 
-  // An empty entry's late sizes aren't the start of a file that `zip -s` wrote.
-  is_empty = header.has_late_sizes() and data.is_empty() and body.starts_with(late_sizes_magic)
-  padded = if has_padding and not is_empty { body } else { data }
-
-  is_from_dos = listing.is_from_dos()
-  Entry { name: listed.name, is_from_dos, unicode_name, packing, data, padded, unpacked_size }
+  found
 }
 
-fn Header.agrees_with(self, listed: Sizes) -> Bool {
-  if not @has_late_sizes() { return @metadata.sizes() == some(listed) }
+// `body` is all that lies between this header and the next. Fails if its padding hides a header.
+fn padded_data(header: Header, sizes: Sizes, body: [u8]) -> [u8] fails Obstacle {
+  from body
+  require sizes.packed <= body.size
 
-  // It may still give either size. Writers fill the others with zeros or ones.
-  early = @metadata.sizes() else return true
-  [0, see_zip64, listed.packed].has(early.packed)
-    and [0, see_zip64, listed.unpacked].has(early.unpacked)
+  (data, after) = (body[..sizes.packed], body[sizes.packed..])
+  if header.late_length(sizes, after) == some(after.size) { return data }
+  if after.contains(magic) { fail :damaged }
+
+  // An empty entry's late sizes aren't the start of a file that `zip -s` wrote.
+  is_empty = header.has_late_sizes() and data.is_empty() and body.starts_with(late_sizes_magic)
+  if is_empty { data } else { body }
 }

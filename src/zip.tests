@@ -1,8 +1,8 @@
 import ./zip_writer { Form, Item, each_form, item, split_marker, stored, unicode_name, zip_of }
 
 fn entries(file: [u8]) -> List<Entry> fails Obstacle {
-  found = places(file, 3).map(place => entry_at(file, place) else fail Obstacle.damaged)
-  if found.any(entry => entry.unpacked_size is none) { fail :damaged }
+  found = places(file, 3).map(place => entry_at(file, place))
+  if not found.all(entry => entry.sizes_agree()) { fail :damaged }
   found
 }
 

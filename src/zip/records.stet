@@ -26,6 +26,9 @@ const late_sizes_flag = 8
 const zip64_field = 0x0001
 const unicode_name_field = 0x7075
 
+// In its field, a Unicode name follows a version and a checksum.
+const unicode_name_at = 5
+
 // Numbers that are given in full elsewhere.
 const see_zip64 = 0xffff_ffff
 const short_see_zip64 = 0xffff
