@@ -63,25 +63,22 @@ fn has_misplaced_late_sizes(file: [u8], places: [Place]) -> Bool {
 // Once it has met a size of exactly `see_zip64`, `unzip` may take another entry's ZIP64 field to
 // begin with an unpacked size, and so misread the numbers that it does have.
 fn would_mislead_unzip(file: [u8], places: [Place]) -> Bool {
-  var has_that_size = false, has_other_start = false
-  for place in places {
-    listing = listing_at(file, place.listed_at) else continue
-    header = header_at(file, place.start) else continue
-    has_that_size = has_that_size or listing.metadata.sizes()?.unpacked == some(see_zip64)
-    has_other_start =
-      has_other_start or listing.skips_unpacked_size() or header.metadata.skips_unpacked_size()
-  }
-
-  has_that_size and has_other_start
+  places.any(place => has_size_of_see_zip64(file, place))
+    and places.any(place => skips_unpacked_size(file, place))
 }
 
-// Whether its ZIP64 field has to begin with some other number than the unpacked size.
-fn Metadata.skips_unpacked_size(self) -> Bool {
-  @unpacked_size != see_zip64 and @packed_size == see_zip64
+fn has_size_of_see_zip64(file: [u8], place: Place) -> Bool {
+  listing_at(file, place.listed_at)?.metadata.sizes()?.unpacked == some(see_zip64)
+    and header_at(file, place.start) is not none
 }
 
-fn Listing.skips_unpacked_size(self) -> Bool {
-  @metadata.skips_unpacked_size() or (@metadata.unpacked_size != see_zip64 and @offset == see_zip64)
+// Whether its listing or header leaves some number to the ZIP64 field, but not the unpacked size.
+fn skips_unpacked_size(file: [u8], place: Place) -> Bool {
+  listing = listing_at(file, place.listed_at) else return false
+  header = header_at(file, place.start) else return false
+  (listed, local) = (listing.metadata, header.metadata)
+  (listed.unpacked_size != see_zip64 and [listed.packed_size, listing.offset].has(see_zip64))
+    or (local.unpacked_size != see_zip64 and local.packed_size == see_zip64)
 }
 
 // A stray header is anything that looks like a header and isn't listed. It may be harmless, as in a
