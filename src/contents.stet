@@ -4,6 +4,7 @@ must not panic
 
 import ./catalog { FileType }
 import ./entry_name { tidied }
+import ./evidence { Evidence, evidence_from }
 import ./inflate { Inflater }
 import ./name { Name, is_named_as }
 import ./policy { Policy }
@@ -13,10 +14,7 @@ import ./zip { Entry, Obstacle }
 const entry_look_limit = 65_536
 const max_entries = 20_000
 
-// Why a type's rule applies to an entry. A match has its weight, and a name its extension.
-pub type Sign = matched(Int) | named(Text) | possible
-
-pub data Clue { description: Text, sign: Sign }
+pub data Clue { description: Text, evidence: Evidence }
 
 // `clues` has the strongest one for each category that an entry brings in. `obstacle` is the first
 // reason why something couldn't be checked. A file that isn't a ZIP file has neither.
@@ -177,11 +175,7 @@ fn Contents.add_sample(edit self, policy: Policy, sample: Sample) {
         _ => may_match(sample, file_type.signatures[..tested]),
       )
 
-      match signature.test(sample) {
-        :yes => @add(file_type, :matched(signature.weight))
-        :needs(_) => @add(file_type, :possible)
-        :no => {}
-      }
+      if evidence_from(signature, sample) is some(evidence) { @add(file_type, evidence) }
     }
   }
 }
@@ -204,14 +198,11 @@ spec fn may_match(sample: Sample, signatures: [Signature]) -> Bool {
   any signature in signatures { signature.is_open(sample) or signature.matches(sample.bytes) }
 }
 
-fn Contents.add(edit self, file_type: FileType, take sign: Sign) {
-  if @clues.get(file_type.category) is some(clue) and not sign.outweighs(clue.sign) { return }
-  @clues[file_type.category] = Clue { description: file_type.description, sign }
-}
+fn Contents.add(edit self, file_type: FileType, take evidence: Evidence) {
+  if @clues.get(file_type.category) is some(clue)
+      and not evidence.outweighs(clue.evidence, :entry) {
+    return
+  }
 
-table Sign.outweighs(self, other: Sign) -> Bool {
-  :matched(a) | :matched(b) => a > b
-  :matched(_) | _           => true
-  :named(_)   | :possible   => true
-  _           | _           => false
+  @clues[file_type.category] = Clue { description: file_type.description, evidence }
 }

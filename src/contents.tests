@@ -17,15 +17,17 @@ fn inside(items: [Item], limit: u32 = 1 << 20) -> Contents {
   look_inside(Policy.new(small_table + far_types, [], limit), zip_of(items))
 }
 
-fn sign_of(contents: Contents, category: Str) -> Sign? { contents.clues.get(category)?.sign }
+fn evidence_of(contents: Contents, category: Str) -> Evidence? {
+  contents.clues.get(category)?.evidence
+}
 
 test "an entry gets its types from its bytes and its name, and an unknown one has none" {
   form = each_form()
   contents =
     inside([item("a/b.SONG", program, form), item("c", "?", form), item("d.pic/", "", form)])
   expect contents.clues.size == 2 and contents.obstacle is none
-  expect contents.clues["music"] == Clue { description: "a song", sign: :named("song") }
-  expect contents.clues["programs"] == Clue { description: "a program", sign: :matched(5) }
+  expect contents.clues["music"] == Clue { description: "a song", evidence: :named("song") }
+  expect contents.clues["programs"] == Clue { description: "a program", evidence: :matched(5) }
 }
 
 test "a Unicode name counts as well as the plain one" {
@@ -34,14 +36,14 @@ test "a Unicode name counts as well as the plain one" {
 }
 
 test "a category's clue is its heaviest match, or else a name, in either order" {
-  (weaker, stronger, category, sign) = each(
-    (item("a", ".S"), item("b", ".Song"), "music", Sign.matched(90)),
-    (item("a.song"), item("b", ".S"), "music", Sign.matched(10)),
-    (item("a", "L".repeat(70_000)), item("b.late"), "late", Sign.named("late")),
+  (weaker, stronger, category, evidence) = each(
+    (item("a", ".S"), item("b", ".Song"), "music", Evidence.matched(90)),
+    (item("a.song"), item("b", ".S"), "music", Evidence.matched(10)),
+    (item("a", "L".repeat(70_000)), item("b.late"), "late", Evidence.named("late")),
   )
 
-  expect sign_of(inside([weaker, stronger]), category) == sign
-  expect sign_of(inside([stronger, weaker]), category) == sign
+  expect evidence_of(inside([weaker, stronger]), category) == evidence
+  expect evidence_of(inside([stronger, weaker]), category) == evidence
 }
 
 test "an entry is seen as far as 65,536 bytes, or the policy's limit if that's smaller" {
@@ -51,15 +53,16 @@ test "an entry is seen as far as 65,536 bytes, or the policy's limit if that's s
     (1000, 1000, Form {}),
   )
 
-  (ending, sign) = each(("!.", some(Sign.matched(1))), (".!", some(:possible)), (".", none))
-  expect sign_of(inside([item("a", "L".repeat(seen - 1) + ending, form)], u32(limit)), "late")
-    == sign
+  (ending, evidence) = each(("!.", some(Evidence.matched(1))), (".!", some(:possible)), (".", none))
+  expect evidence_of(inside([item("a", "L".repeat(seen - 1) + ending, form)], u32(limit)), "late")
+    == evidence
 }
 
 test "an inner ZIP file is judged by all of it, and opened" {
   padding = stored_item("a", ".".repeat(100_000))
   contents = inside([item("b", zip_of([padding, item("manifest", program)]), each_form())])
-  expect sign_of(contents, "apps") == :matched(1) and sign_of(contents, "programs") == :matched(5)
+  expect evidence_of(contents, "apps") == :matched(1)
+    and evidence_of(contents, "programs") == :matched(5)
   expect inside([item("b", zip_of([padding]))]).clues.keys() == ["pictures"]
 }
 
@@ -68,13 +71,13 @@ test "what really unpacks counts, though a wrong size is stated" {
   size = each(u32(0), 1, 1 << 30)
   for bytes in [copy program.bytes, zip_of([item("a", program)])] {
     contents = inside([Item { ..item("a", bytes, form), unpacked_size: size }])
-    expect sign_of(contents, "programs") == :matched(5) and contents.obstacle == :damaged
+    expect evidence_of(contents, "programs") == :matched(5) and contents.obstacle == :damaged
   }
 }
 
 test "a stored entry can't hide behind an understated size" {
   entry = Item { ..stored_item("a", program), packed_size: u32(each(0..4)) }
-  expect sign_of(inside([entry]), "programs") == :matched(5)
+  expect evidence_of(inside([entry]), "programs") == :matched(5)
 }
 
 test "an empty entry's late sizes and padding aren't taken for a ZIP file" {

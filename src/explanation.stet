@@ -30,10 +30,10 @@ pub fn explain(verdict: Verdict, policy: Policy, name: Name, contents: Contents)
 
   for cause in verdict.causes {
     if verdict.likeliest is some(likeliest) and cause.shares_category(likeliest) { continue }
-    if other_type(cause, name, contents) is some(sentence) { text.add(" {sentence}") }
+    if other_type(cause, contents) is some(sentence) { text.add(" {sentence}") }
   }
 
-  if verdict.guess is some(guess) and other_type(guess, name, contents) is some(sentence) {
+  if verdict.guess is some(guess) and other_type(guess, contents) is some(sentence) {
     text.add(" {sentence}")
   }
 
@@ -65,21 +65,19 @@ fn categories_in(verdict: Verdict) -> Text {
 }
 
 // Says why a rule was applied that isn't the likeliest type's.
-fn other_type(cause: Finding, name: Name, contents: Contents) -> Text? {
+fn other_type(cause: Finding, contents: Contents) -> Text? {
   description = cause.file_type.description
   match cause.evidence {
     :matched(_) => "It also looks like {description}."
     :possible if contents.obstacle is not none => none
     :possible => "It may be {description}, {too_far}."
-    :named => {
-      extension = try name.extension_for(cause.file_type)
+    :named(extension) =>
       "Its name ends in .{extension}, so the computer may open it as {description}."
-    }
   }
 }
 
 fn entry_with(clue: Clue) -> Text {
-  match clue.sign {
+  match clue.evidence {
     :matched(_) => clue.description
     :possible => "a file that may be {clue.description}, {too_far}"
     :named(extension) =>

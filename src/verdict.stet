@@ -4,13 +4,10 @@ must not panic
 
 import ./catalog { FileType }
 import ./contents { Contents }
+import ./evidence { Evidence, evidence_from }
 import ./name { Name }
 import ./policy { Action, Policy }
 import ./signature { Sample, stays_settled }
-
-// Why a type's rule applies to a file. A type is `possible` if one of its signatures needs more of
-// the file than the sample has.
-pub type Evidence = matched(Int) | possible | named
 
 pub data Finding { file_type: read FileType, action: Action, evidence: Evidence }
 
@@ -166,7 +163,7 @@ pub fn judge(policy: Policy, name: Name, sample: Sample, contents: Contents) -> 
   }
 
   findings = findings_for(policy, name, sample)
-  likeliest = findings.first_where(finding => finding.evidence is :matched(_))
+  likeliest = copy findings.first_where(finding => finding.evidence is :matched(_))
   (blocked, asked) = (brought_in(:block, policy, contents), brought_in(:ask, policy, contents))
 
   // Only a match can let a file pass.
@@ -183,7 +180,7 @@ pub fn judge(policy: Policy, name: Name, sample: Sample, contents: Contents) -> 
   var categories = own_categories(causes, policy, name, contents)
   add_missing(edit categories, if has_block { blocked } else { asked })
 
-  possible = findings.first_where(finding => finding.evidence is :possible)
+  possible = copy findings.first_where(finding => finding.evidence is :possible)
   guess = if categories.is_empty() { possible } else { none }
   Verdict { action, likeliest, causes, guess, categories }
 }
@@ -291,7 +288,7 @@ fn findings_for(policy: Policy, name: Name, sample: Sample) -> List<Finding> {
     findings.push(Finding { file_type, action: policy.action_for(file_type), evidence })
   }
 
-  findings.sort_with((a, b) => a.evidence.outweighs(b.evidence))
+  findings.sort_with((a, b) => a.evidence.outweighs(b.evidence, :download))
   findings
 }
 
@@ -348,7 +345,7 @@ spec fn describes(evidence: Evidence?, file_type: FileType, name: Name, file: [u
   match evidence {
     some(:matched(_)) => has_type(file, file_type)
     some(:possible) => true
-    some(:named) => not has_type(file, file_type) and name.suggests(file_type)
+    some(:named(_)) => not has_type(file, file_type) and name.suggests(file_type)
     none => not has_type(file, file_type) and not name.suggests(file_type)
   }
 }
@@ -362,24 +359,12 @@ fn evidence_for(file_type: FileType, name: Name, sample: Sample) -> Evidence? {
     if sample.is_of(file) { describes(result, file_type, name, file) }
   }
 
-  var strongest: Evidence? = if name.suggests(file_type) { :named } else { none }
+  var strongest = name.extension_for(file_type).map(extension => Evidence.named(extension))
   for signature in file_type.signatures {
-    evidence: Evidence = match signature.test(sample) {
-      :yes => :matched(signature.weight)
-      :needs(_) => :possible
-      :no => continue
-    }
-
-    if strongest is some(other) and not evidence.outweighs(other) { continue }
+    evidence = evidence_from(signature, sample) else continue
+    if strongest is some(other) and not evidence.outweighs(other, :download) { continue }
     strongest = evidence
   }
 
   strongest
-}
-
-table Evidence.outweighs(self, other: Evidence) -> Bool {
-  :matched(a) | :matched(b) => a > b
-  :matched(_) | _           => true
-  :possible   | :named      => true
-  _           | _           => false
 }
