@@ -30,12 +30,10 @@ pub fn explain(verdict: Verdict, policy: Policy, name: Name, contents: Contents)
 
   for cause in verdict.causes {
     if verdict.likeliest is some(likeliest) and cause.shares_category(likeliest) { continue }
-    if other_type(cause, contents) is some(sentence) { text.add(" {sentence}") }
+    text.add(" {other_type(cause)}")
   }
 
-  if verdict.guess is some(guess) and other_type(guess, contents) is some(sentence) {
-    text.add(" {sentence}")
-  }
+  if verdict.guess is some(guess) { text.add(" {other_type(guess)}") }
 
   for category in verdict.categories {
     if verdict.causes.any(cause => cause.file_type.category == category) { continue }
@@ -46,7 +44,7 @@ pub fn explain(verdict: Verdict, policy: Policy, name: Name, contents: Contents)
     text.add(" What's in it couldn't all be checked, because {reason_for(obstacle)}.")
   }
 
-  if disguise(verdict, policy, name) is some(sentence) { text.add(" {sentence}") }
+  if not verdict.fits_name and disguise(policy, name) is some(sentence) { text.add(" {sentence}") }
 
   categories = categories_in(verdict)
   match verdict.action {
@@ -65,11 +63,10 @@ fn categories_in(verdict: Verdict) -> Text {
 }
 
 // Says why a rule was applied that isn't the likeliest type's.
-fn other_type(cause: Finding, contents: Contents) -> Text? {
+fn other_type(cause: Finding) -> Text {
   description = cause.file_type.description
   match cause.evidence {
     :matched(_) => "It also looks like {description}."
-    :possible if contents.obstacle is not none => none
     :possible => "It may be {description}, {too_far}."
     :named(extension) =>
       "Its name ends in .{extension}, so the computer may open it as {description}."
@@ -92,12 +89,8 @@ table reason_for(obstacle: Obstacle) -> Str {
   :too_large  => "it's too large"
 }
 
-// Points out a name that suggests a type which hasn't been mentioned.
-fn disguise(verdict: Verdict, policy: Policy, name: Name) -> Text? {
-  if verdict.likeliest is some(likeliest) and name.suggests(likeliest.file_type) { return none }
-  if verdict.guess is some(guess) and name.suggests(guess.file_type) { return none }
-  if verdict.causes.any(cause => name.suggests(cause.file_type)) { return none }
-
+// Points out the type that a misleading name suggests, if it suggests any.
+fn disguise(policy: Policy, name: Name) -> Text? {
   suggested = try policy.types.first_where(file_type => name.suggests(file_type))
   "Its name ends in .{try name.extension_for(suggested)}, as if it were {suggested.description}."
 }

@@ -11,16 +11,19 @@ import ./signature { Sample, stays_settled }
 
 pub data Finding { file_type: read FileType, action: Action, evidence: Evidence }
 
-// `likeliest` is the heaviest match. `categories` has each one that stopped the file, and is empty
-// if the file is allowed, or if the parent is asked only because nothing matched. `causes` has the
-// file's own strongest finding in each of those that has one, strongest first. If there's no such
-// category, `guess` has a type that couldn't be ruled out.
 pub data Verdict {
   action: Action,
+  // The heaviest match.
   likeliest: Finding?,
+  // Each category that stopped the file. There are none if it's allowed, or if the parent is asked
+  // only because nothing matched.
+  categories: List<Text>,
+  // The file's own strongest finding in each of those categories that has one, strongest first.
   causes: List<Finding>,
-  guess: Finding? = none,
-  categories: List<Text> = [],
+  // If the file is stopped by no category, a type that couldn't be ruled out.
+  guess: Finding?,
+  // Whether the name suggests the type of any of these findings, and so is no disguise.
+  fits_name: Bool,
 }
 
 // What the parent's rules say about a whole file. These know nothing of samples or weights.
@@ -171,18 +174,53 @@ pub fn judge(policy: Policy, name: Name, sample: Sample, contents: Contents) -> 
       and findings.all(finding => finding.action is :allow)
       and blocked.is_empty()
       and asked.is_empty() {
-    return Verdict { action: :allow, likeliest, causes: [] }
+    return Verdict.new(:allow, name, likeliest, causes: [], guess: none)
   }
 
   has_block = findings.any(finding => finding.action is :block) or not blocked.is_empty()
   action: Action = if has_block { :block } else { :ask }
-  causes = causes_of(action, findings)
-  var categories = own_categories(causes, policy, name, contents)
-  add_missing(edit categories, if has_block { blocked } else { asked })
-
+  inner_categories = if has_block { blocked } else { asked }
   possible = copy findings.first_where(finding => finding.evidence is :possible)
-  guess = if categories.is_empty() { possible } else { none }
-  Verdict { action, likeliest, causes, guess, categories }
+  causes = causes_of(action, findings)
+  guess = if causes.is_empty() and inner_categories.is_empty() { possible } else { none }
+
+  var verdict = Verdict.new(action, name, likeliest, causes, guess)
+  if contents.obstacle is not none { verdict.omit_possible_types(policy, name) }
+  add_missing(edit verdict.categories, inner_categories)
+  verdict
+}
+
+fn Verdict.new(
+  action: Action,
+  name: Name,
+  take likeliest: Finding?,
+  take causes: List<Finding>,
+  take guess: Finding?,
+) -> Verdict {
+  claim every cause in result.causes { result.categories.has(cause.file_type.category) }
+
+  categories = causes.map(cause => cause.file_type.category)
+  fits_name = (likeliest is some(matched) and name.suggests(matched.file_type))
+    or (guess is some(guessed) and name.suggests(guessed.file_type))
+    or causes.any(cause => name.suggests(cause.file_type))
+  Verdict { action, likeliest, categories, causes, guess, fits_name }
+}
+
+// A ZIP file that can't all be checked may hold any type, and its explanation says so once. So its
+// merely possible types aren't mentioned, and their categories only count as its own if its name
+// brings them in too. Its contents bring in every category, so none is lost. `fits_name` stays,
+// since the file may well be what its name says.
+fn Verdict.omit_possible_types(edit self, policy: Policy, name: Name) {
+  own = @causes.filter(
+    cause => cause.evidence is not :possible or cause.is_in_named_category(policy, name)
+  )
+  @categories = own.map(cause => cause.file_type.category)
+  @causes.retain(cause => cause.evidence is not :possible)
+  @guess = none
+}
+
+fn Finding.is_in_named_category(self, policy: Policy, name: Name) -> Bool {
+  policy.types.any(other => other.category == @file_type.category and name.suggests(other))
 }
 
 // Returns the category of each type that the contents bring in and whose rule is this action, in
@@ -206,27 +244,6 @@ fn brought_in(action: Action, policy: Policy, contents: Contents) -> List<Text> 
   }
 
   categories
-}
-
-// Returns the categories to list first. If the contents can't be checked, any type is possible, so
-// that isn't enough.
-fn own_categories(causes: [Finding], policy: Policy, name: Name, contents: Contents) -> List<Text> {
-  claim every cause in causes {
-    if contents.obstacle is none { result.has(cause.file_type.category) }
-  }
-
-  own = causes.filter(
-    cause => contents.obstacle is none or not cause.is_only_possible(policy, name)
-  )
-  own.map(cause => cause.file_type.category)
-}
-
-// A possible type outweighs a named one, so the name may bring in its category too.
-fn Finding.is_only_possible(self, policy: Policy, name: Name) -> Bool {
-  @evidence is :possible
-    and not policy.types.any(
-      other => other.category == @file_type.category and name.suggests(other)
-    )
 }
 
 fn add_missing(edit categories: List<Text>, more: [Text]) {
