@@ -6,11 +6,7 @@ import ./catalog { BadLine, FileType, held_by, said_by }
 
 // What a parent wants done with a file. `ask` comes first, so that it's what a zeroed rule has in
 // C.
-pub table Action | strictness: Int {
-  ask            | 1
-  allow          | 0
-  block          | 2
-}
+pub type Action = ask | allow | block
 
 // Applies to every type that the table puts in this category.
 pub data Rule { category: List<u8>, action: Action }

@@ -98,14 +98,16 @@ spec fn surely_has(file_type: FileType, sample: Sample) -> Bool {
 }
 
 spec fn may_have(file_type: FileType, name: Name, sample: Sample) -> Bool {
-  surely_has(file_type, sample) or not is_answered(file_type, sample) or name.suggests(file_type)
+  surely_has(file_type, sample)
+    or not is_type_settled(file_type, sample)
+    or name.suggests(file_type)
 }
 
 pub spec fn is_settled(policy: Policy, sample: Sample) -> Bool {
-  every file_type in policy.types { is_answered(file_type, sample) }
+  every file_type in policy.types { is_type_settled(file_type, sample) }
 }
 
-spec fn is_answered(file_type: FileType, sample: Sample) -> Bool {
+spec fn is_type_settled(file_type: FileType, sample: Sample) -> Bool {
   every signature in file_type.signatures { not signature.is_open(sample) }
 }
 
@@ -157,7 +159,8 @@ pub fn judge(policy: Policy, name: Name, sample: Sample, contents: Contents) -> 
 
   prove every file: [u8] {
     every file_type in policy.types {
-      if sample.is_of(file) and (surely_has(file_type, sample) or is_answered(file_type, sample)) {
+      if sample.is_of(file)
+          and (surely_has(file_type, sample) or is_type_settled(file_type, sample)) {
         has_type(file, file_type) == surely_has(file_type, sample)
       }
     }
@@ -282,7 +285,7 @@ spec fn Finding.is_for(self, file_type: FileType, policy: Policy, sample: Sample
 proof fn holds_for_the_file(file_type: FileType, sample: Sample, file: [u8]) {
   require sample.is_of(file)
 
-  claim if surely_has(file_type, sample) or is_answered(file_type, sample) {
+  claim if surely_has(file_type, sample) or is_type_settled(file_type, sample) {
     has_type(file, file_type) == surely_has(file_type, sample)
   }
 
@@ -346,7 +349,7 @@ pub proof fn ruling_is_final(
     and ruling(policy, name, longer, contents) == ruling(policy, name, sample, contents)
 
   prove every file_type in policy.types {
-    is_answered(file_type, longer)
+    is_type_settled(file_type, longer)
       and surely_has(file_type, longer) == surely_has(file_type, sample)
   } by {
     prove every signature in file_type.signatures {
@@ -371,7 +374,7 @@ spec fn describes(evidence: Evidence?, file_type: FileType, name: Name, file: [u
 fn evidence_for(file_type: FileType, name: Name, sample: Sample) -> Evidence? {
   claim (result is not none) == may_have(file_type, name, sample)
   claim (result is some(:matched(_))) == surely_has(file_type, sample)
-  claim if result is some(:possible) { not is_answered(file_type, sample) }
+  claim if result is some(:possible) { not is_type_settled(file_type, sample) }
   claim every file: [u8] {
     if sample.is_of(file) { describes(result, file_type, name, file) }
   }
