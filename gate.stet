@@ -366,14 +366,7 @@ inline fn Download.examine(edit self, chunk: [u8]) -> List<u8> {
     return []
   }
 
-  // Bytes past the limit are ignored even if they're here, or the size of a chunk could change the
-  // decision.
-  sample = Sample {
-    bytes: @held.first_items(limit),
-    is_whole: @has_ended and not is_at_limit,
-    is_at_limit,
-  }
-
+  sample = Sample.new(@held, @policy.look_limit, @has_ended)
   if not is_at_limit and size_needed(@policy, sample) is some(size) {
     // One byte past the limit shows that the file doesn't end there.
     @needed = min(size, limit + 1)

@@ -11,7 +11,7 @@ import ./policy { Policy }
 import ./signature { Sample, Signature }
 import ./zip { Entry, Obstacle }
 
-const entry_look_limit = 65_536
+const max_entry_limit = 65_536
 const max_entries = 20_000
 
 pub data Clue { description: Text, evidence: Evidence }
@@ -114,10 +114,7 @@ fn Search.check(edit self, policy: Policy, entry: Entry, open_inner: fn(edit Sea
 fn Search.check_bytes(edit self, policy: Policy, bytes: [u8], open_inner: fn(edit Search, [u8]))
     fails Obstacle {
   if not is_zip(bytes) {
-    limit = look_limit(policy)
-    is_whole = bytes.size <= limit
-    sample = Sample { bytes: bytes.first_items(limit), is_whole, is_at_limit: not is_whole }
-    return @found.add_sample(policy, sample)
+    return @found.add_sample(policy, Sample.new(bytes, entry_limit(policy), has_ended: true))
   }
 
   @spend(bytes.size)
@@ -125,12 +122,13 @@ fn Search.check_bytes(edit self, policy: Policy, bytes: [u8], open_inner: fn(edi
   open_inner(edit self, bytes)
 }
 
-fn look_limit(policy: Policy) -> u32 { min(policy.look_limit, entry_look_limit) }
+// How much of an entry is looked at, unless it's a ZIP file.
+fn entry_limit(policy: Policy) -> u32 { min(policy.look_limit, max_entry_limit) }
 
 // Returns all of an entry, or more than its limit, to show that it doesn't end there.
 fn Search.unpack(edit self, policy: Policy, entry: Entry) -> List<u8> fails Obstacle {
   var inflater = Inflater.new(entry.data)
-  inflater.fill(Int(look_limit(policy)) + 1) catch _ { fail :damaged }
+  inflater.fill(Int(entry_limit(policy)) + 1) catch _ { fail :damaged }
   if is_zip(inflater.output) {
     inflater.fill(Int(@bytes_left) + 1) catch _ {
       @spend(inflater.output.size)

@@ -40,6 +40,13 @@ pub type Answer = yes | no | needs(Int)
 
 type Position = at(Size) | cut_off(Int)
 
+// Cuts a sample from what has arrived of a file. Bytes past the limit are ignored even if they're
+// here, or the size of a chunk could change the decision.
+pub fn Sample.new(arrived: [u8], limit: u32, has_ended: Bool) -> Sample {
+  is_at_limit = arrived.size > limit
+  Sample { bytes: arrived.first_items(limit), is_whole: has_ended and not is_at_limit, is_at_limit }
+}
+
 // Whether a sample could have been taken from this file.
 pub spec fn Sample.is_of(self, file: [u8]) -> Bool {
   @bytes.size <= file.size

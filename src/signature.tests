@@ -6,6 +6,12 @@ fn start_of(bytes: [u8]) -> Sample { Sample { bytes, is_whole: false } }
 fn cut_short(bytes: [u8]) -> Sample { Sample { bytes, is_whole: false, is_at_limit: true } }
 fn whole(bytes: [u8]) -> Sample { Sample { bytes, is_whole: true } }
 
+test "a sample stops at the limit, and is only whole if the file has ended within it" {
+  expect Sample.new("abc", 3, has_ended: false) == start_of("abc")
+  expect Sample.new("abc", 3, has_ended: true) == whole("abc")
+  expect Sample.new("abcd", 3, has_ended: each(false, true)) == cut_short("abc")
+}
+
 test "a fixed check waits for its bytes, unless the file has ended" {
   check = at(2, "cd")
   expect check.test(start_of("abc")) == :needs(4)
