@@ -34,7 +34,7 @@ pub type Download {
   name: Name,
   state: Status = :checking,
   held: List<u8> = [],
-  // The signatures aren't worth testing again until this much is held.
+  // The file isn't worth another look until this much is held.
   needed: Int = 0,
   has_ended: Bool = false,
   reason: Text = "",
@@ -343,8 +343,8 @@ fn Download.would_ask_anew(self, file_type: FileType) -> Bool {
   @policy.action_for(file_type) is :ask and not @asked_about.has(file_type.category)
 }
 
-// Holds a chunk, decides if enough has arrived, and returns what that releases. It's inline because
-// most small chunks get no further than its first test.
+// Holds a chunk, decides if enough has arrived, and returns what that releases. It and its helpers
+// are inline, which is fastest for small chunks, since most get no further than its first test.
 inline fn Download.examine(edit self, chunk: [u8]) -> List<u8> {
   proved require @state is :checking
 
@@ -354,40 +354,18 @@ inline fn Download.examine(edit self, chunk: [u8]) -> List<u8> {
 
   @pushed = proof_only(@pushed + chunk)
   hold(edit @held, chunk, @policy.look_limit)
-  if @held.size < @needed and not @has_ended { return [] }
-  if may_become_zip(@held) and not @has_ended { return [] }
-
-  limit = Int(@policy.look_limit)
-  is_at_limit = @held.size > limit
-
-  // A ZIP file's directory is at its end.
-  if is_zip(@held) and not is_at_limit and not @has_ended {
-    @needed = limit + 1
-    return []
-  }
-
-  sample = Sample.new(@held, @policy.look_limit, @has_ended)
-  if not is_at_limit and size_needed(@policy, sample) is some(size) {
-    // One byte past the limit shows that the file doesn't end there.
-    @needed = min(size, limit + 1)
-    return []
-  }
-
-  contents = look_inside(@policy, @held)
-  verdict = judge(@policy, @name, sample, contents)
-  prove every file: [u8] {
-    if is_start_of(@pushed, @has_ended, file) {
-      verdict.action
-        == ruling(@policy, @name, visible_part(@policy, file), contents_of(@policy, file))
-    }
-  } by {
-    if @held.size <= limit {
-      ruling_is_final(@policy, @name, sample, visible_part(@policy, file), contents)
+  if not @has_ended {
+    if @held.size < @needed { return [] }
+    if size_to_wait_for(@policy, @held) is some(size) {
+      @needed = size
+      return []
     }
   }
 
-  @reason = explain(verdict, @policy, @name, contents)
-  match verdict.action {
+  // This can't be a method of its own, since Download's claims don't hold again until it's done.
+  outcome = decide(@policy, @name, @held, @has_ended)
+  @reason = outcome.reason
+  match outcome.action {
     :allow => {
       @state = :passing
       @released = proof_only(@held)
@@ -395,7 +373,7 @@ inline fn Download.examine(edit self, chunk: [u8]) -> List<u8> {
     }
     :ask => {
       @state = :paused
-      @asked_about = verdict.categories
+      @asked_about = outcome.categories
     }
     :block => {
       @state = :refused
@@ -406,15 +384,69 @@ inline fn Download.examine(edit self, chunk: [u8]) -> List<u8> {
   []
 }
 
+// Returns how much of an unfinished file has to be held before it's worth another look, or none if
+// it can be decided now.
+inline fn size_to_wait_for(policy: Policy, held: [u8]) -> Int? {
+  claim (result is none) == is_enough(policy, held)
+  claim if result is some(size) { size <= Int(policy.look_limit) + 1 }
+  claim every longer: [u8] {
+    if result is some(size) and is_start_of(held, false, longer) and longer.size < size {
+      not is_enough(policy, longer)
+    }
+  }
+
+  // One byte past the limit shows that the file doesn't end there.
+  past_limit = Int(policy.look_limit) + 1
+  if may_become_zip(held) { return min(held.size + 1, past_limit) }
+  if held.size >= past_limit { return none }
+
+  // A ZIP file's directory is at its end.
+  if is_zip(held) { return past_limit }
+  min(try size_needed(policy, Sample { bytes: held, is_whole: false }), past_limit)
+}
+
+data Outcome { action: Action, reason: Text, categories: List<Text> }
+
+// Judges a file by the bytes that are held, and puts that into words.
+inline fn decide(policy: Policy, name: Name, held: [u8], has_ended: Bool) -> Outcome {
+  proved require has_ended or is_enough(policy, held)
+
+  claim every file: [u8] {
+    if is_start_of(held, has_ended, file) {
+      result.action == ruling(policy, name, visible_part(policy, file), contents_of(policy, file))
+    }
+  }
+
+  sample = Sample.new(held, policy.look_limit, has_ended)
+  contents = look_inside(policy, held)
+  verdict = judge(policy, name, sample, contents)
+  prove every file: [u8] {
+    if is_start_of(held, has_ended, file) {
+      verdict.action == ruling(policy, name, visible_part(policy, file), contents_of(policy, file))
+    }
+  } by {
+    if held.size <= policy.look_limit {
+      ruling_is_final(policy, name, sample, visible_part(policy, file), contents)
+    }
+  }
+
+  reason = explain(verdict, policy, name, contents)
+  Outcome { action: verdict.action, reason, categories: verdict.categories }
+}
+
 const zip_room_step = 1 << 20
 
-// The list's room doubles as usual, but it has none to spare past the limit. A long ZIP file's
-// grows in steps, since the ZIP files in it may need the rest of the limit, and shrinking would
-// copy it.
+// Adds a chunk to the held bytes. A list that grows by itself doubles its room, so it could take
+// twice the look limit, where the caller was promised the limit plus one chunk. So this chooses the
+// room, and leaves none spare past the limit.
 inline fn hold(edit held: List<u8>, chunk: [u8], limit: u32) {
   claim held == old held + chunk
 
   if chunk.is_empty() { return }
+
+  // Doubling keeps small chunks from each moving the list. But the ZIP files that are unpacked from
+  // a ZIP file may take all the rest of the limit, so its spare room comes on top of that, and
+  // giving it back would copy the list. So a long one grows in steps, with at most a step to spare.
   room: Int = if held.size >= zip_room_step and is_zip(held) {
     (held.size + 1).round_up(zip_room_step)
   } else {
