@@ -80,11 +80,12 @@ To try signatures.txt on real files, use hosts/c/fetch.c, which copies a file th
 cc -O2 -iquote out hosts/c/fetch.c out/libgate.a -pthread -o out/fetch
 out/fetch signatures.txt /bin/sh out/cat.jpg pictures=allow music=allow documents=allow programs=ask
 ```
+It exits with 0 if it saved the file, 1 if the file was refused, and 2 on an error. It never overwrites a file, but if it's killed, it leaves what it had saved so far. The parent answers on standard input, so a download that comes from there too can't be approved.
 
 ## How it decides
 A file's *types* are those whose signatures its bytes match, those that its name suggests when it's decided, and those that the gate finds inside it. A ZIP file counts as every type in the table if it's longer than the look limit, or if the gate finds another reason why it can't all be checked.
 
-The strictest of those types' rules applies, so a name can only make a decision stricter. A picture named `cat.bat` gets the rule for programs, since the computer would run it as one. A file whose bytes match no type needs approval, and so does a category with no rule. If a category has several rules, the strictest counts. The parent answers only for a paused download, and can't overrule a refusal except by changing the rules.
+The strictest of those types' rules applies, so a name can only make a decision stricter. A picture named `cat.bat` gets the rule for programs, since the computer would run it as one. A file whose bytes match no type never passes without approval, and nor does a category with no rule. If a category has several rules, the strictest counts. The parent answers only for a paused download, and can't overrule a refusal except by changing the rules.
 
 ## What's proved
 The library is written in Stet, whose compiler proves the following for any table, any rules, any names and renames, and any way of splitting a file into chunks. A signature is *answered* once enough of the file has arrived to tell whether it matches.
@@ -169,7 +170,7 @@ Include out/gate.h, which documents each call.
 A push to a paused download is rejected, and takes none of its bytes. Free each list with `gate_drop_U8List`, and the handles with `gate_drop_Download` and `gate_drop_Policy`. Use and store actions by name, since their numbers can differ between versions. Threads may share a policy, but only one at a time may use a download.
 
 ### Renaming a download
-Call `rename` at any point, even after finishing, and as often as you like. The name is read as a starting name is, so decode and tidy it first. The call releases no bytes, needs none pushed again, and never changes a status or an explanation. Only use the new name once the call has succeeded. If it's turned down, nothing has changed, so keep the name that you had and carry on.
+Call `rename` at any point, even after finishing, with a name that you've decoded and tidied. It releases no bytes, and never changes a status or an explanation. If it's turned down, keep the name that you had and carry on.
 
 | The download is | The rename |
 |-|-|
@@ -182,7 +183,7 @@ So if programs need approval, an approved `setup.exe` can become `chess.exe`. Bu
 ### Choosing a look limit
 The limit matters most for ZIP files, which include Office documents and e-books. Their directory comes last, so each is held until it ends or passes the limit. One that's too long has the types that were found within the limit, and may hold any other. So it passes only if every category is allowed, and it still waits if it matches no type for sure. With 1 MiB and programs blocked, a 2 MiB workbook is refused. fetch uses 64 MiB, so that ordinary large documents pass.
 
-A larger limit costs memory and delay. Each ZIP file that's downloading may take up to the limit plus one chunk, and 4 MiB more while it's looked inside. The call that decides it does all the searching and unpacking, which took under 3 seconds for the worst 64 MiB file that we could make. A Windows program's header may be waited for as far as the limit too. With signatures.txt, other files are decided after about 32 KiB whatever the limit, and a small download takes no more memory unless there's a large ZIP file in it.
+A larger limit costs memory and delay. Each ZIP file that's downloading may take up to the limit plus one chunk, and 4 MiB more while it's looked inside. The call that decides it does all the searching and unpacking, which takes a few seconds for the worst 64 MiB file that we could make. A Windows program's header may be waited for as far as the limit too. With signatures.txt, other files are decided after about 32 KiB whatever the limit, and a small download takes no more memory unless there's a large ZIP file in it.
 
 ## The table
 signatures.txt is a table of common types to start from.
@@ -231,6 +232,4 @@ NOTES.md gives the finer rules, such as how a name is tidied and just what count
 | tests/ | Tests of the whole gate. Their shared helpers are in the files there that have no tests. |
 | hosts/c/ | The C callers and their tests, which the scripts in test/ run. |
 
-fetch exits with 0 if it saved the file, 1 if the file was refused, and 2 on an error. It never overwrites a file, but if it's killed, it leaves what it had saved so far. The parent answers on standard input, so if the download comes from there too, one that needs approval is denied.
-
-out/gate.h lists the claims too, and calls four that begin with `every method` or `every pub method` "not proved". Stet says that of any such claim, since a function in gate.stet that isn't a method could go around it. These four are proved for `push`, `finish`, `approve`, `deny` and `rename`, apart from any that a claim lists after `except`. Those are the only calls that change a download. That a refusal is final also follows from those calls' own claims, which the header lists as proved. A header from `stet build`, which runs no proofs, calls every claim "not proved".
+out/gate.h calls four claims about every method "not proved", since a function in gate.stet that isn't a method could go around them. They're proved for each call that they cover, and only methods change a download. A header from `stet build`, which runs no proofs, calls every claim "not proved".
